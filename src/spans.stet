@@ -1,0 +1,121 @@
+// Stretches of real time, and sets of them. Nothing here knows about clocks or dates, so an hour
+// that a local clock shows twice is simply two different hours.
+
+pub const minute = 60
+pub const hour = 60 * minute
+pub const day = 24 * hour
+
+// Seconds since 1970 in UTC, in the years 0 to 9999.
+pub type Instant = Int where -62_167_219_200 <= it <= 253_402_300_799
+
+// It includes its start and not its end, so a span that begins as another ends shares no time with
+// it.
+pub data Span { start: Instant, end: Instant } where start < end
+
+pub fn Span.seconds(self) -> Int { @end - @start }
+
+pub spec fn Span.covers(self, instant: Int) -> Bool { @start <= instant < @end }
+
+pub spec fn any_covers(spans: [Span], instant: Int) -> Bool {
+  any span in spans { span.covers(instant) }
+}
+
+// The spans are in order, and no two of them overlap or touch.
+pub spec fn are_apart(spans: [Span]) -> Bool {
+  every j in 0..spans.size {
+    every i in 0..j { spans[i].end < spans[j].start }
+  }
+}
+
+// A set of instants. Adding the same time to it twice changes nothing.
+pub type SpanSet { pub readonly spans: List<Span> }
+  claim are_apart(@spans)
+
+pub spec fn SpanSet.covers(self, instant: Int) -> Bool { any_covers(@spans, instant) }
+
+// Returns the time that any of the spans covers. They may overlap, and come in any order.
+pub fn SpanSet.of(spans: [Span]) -> SpanSet {
+  claim every instant: Int { result.covers(instant) == any_covers(spans, instant) }
+
+  sorted = spans.sorted_by(span => span.start)
+  var merged = List<Span>()
+  for at, span in sorted {
+    invariant are_apart(merged)
+    invariant every done in merged {
+      every i in at..sorted.size { done.start <= sorted[i].start }
+    }
+
+    invariant every instant: Int {
+      any_covers(merged, instant) == any_covers(sorted[..at], instant)
+    }
+
+    if merged.last() is some(last) and span.start <= last.end {
+      merged[merged.size - 1] = Span { start: last.start, end: max(last.end, span.end) }
+    } else {
+      merged.push(span)
+    }
+  }
+
+  SpanSet { spans: merged }
+}
+
+// Returns the time that's in this set and not in the other.
+pub fn SpanSet.without(self, other: SpanSet) -> SpanSet {
+  claim every instant: Int {
+    result.covers(instant) == (@covers(instant) and not other.covers(instant))
+  }
+
+  var kept = List<Span>()
+  for at, span in @spans {
+    invariant are_apart(kept)
+    invariant every done in kept {
+      every i in at..@spans.size { done.end < @spans[i].start }
+    }
+
+    invariant every instant: Int {
+      any_covers(kept, instant) == (any_covers(@spans[..at], instant) and not other.covers(instant))
+    }
+
+    kept.append(other.gaps_in(span))
+  }
+
+  SpanSet { spans: kept }
+}
+
+// Returns the parts of `span` that aren't in the set.
+fn SpanSet.gaps_in(self, span: Span) -> List<Span> {
+  claim are_apart(result)
+  claim every gap in result { span.start <= gap.start and gap.end <= span.end }
+  claim every instant: Int {
+    any_covers(result, instant) == (span.covers(instant) and not @covers(instant))
+  }
+
+  var gaps = List<Span>(), start = span.start
+  var next = @spans.partition_point(each => each.end <= span.start)
+  while next < @spans.size and @spans[next].start < span.end {
+    invariant span.start <= start and are_apart(gaps)
+    invariant every gap in gaps {
+      span.start <= gap.start and gap.end < start and gap.end <= span.end
+    }
+
+    invariant every i in 0..next { @spans[i].end <= start }
+    invariant every i in next..@spans.size { start < @spans[i].end }
+    invariant every instant: Int {
+      any_covers(gaps, instant)
+        == (span.covers(instant) and instant < start and not @covers(instant))
+    }
+
+    hole = @spans[next]
+    if start < hole.start { gaps.push(Span { start, end: hole.start }) }
+    start = hole.end
+    next += 1
+  }
+
+  if start < span.end { gaps.push(Span { start, end: span.end }) }
+  gaps
+}
+
+// Returns how much of `span` is in the set.
+pub fn SpanSet.seconds_in(self, span: Span) -> Int {
+  span.seconds() - @gaps_in(span).sum(gap => gap.seconds())
+}
