@@ -1,0 +1,78 @@
+// Reads the ring's export. It has a line for each record, and one for each change of time zone:
+//
+//   zone   2027-03-01T00:00+01:00 Europe/Berlin
+//   asleep 2027-03-01T23:10+01:00 2027-03-01T23:40+01:00
+import time
+import tzdata
+import zone
+import ./spans { Instant, Span }
+
+pub type State = asleep | awake | off
+pub data Record { state: State, span: Span }
+
+// The wearer's clock follows the named zone from this instant until the next setting.
+pub data ZoneSetting { at: Instant, name: Text }
+
+pub data Uploads { records: List<Record> = [], settings: List<ZoneSetting> = [] }
+
+pub table Problem | message: Str {
+  not_utf8        | "the line isn't UTF-8"
+  unknown_kind    | "expected a line that begins with asleep, awake, off or zone"
+  bad_record      | "expected a start and an end, and nothing else"
+  bad_setting     | "expected a time and a zone, and nothing else"
+  bad_time        | "expected a time such as 2027-03-01T23:10+01:00"
+  no_offset       | "a time needs its offset from UTC, such as +01:00 or Z"
+  fraction        | "a time can't have a fraction of a second"
+  bad_year        | "a time must be in the years 1 to 9998"
+  not_after_start | "a record must end after it starts"
+  unknown_zone    | "expected a zone such as Europe/Berlin or +05:30"
+}
+
+// Adds what one line says. A # begins a comment.
+pub fn Uploads.add_line(edit self, line: [u8]) {
+  text = line.utf8() else fail Problem.not_utf8
+  words = text.cut('#').0.words().list()
+  kind = words.first() else return
+
+  if kind == "zone" {
+    [_, at, name] = words else fail Problem.bad_setting
+    if find_zone(name) is none { fail Problem.unknown_zone }
+    @settings.push(ZoneSetting { at: parse_instant(at), name })
+    return
+  }
+
+  state = State.from_name(kind) else fail Problem.unknown_kind
+  [_, start_text, end_text] = words else fail Problem.bad_record
+  start = parse_instant(start_text)
+  end = parse_instant(end_text)
+  if end <= start { fail Problem.not_after_start }
+  @records.push(Record { state, span: Span { start, end } })
+}
+
+// The offset is required because a local time alone can mean two different instants.
+fn parse_instant(text: Str) -> Instant {
+  parsed = zone.parse_iso8601(text) else fail Problem.bad_time
+  if parsed.offset is none { fail Problem.no_offset }
+  if parsed.local_time().time.ms != 0 or parsed.extra_nanos != 0 { fail Problem.fraction }
+
+  // The first and last years are left out so that every date near a record can be written.
+  moment = parsed.moment() else fail Problem.bad_year
+  if not 1 <= time.date(moment).year <= 9998 { fail Problem.bad_year }
+  moment.seconds()
+}
+
+// Finds a zone by its IANA name, or makes one for a fixed offset such as -03:30.
+pub fn find_zone(name: Str) -> zone.Zone? {
+  sign = if name.starts_with("+") {
+    1
+  } else if name.starts_with("-") {
+    -1
+  } else {
+    return tzdata.load(name)
+  }
+
+  if name.size != "+00:00".size { return none }
+  distance = try time.TimeOfDay.parse(name.bytes[1..])
+  seconds = sign * distance.ms_since_midnight() / 1000
+  zone.Zone.from_changes(zone.Offset { seconds, name }, [])
+}
