@@ -59,6 +59,23 @@ pub fn SpanSet.of(spans: [Span]) -> SpanSet {
   SpanSet { spans: merged }
 }
 
+// Returns the time that two or more of the spans cover.
+pub fn SpanSet.of_overlaps(spans: [Span]) -> SpanSet {
+  var overlaps = List<Span>(), latest_end = Int.min_value()
+  for span in spans.sorted_by(each => each.start) {
+    if span.start < latest_end {
+      overlaps.push(Span { start: span.start, end: min(span.end, latest_end) })
+    }
+
+    latest_end = max(latest_end, span.end)
+  }
+
+  SpanSet.of(overlaps)
+}
+
+// Returns the time that's in both sets.
+pub fn SpanSet.within(self, other: SpanSet) -> SpanSet { @without(@without(other)) }
+
 // Returns the time that's in this set and not in the other.
 pub fn SpanSet.without(self, other: SpanSet) -> SpanSet {
   claim every instant: Int {
