@@ -15,3 +15,6 @@ pub fn instant(text: Str) -> Instant {
 }
 
 pub fn date(text: Str) -> Date { Date.parse(text) else panic("not a date") }
+
+// Writes a record in March 2027, from times such as "01T23:00" in UTC.
+pub fn march(state: Str, start: Str, end: Str) -> Text { "{state} 2027-03-{start}Z 2027-03-{end}Z" }

@@ -1,0 +1,46 @@
+import ./helpers { march, uploads_of }
+import ./timeline { Timeline }
+
+// Returns the day of the month that each sleep is given.
+fn days_for(times: [(Str, Str)], zone: Str = "UTC") -> List<Int> {
+  lines = times.map(((start, end)) => march("asleep", start, end))
+  uploads = uploads_of(lines.map(line => line[..]) + ["zone 2027-01-01T00:00Z {zone}"[..]])
+  all = sleeps.join(Timeline.of(uploads.records).asleep, hour)
+  assign_dates(all, WearerClock.of(uploads)).map(dated => Int(dated.date.day))
+}
+
+test "nights, day sleeps and naps have the date on which they end" {
+  expect days_for([("01T23:00", "02T07:00"), ("02T21:00", "02T22:00"), ("03T08:00", "03T15:00")])
+    == [2, 2, 3]
+}
+
+test "the date is the wearer's, and not UTC's" {
+  expect days_for([("01T14:00", "01T22:00")], "Asia/Tokyo") == [2]
+  expect days_for([("02T00:00", "02T05:00")], "Pacific/Honolulu") == [1]
+}
+
+test "someone who wakes on either side of midnight gets one sleep on each date" {
+  expect days_for([
+    ("01T17:00", "02T00:30"),
+    ("02T17:00", "02T23:40"),
+    ("03T17:00", "03T23:50"),
+    ("04T17:00", "05T00:00"),
+    ("05T17:00", "05T23:59"),
+  ]) == [2, 3, 4, 5, 6]
+}
+
+test "an evening sleep stays if it's the first of its date" {
+  expect days_for([("01T14:00", "01T21:00"), ("02T14:00", "02T21:00")]) == [1, 2]
+}
+
+test "a second sleep moves only if it's full and ends in the evening" {
+  night = ("01T00:00", "01T07:00")
+  expect days_for([night, ("01T16:00", "01T20:00")]) == [1, 2]
+  expect days_for([night, ("01T16:01", "01T20:00")]) == [1, 1]
+  expect days_for([night, ("01T15:00", "01T19:59")]) == [1, 1]
+}
+
+test "a long sleep before a night shift doesn't crowd the next day's sleep" {
+  expect days_for([("01T00:00", "01T07:00"), ("01T16:00", "01T21:00"), ("02T08:00", "02T14:00")])
+    == [1, 1, 2]
+}
