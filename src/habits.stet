@@ -1,0 +1,92 @@
+// Learns when and how long the wearer usually sleeps, and uses that to choose a day's main sleep.
+import time { Date }
+import ./dating { Dated, full_sleep }
+import ./spans { Span, day, hour, minute }
+
+// A habit comes from the latest main sleeps, so it follows a new shift within a few days.
+pub const recent_days = 14
+pub const fewest_samples = 3
+const most_samples = 7
+
+// The score that makes a main sleep when there's no habit, and the least that a habit can ask for.
+const lowest_bar = 3 * hour
+
+// Each value is a median. The usual hours begin at `bedtime`, a time of day, and last `in_bed`.
+pub data Habit { bedtime: Int, in_bed: Int, seconds_asleep: Int, sample_count: Size }
+  where 0 <= bedtime < day, 0 <= in_bed <= day
+
+// Returns the habit for a date, given the main sleeps of earlier dates in order. Returns none if
+// too few of them are recent.
+pub fn Habit.on(date: Date, main_sleeps: [Dated]) -> Habit? {
+  recent = main_sleeps.last_items(most_samples)
+    .filter(main => time.days_between(main.date, date) <= recent_days)
+  if recent.size < fewest_samples { return none }
+
+  bedtime = median(recent.map(main => since_midnight(main, main.sleep.start())))
+  waking = median(recent.map(main => since_midnight(main, main.sleep.end())))
+  Habit {
+    bedtime: bedtime.floor_mod(day),
+    in_bed: min(waking - bedtime, day),  // The usual hours can't be more than all of them.
+    seconds_asleep: median(recent.map(main => main.sleep.seconds_asleep())),
+    sample_count: recent.size,
+  }
+}
+
+// Measures from the start of the sleep's date, so that 23:50 and 00:10 are close together.
+fn since_midnight(dated: Dated, instant: Int) -> Int {
+  instant + dated.offset - dated.date.day_number() * day
+}
+
+// Of two middle values this takes the lower. Their mean could lie between two shifts, at an hour
+// when the wearer never sleeps.
+fn median(values: [Int]) -> Int { values.sorted()[(values.size - 1) / 2] }
+
+// Returns how much of the span is in the usual hours, on a clock with this offset.
+fn Habit.seconds_in(self, span: Span, offset: Int) -> Int {
+  claim 0 <= result <= span.end - span.start
+
+  @usual_seconds_until(span.end + offset) - @usual_seconds_until(span.start + offset)
+}
+
+// Returns a running total of usual hours, of which only differences mean anything.
+fn Habit.usual_seconds_until(self, reading: Int) -> Int {
+  elapsed = reading - @bedtime
+  elapsed.floor_div(day) * @in_bed + min(elapsed.floor_mod(day), @in_bed)
+}
+
+// A sleep's time asleep, and how much of that was in the usual hours.
+pub data Score { asleep: Int, usual: Int } where 0 <= usual <= asleep
+
+pub fn Score.of(dated: Dated, habit: Habit?) -> Score {
+  claim result.asleep == dated.sleep.seconds_asleep()
+
+  asleep = dated.sleep.seconds_asleep()
+  known = habit else return Score { asleep, usual: 0 }
+  Score { asleep, usual: dated.sleep.fragments.sum(part => known.seconds_in(part, dated.offset)) }
+}
+
+// Sleep in the usual hours counts double.
+pub fn Score.total(self) -> Int { @asleep + @usual }
+
+// Returns the score that a main sleep needs, which is half the usual length within fixed limits.
+// Without those, a run of short nights would promote naps, and a run of long ones would hide
+// nights.
+pub fn bar(habit: Habit?) -> Int {
+  known = habit else return lowest_bar
+  (known.seconds_asleep / 2).round_up(minute).clamp(lowest_bar, full_sleep)
+}
+
+// Returns which of a date's sleeps is its main one, if any. The earliest wins a tie.
+pub fn choose_main(scores: [Score], habit: Habit?) -> Size? {
+  claim (result is not none) == scores.any(score => score.total() >= bar(habit))
+  claim if result is some(chosen) {
+    chosen < scores.size and every score in scores { score.total() <= scores[chosen].total() }
+  }
+
+  // Whatever the habit, four hours of sleep give a day a main sleep, and a doze never does.
+  claim if scores.any(score => score.asleep >= 4 * hour) { result is not none }
+  claim if result is some(chosen) { scores[chosen].asleep >= 90 * minute }
+
+  best = try scores.find_max_by(score => score.total())
+  if scores[best].total() >= bar(habit) { best } else { none }
+}
