@@ -1,0 +1,112 @@
+// Puts the steps together, from uploads to diary days.
+import time { Date }
+import ./dating { Dated }
+import ./habits { Habit, Score }
+import ./records { Uploads }
+import ./sleeps
+import ./spans { hour }
+import ./timeline { Timeline, was_asleep }
+import ./wearer_clock { WearerClock }
+
+// An extra sleep is a full one on a date that has another main sleep.
+pub type Kind = main | extra | nap
+
+// A date that has some sleep. `main` is a position in `sleeps`, so there can't be two.
+pub data Day { date: Date, sleeps: List<Dated>, habit: Habit?, main: Size? }
+
+pub data Diary { days: List<Day>, timeline: Timeline, clock: WearerClock, max_gap: Int }
+
+pub fn Diary.of(uploads: Uploads, max_gap: Int) -> Diary {
+  // Each second of sleep is counted exactly once, and no other time is counted at all.
+  claim if succeeds {
+    every instant: Int {
+      times_counted(result.days, instant)
+        == if was_asleep(uploads.records, instant) { 1 } else { 0 }
+    }
+  }
+
+  claim if succeeds { are_in_order(result.days) }
+  claim if succeeds {
+    every day in result.days { day.has_main_if_full() }
+  }
+
+  clock = WearerClock.of(uploads)
+  timeline = Timeline.of(uploads.records)
+  dated = dating.assign_dates(sleeps.join(timeline.asleep, max_gap), clock)
+  Diary { days: days_of(dated), timeline, clock, max_gap }
+}
+
+// After a flight over the date line a later sleep can have an earlier date, so this has to sort.
+fn days_of(all: [Dated]) -> List<Day> {
+  claim every instant: Int {
+    times_counted(result, instant) == all.sum(dated => dated.sleep.times_counted(instant))
+  }
+
+  claim are_in_order(result)
+  claim every day in result { day.has_main_if_full() }
+
+  by_date = all.group_by(dated => dated.date)
+  groups = by_date.entry_list().sorted_by(group => group.key)
+  var days = List<Day>(), main_sleeps = List<Dated>()
+  for at, group in groups {
+    invariant days.size == at
+    invariant every i in 0..at {
+      days[i].date == groups[i].key and days[i].sleeps == groups[i].value
+    }
+
+    invariant every day in days { day.has_main_if_full() }
+
+    day = Day.of(group.key, group.value, Habit.on(group.key, main_sleeps))
+    if day.main is some(main) { main_sleeps.push(day.sleeps[main]) }
+    days.push(day)
+  }
+
+  prove every instant: Int {
+    times_counted(days, instant) == all.sum(dated => dated.sleep.times_counted(instant))
+  } by {
+    sum_by_groups(all, dated => dated.date, by_date, dated => dated.sleep.times_counted(instant))
+    permutation_sum(
+      groups,
+      by_date.entry_list(),
+      group => group.value.sum(dated => dated.sleep.times_counted(instant)),
+    )
+    prove times_counted(days, instant)
+      == groups.sum(group => group.value.sum(dated => dated.sleep.times_counted(instant)))
+  }
+
+  days
+}
+
+fn Day.of(date: Date, all: [Dated], habit: Habit?) -> Day {
+  claim result.date == date and result.sleeps == all
+  claim result.has_main_if_full()
+
+  scores = all.map(dated => Score.of(dated, habit))
+  Day { date, sleeps: copy all, habit, main: habits.choose_main(scores, habit) }
+}
+
+pub fn Day.kind(self, position: Size) -> Kind {
+  claim (result == :main) == (@main == position)
+
+  if @main == position { return :main }
+  if dating.is_full(@sleeps[position].sleep) { :extra } else { :nap }
+}
+
+pub fn Day.seconds_asleep(self) -> Int { @sleeps.sum(dated => dated.sleep.seconds_asleep()) }
+
+spec fn times_counted(days: [Day], instant: Int) -> Int {
+  days.sum(day => day.sleeps.sum(dated => dated.sleep.times_counted(instant)))
+}
+
+// No date appears twice.
+spec fn are_in_order(days: [Day]) -> Bool {
+  every i in 1..days.size { days[i - 1].date < days[i].date }
+}
+
+spec fn Day.has_main_if_full(self) -> Bool {
+  if @sleeps.any(dated => dated.sleep.fragments.sum(part => part.end - part.start) >= 4 * hour) {
+    @main is some(main) and main < @sleeps.size
+  } else {
+    true
+  }
+}

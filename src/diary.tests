@@ -1,0 +1,77 @@
+import ./helpers { march, uploads_of }
+import ./spans { minute }
+
+const utc = "zone 2027-01-01T00:00Z UTC"
+
+// Returns a line for each day, with its day of the month and each sleep's kind and minutes.
+fn outline(lines: [Text]) -> List<Text> {
+  Diary.of(uploads_of(lines.map(line => line[..])), hour).days.map(day => {
+    var line = "{day.date.day}:"
+    for position, dated in day.sleeps {
+      line.add(" {day.kind(position).name} {dated.sleep.seconds_asleep() / minute}")
+    }
+
+    line
+  })
+}
+
+test "a waking at midnight doesn't split the night" {
+  expect outline([
+    utc,
+    march("asleep", "01T22:00", "01T23:50"),
+    march("awake", "01T23:50", "02T00:10"),
+    march("asleep", "02T00:10", "02T06:00"),
+  ]) == ["2: main 460"]
+}
+
+test "the hour that comes twice is slept twice, and a repeat of it counts once" {
+  expect outline([
+    "zone 2027-10-01T00:00Z Europe/Berlin",
+    "asleep 2027-10-30T23:00+02:00 2027-10-31T02:00+02:00",
+    "asleep 2027-10-31T02:00+02:00 2027-10-31T03:00+02:00",
+    "asleep 2027-10-31T02:00+01:00 2027-10-31T03:00+01:00",
+    "asleep 2027-10-31T01:00Z 2027-10-31T02:00Z",
+    "asleep 2027-10-31T03:00+01:00 2027-10-31T07:00+01:00",
+  ]) == ["31: main 540"]
+}
+
+test "a week of night shifts has a main sleep on each date" {
+  expect outline([
+    utc,
+    march("asleep", "01T23:00", "02T07:00"),
+    march("asleep", "02T23:00", "03T07:00"),
+    march("asleep", "03T23:00", "04T07:00"),
+    march("asleep", "04T16:00", "04T19:00"),
+    march("asleep", "05T03:00", "05T03:30"),
+    march("asleep", "05T08:00", "05T14:00"),
+    march("asleep", "06T08:00", "06T12:00"),
+    march("asleep", "06T23:00", "07T07:00"),
+  ])
+    == [
+      "2: main 480",
+      "3: main 480",
+      "4: main 480 nap 180",
+      "5: nap 30 main 360",
+      "6: main 240",
+      "7: main 480",
+    ]
+}
+
+test "a date that's lived twice keeps both nights, and later nights keep their dates" {
+  expect outline([
+    "zone 2027-03-01T00:00+13:00 Pacific/Auckland",
+    "asleep 2027-03-01T23:00+13:00 2027-03-02T07:00+13:00",
+    "zone 2027-03-02T18:00+13:00 Pacific/Honolulu",
+    "asleep 2027-03-01T20:00-10:00 2027-03-01T20:30-10:00",
+    "asleep 2027-03-02T00:00-10:00 2027-03-02T07:00-10:00",
+    "asleep 2027-03-02T23:00-10:00 2027-03-03T07:00-10:00",
+  ]) == ["1: nap 30", "2: main 480 extra 420", "3: main 480"]
+}
+
+test "a night with the ring off has no sleep" {
+  expect outline([
+    utc,
+    march("asleep", "01T23:00", "02T07:00"),
+    march("off", "01T22:00", "02T08:00"),
+  ]).is_empty()
+}
