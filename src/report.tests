@@ -1,0 +1,81 @@
+import ./helpers { march, uploads_of }
+import ./spans { hour }
+
+const utc = "zone 2027-01-01T00:00Z UTC"
+
+fn report_of(lines: [Text]) -> Text {
+  text(Diary.of(uploads_of(lines.map(line => line[..])), hour))
+}
+
+test "a night explains its joins, its repeats, its date and its kind" {
+  expect report_of([
+    utc,
+    march("asleep", "01T23:00", "01T23:50"),
+    march("awake", "01T23:50", "02T00:10"),
+    march("asleep", "02T00:10", "02T03:00"),
+    march("asleep", "02T02:00", "02T03:00"),
+    march("off", "02T03:00", "02T03:05"),
+    march("asleep", "02T03:15", "02T07:00"),
+    march("asleep", "02T14:00", "02T14:20:30"),
+  ]) == """
+    Tue 2027-03-02: 7h 45m 30s asleep
+      Habit: none, with fewer than 3 main sleeps in the last 14 days.
+      Main sleep: 7h 25m asleep, Mon 23:00 to Tue 07:00 (UTC+00:00)
+        Joined: Mon 23:50 to Tue 00:10, 20m awake, within the 1h limit.
+        Joined: Tue 03:00 to Tue 03:15, 5m off the finger, 10m with no records, within the 1h limit.
+        Repeats: 1h was uploaded more than once, and counts once.
+        Date: it ended on this date by the wearer's clock, and stays whole across midnight.
+        Kind: it scores 445, the day's best, and a main sleep needs 180.
+      Nap: 20m 30s asleep, Tue 14:00 to Tue 14:20:30 (UTC+00:00)
+        Date: it ended on this date by the wearer's clock.
+        Kind: it scores 20, and the day's main sleep scores 445.
+
+    Total: 7h 45m 30s asleep, in 1 main sleep, 0 extra sleeps and 1 nap.
+
+    """
+}
+
+test "a habit is shown with its effect on the scores" {
+  nights = [1, 2, 3].map(day => march("asleep", "0{day}T23:00", "0{day + 1}T07:00"))
+  last_day = [march("asleep", "05T02:00", "05T06:00"), march("asleep", "05T13:00", "05T18:00")]
+  expect report_of(nights + last_day + [utc]).contains("""
+    Fri 2027-03-05: 9h asleep
+      Habit: usually 23:00 to 07:00 with 8h asleep, from 3 recent main sleeps.
+      Main sleep: 4h asleep, Fri 02:00 to Fri 06:00 (UTC+00:00)
+        Date: it ended on this date by the wearer's clock.
+        Kind: it scores 480 (4h in the usual hours), the day's best, and a main sleep needs 240.
+      Extra sleep: 5h asleep, Fri 13:00 to Fri 18:00 (UTC+00:00)
+        Date: it ended on this date by the wearer's clock.
+        Kind: it scores 300 (0m in the usual hours), and the day's main sleep scores 480.
+    """)
+}
+
+test "a move to the next date and a tie are explained" {
+  report = report_of([
+    utc,
+    march("asleep", "01T00:00", "01T05:00"),
+    march("asleep", "01T08:00", "01T13:00"),
+    march("asleep", "01T17:00", "01T23:00"),
+  ])
+
+  expect report.contains("Kind: it scores 300, a tie that the earlier sleep wins.")
+  expect report.contains("""
+    Tue 2027-03-02: 6h asleep
+      Habit: none, with fewer than 3 main sleeps in the last 14 days.
+      Main sleep: 6h asleep, Mon 17:00 to Mon 23:00 (UTC+00:00)
+        Date: it ended late on Mon, which already had a full sleep, so it counts toward the next day.
+    """)
+}
+
+test "a join in the repeated hour says which time round it was" {
+  report = report_of([
+    "zone 2027-10-01T00:00Z Europe/Berlin",
+    "asleep 2027-10-30T23:00+02:00 2027-10-31T02:10+02:00",
+    "asleep 2027-10-31T02:20+02:00 2027-10-31T02:10+01:00",
+    "asleep 2027-10-31T02:20+01:00 2027-10-31T07:00+01:00",
+  ])
+
+  expect report.contains("8h 40m asleep, Sat 23:00 (UTC+02:00) to Sun 07:00 (UTC+01:00)")
+  expect report.contains("Joined: Sun 02:10 to Sun 02:20 (UTC+02:00), 10m")
+  expect report.contains("Joined: Sun 02:10 to Sun 02:20 (UTC+01:00), 10m")
+}
