@@ -1,9 +1,14 @@
 // Writes one diary day: its sleeps, and the reason for each join, date and kind.
+import time { Date }
 import ./dating { Dated }
 import ./diary { Day, Diary, Kind }
 import ./habits { Habit, Score }
-import ./spans { Span, minute }
+import ./sleeps { Sleep }
+import ./spans { Span, hour, minute }
 import ./wording { length }
+
+// A gap that's over the limit by no more than this may look like a night that was cut in two.
+const near_miss = 2 * hour
 
 table title(kind: Kind) -> Str {
   :main  => "Main sleep"
@@ -13,6 +18,7 @@ table title(kind: Kind) -> Str {
 
 pub fn day_lines(diary: Diary, day: Day) -> List<Text> {
   var lines = List<Text>()
+  if day.main is none { lines.push(no_main_sleep(diary, day.date, day.date)) }
   lines.push("Habit: {describe_habit(day.habit)}")
   for position, dated in day.sleeps {
     period = wording.period(dated.sleep.extent(), diary.clock, with_offsets: true)
@@ -23,6 +29,22 @@ pub fn day_lines(diary: Diary, day: Day) -> List<Text> {
   }
 
   lines
+}
+
+// Says where the rest of the time went on dates that have no main sleep. Time asleep is left out,
+// since it's listed on the date of its sleep, and would seem to be counted twice.
+pub fn no_main_sleep(diary: Diary, first: Date, last: Date) -> Text {
+  pieces = diary.clock.time_on(first, last)
+  if pieces.is_empty() {
+    return "No main sleep: the wearer's clock skipped this date."
+  }
+
+  spent = wording.time_not_asleep(diary.timeline.breakdown(pieces))
+  if spent.is_empty() {
+    return "No main sleep: the time was all part of other dates' sleeps."
+  }
+
+  "No main sleep: {spent}."
 }
 
 fn describe_habit(habit: Habit?) -> Text {
@@ -42,6 +64,11 @@ fn reasons(diary: Diary, day: Day, position: Size) -> List<Text> {
     "Joined: {describe_gap(diary, gap, clock_changed)}, within the {length(diary.max_gap)} limit."
   })
 
+  if gap_before(diary, dated.sleep) is some(gap) and gap.seconds() <= diary.max_gap + near_miss {
+    limit = length(diary.max_gap)
+    lines.insert(0, "Not joined: {describe_gap(diary, gap, false)}, over the {limit} limit.")
+  }
+
   repeated = dated.sleep.fragments.sum(fragment => diary.timeline.repeated.seconds_in(fragment))
   if repeated > 0 {
     lines.push("Repeats: {length(repeated)} was uploaded more than once, and counts once.")
@@ -52,8 +79,15 @@ fn reasons(diary: Diary, day: Day, position: Size) -> List<Text> {
   lines
 }
 
+// Returns the time since the previous sleep, whatever date that has.
+fn gap_before(diary: Diary, sleep: Sleep) -> Span? {
+  fragments = diary.timeline.asleep.spans
+  previous = try fragments.get(fragments.partition_point(each => each.end <= sleep.start()) - 1)
+  Span { start: previous.end, end: sleep.start() }
+}
+
 fn describe_gap(diary: Diary, gap: Span, with_offsets: Bool) -> Text {
-  spent = wording.breakdown(diary.timeline.breakdown([gap]))
+  spent = wording.time_not_asleep(diary.timeline.breakdown([gap]))
   "{wording.period(gap, diary.clock, with_offsets)}, {spent}"
 }
 

@@ -79,3 +79,85 @@ test "a join in the repeated hour says which time round it was" {
   expect report.contains("Joined: Sun 02:10 to Sun 02:20 (UTC+02:00), 10m")
   expect report.contains("Joined: Sun 02:10 to Sun 02:20 (UTC+01:00), 10m")
 }
+
+test "a night that was overruled is shown, even if nothing else is" {
+  expect report_of([
+    utc,
+    march("asleep", "01T23:00", "02T07:00"),
+    march("off", "01T22:00", "02T06:00"),
+    march("awake", "02T06:00", "02T08:00"),
+  ]) == """
+    Mon 2027-03-01 to Tue 2027-03-02: 0m asleep
+      No main sleep: 2h awake, 8h off the finger, 38h with no records.
+      Not counted: 7h, Mon 23:00 to Tue 06:00 (UTC+00:00), recorded as both asleep and off the finger.
+      Not counted: 1h, Tue 06:00 to Tue 07:00 (UTC+00:00), recorded as both asleep and awake.
+
+    Total: 0m asleep, in 0 main sleeps, 0 extra sleeps and 0 naps.
+
+    """
+}
+
+test "time that was overruled before midnight is listed with its night" {
+  report = report_of([
+    utc,
+    march("asleep", "01T22:00", "02T07:00"),
+    march("awake", "01T23:00", "01T23:10"),
+  ])
+
+  expect report.starts_with("Tue 2027-03-02: 8h 50m asleep\n")
+  expect report.contains("Not counted: 10m, Mon 23:00 to Mon 23:10")
+}
+
+test "a day with only a nap says why it has no main sleep" {
+  expect report_of([
+    utc,
+    march("off", "02T00:00", "02T08:00"),
+    march("asleep", "02T14:00", "02T15:00"),
+  ])
+    .starts_with("""
+      Tue 2027-03-02: 1h asleep
+        No main sleep: 8h off the finger, 15h with no records.
+        Habit: none, with fewer than 3 main sleeps in the last 14 days.
+        Nap: 1h asleep, Tue 14:00 to Tue 15:00 (UTC+00:00)
+          Date: it ended on this date by the wearer's clock.
+          Kind: it scores 60, and a main sleep needs 180.
+      """)
+}
+
+test "a gap that's a little too long is explained, and a much longer one isn't" {
+  first = march("asleep", "01T22:00", "02T02:00")
+  expect report_of([utc, first, march("asleep", "02T05:00", "02T07:00")])
+    .contains("Not joined: Tue 02:00 to Tue 05:00, 3h with no records, over the 1h limit.")
+  expect not report_of([utc, first, march("asleep", "02T05:01", "02T07:00")]).contains("joined")
+}
+
+test "a date that the clock skipped is explained" {
+  expect report_of([
+    "zone 2011-12-01T00:00Z Pacific/Apia",
+    "asleep 2011-12-28T23:00-10:00 2011-12-29T07:00-10:00",
+    "asleep 2011-12-29T23:00-10:00 2011-12-31T07:00+14:00",
+  ])
+    .contains("""
+      Fri 2011-12-30: 0m asleep
+        No main sleep: the wearer's clock skipped this date.
+
+      Sat 2011-12-31: 8h asleep
+        Habit: none, with fewer than 3 main sleeps in the last 14 days.
+        Main sleep: 8h asleep, Thu 23:00 (UTC-10:00) to Sat 07:00 (UTC+14:00)
+          Date: it ended on this date by the wearer's clock, and stays whole across midnight.
+          Kind: it scores 480, the day's best, and a main sleep needs 180.
+        Clock: went forward 24h, from Fri 00:00 to Sat 00:00 (UTC+14:00).
+      """)
+}
+
+test "the first and last times that are allowed make a short diary" {
+  report = report_of([
+    "zone 0001-01-01T00:00Z -23:59",
+    "off 0001-01-01T00:00Z 0001-01-01T08:00Z",
+    "zone 9998-12-31T00:00Z +23:59",
+    "asleep 9998-12-31T00:00Z 9998-12-31T23:59:59Z",
+  ])
+
+  expect report.starts_with("Sun 0000-12-31 to Thu 9998-12-31: 0m asleep\n")
+  expect report.contains("\nFri 9999-01-01: 23h 59m 59s asleep\n")
+}

@@ -45,9 +45,8 @@ pub fn period(span: Span, clock: WearerClock, with_offsets: Bool) -> Text {
   if with_offsets { "{start} to {end} ({offset(end_offset)})" } else { "{start} to {end}" }
 }
 
-pub fn breakdown(spent: Breakdown) -> Text {
-  parts: [(Int, Str); 4] = [
-    (spent.asleep, "in another date's sleep"),
+pub fn time_not_asleep(spent: Breakdown) -> Text {
+  parts: [(Int, Str); 3] = [
     (spent.awake, "awake"),
     (spent.off, "off the finger"),
     (spent.unrecorded, "with no records"),
