@@ -4,7 +4,7 @@ import ./dating { Dated }
 import ./habits { Habit, Score }
 import ./records { Uploads }
 import ./sleeps
-import ./spans { hour }
+import ./spans { hour, minute }
 import ./timeline { Timeline, was_asleep }
 import ./wearer_clock { WearerClock }
 
@@ -25,9 +25,18 @@ pub fn Diary.of(uploads: Uploads, max_gap: Int) -> Diary {
     }
   }
 
+  // Every sleep in the diary is whole, just as it was joined.
+  claim if succeeds {
+    every day in result.days {
+      every dated in day.sleeps {
+        sleeps.join(result.timeline.asleep, max_gap).has(dated.sleep)
+      }
+    }
+  }
+
   claim if succeeds { are_in_order(result.days) }
   claim if succeeds {
-    every day in result.days { day.has_main_if_full() }
+    every day in result.days { day.has_fit_main() }
   }
 
   clock = WearerClock.of(uploads)
@@ -42,8 +51,12 @@ fn days_of(all: [Dated]) -> List<Day> {
     times_counted(result, instant) == all.sum(dated => dated.sleep.times_counted(instant))
   }
 
+  claim every day in result {
+    every dated in day.sleeps { all.has(dated) and dated.date == day.date }
+  }
+
   claim are_in_order(result)
-  claim every day in result { day.has_main_if_full() }
+  claim every day in result { day.has_fit_main() }
 
   by_date = all.group_by(dated => dated.date)
   groups = by_date.entry_list().sorted_by(group => group.key)
@@ -54,7 +67,7 @@ fn days_of(all: [Dated]) -> List<Day> {
       days[i].date == groups[i].key and days[i].sleeps == groups[i].value
     }
 
-    invariant every day in days { day.has_main_if_full() }
+    invariant every day in days { day.has_fit_main() }
 
     day = Day.of(group.key, group.value, Habit.on(group.key, main_sleeps))
     if day.main is some(main) { main_sleeps.push(day.sleeps[main]) }
@@ -79,7 +92,7 @@ fn days_of(all: [Dated]) -> List<Day> {
 
 fn Day.of(date: Date, all: [Dated], habit: Habit?) -> Day {
   claim result.date == date and result.sleeps == all
-  claim result.has_main_if_full()
+  claim result.has_fit_main()
 
   scores = all.map(dated => Score.of(dated, habit))
   Day { date, sleeps: copy all, habit, main: habits.choose_main(scores, habit) }
@@ -103,10 +116,13 @@ spec fn are_in_order(days: [Day]) -> Bool {
   every i in 1..days.size { days[i - 1].date < days[i].date }
 }
 
-spec fn Day.has_main_if_full(self) -> Bool {
-  if @sleeps.any(dated => dated.sleep.fragments.sum(part => part.end - part.start) >= 4 * hour) {
-    @main is some(main) and main < @sleeps.size
+// A day with a sleep of four hours has a main sleep, and no main sleep is under 90 minutes.
+spec fn Day.has_fit_main(self) -> Bool {
+  if @main is some(main) {
+    main < @sleeps.size and length_of(@sleeps[main]) >= 90 * minute
   } else {
-    true
+    every dated in @sleeps { length_of(dated) < 4 * hour }
   }
 }
+
+spec fn length_of(dated: Dated) -> Int { dated.sleep.fragments.sum(part => part.end - part.start) }
