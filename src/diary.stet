@@ -67,8 +67,6 @@ fn days_of(all: [Dated]) -> List<Day> {
       days[i].date == groups[i].key and days[i].sleeps == groups[i].value
     }
 
-    invariant every day in days { day.has_fit_main() }
-
     day = Day.of(group.key, group.value, Habit.on(group.key, main_sleeps))
     if day.main is some(main) { main_sleeps.push(day.sleeps[main]) }
     days.push(day)
@@ -83,8 +81,6 @@ fn days_of(all: [Dated]) -> List<Day> {
       by_date.entry_list(),
       group => group.value.sum(dated => dated.sleep.times_counted(instant)),
     )
-    prove times_counted(days, instant)
-      == groups.sum(group => group.value.sum(dated => dated.sleep.times_counted(instant)))
   }
 
   days

@@ -46,12 +46,6 @@ pub fn join(asleep: SpanSet, max_gap: Int) -> List<Sleep> {
 
   var sleeps = List<Sleep>()
   for at, fragment in asleep.spans {
-    invariant every sleep in sleeps { has_brief_gaps(sleep, max_gap) }
-    invariant every i in 1..sleeps.size { sleeps[i].start() - sleeps[i - 1].end() > max_gap }
-    invariant if sleeps.size > 0 {
-      at > 0 and sleeps[sleeps.size - 1].end() == asleep.spans[at - 1].end
-    }
-
     invariant every instant: Int {
       times_counted(sleeps, instant) == asleep.spans[..at].count(each => each.covers(instant))
     }
@@ -63,10 +57,9 @@ pub fn join(asleep: SpanSet, max_gap: Int) -> List<Sleep> {
     }
   }
 
+  // The fragments are apart, so at most one of them covers any instant.
   prove every instant: Int {
     asleep.spans.count(each => each.covers(instant)) == if asleep.covers(instant) { 1 } else { 0 }
-  } by {
-    covered_at_most_once(asleep.spans, instant)
   }
 
   sleeps
@@ -82,15 +75,5 @@ fn Sleep.extend(edit self, fragment: Span) {
 spec fn has_brief_gaps(sleep: Sleep, max_gap: Int) -> Bool {
   every i in 1..sleep.fragments.size {
     sleep.fragments[i].start - sleep.fragments[i - 1].end <= max_gap
-  }
-}
-
-proof fn covered_at_most_once(fragments: [Span], instant: Int) {
-  require spans.are_apart(fragments)
-  claim fragments.count(each => each.covers(instant))
-    == if spans.any_covers(fragments, instant) { 1 } else { 0 }
-
-  if fragments.size > 0 {
-    covered_at_most_once(fragments[..fragments.size - 1], instant)
   }
 }

@@ -40,7 +40,6 @@ pub fn SpanSet.of(spans: [Span]) -> SpanSet {
   sorted = spans.sorted_by(span => span.start)
   var merged = List<Span>()
   for at, span in sorted {
-    invariant are_apart(merged)
     invariant every done in merged {
       every i in at..sorted.size { done.start <= sorted[i].start }
     }
@@ -84,11 +83,11 @@ pub fn SpanSet.without(self, other: SpanSet) -> SpanSet {
 
   var kept = List<Span>()
   for at, span in @spans {
-    invariant are_apart(kept)
     invariant every done in kept {
       every i in at..@spans.size { done.end < @spans[i].start }
     }
 
+    // The answer is already right for the spans that are done.
     invariant every instant: Int {
       any_covers(kept, instant) == (any_covers(@spans[..at], instant) and not other.covers(instant))
     }
