@@ -23,3 +23,19 @@ SPEC.md is a short brief, so these were decided here. The owner may want them ot
 5. Midnight never splits my sleep, and nor does a brief waking.
 6. The order of my uploads doesn't change my diary.
 7. The diary explains each join and each date.
+
+## Other rules
+- One bad line refuses the whole input, with its file and line number, and no diary is printed.
+- A record must end after it starts. Times are whole seconds, in the years 1 to 9998.
+- Two different zones for the same instant are refused, even if their offsets agree.
+- Named zones come from the copy of the tz database that's built into the program, so a country's
+  new rules need a new build. Until then, give a fixed offset.
+- If two sleeps tie for a day's best score, the earlier is the main one.
+- Of two middle values, a median is the lower.
+- A sleep during which the clock changed is compared with the usual hours by the clock at waking.
+- The diary runs from the first to the last date that has a sleep, or an awake or off record outside
+  a sleep. A run of dates with no sleep is one entry.
+- A date with no main sleep says how long the wearer was awake, had the ring off or has no records.
+- Overruled time and clock changes are listed on the date of a sleep that they touch, or else on
+  their own date.
+- A gap that's over the joining limit by two hours or less is explained as "Not joined".
