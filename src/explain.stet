@@ -98,7 +98,7 @@ fn date_reason(diary: Diary, dated: Dated) -> Text {
     :moved_from_evening => "it ended late on {wording.weekday(ended)}, which already had a full "
       + "sleep, so it counts toward the next day."
     :ended_on_date if began < ended =>
-      "it ended on this date by the wearer's clock, and stays " + "whole across midnight."
+      "it ended on this date by the wearer's clock, and stays whole across midnight."
     :ended_on_date => "it ended on this date by the wearer's clock."
   }
 }
