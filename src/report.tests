@@ -161,3 +161,59 @@ test "the first and last times that are allowed make a short diary" {
   expect report.starts_with("Sun 0000-12-31 to Thu 9998-12-31: 0m asleep\n")
   expect report.contains("\nFri 9999-01-01: 23h 59m 59s asleep\n")
 }
+
+test "repeated time that doesn't count as sleep isn't reported as a repeat" {
+  night = march("asleep", "01T23:00", "02T07:00")
+  expect report_of([utc, night, night, march("off", "02T03:00", "02T03:40")])
+    .contains("Repeats: 7h 20m was uploaded")
+}
+
+test "remarks stay on their own dates when the clock goes back to an earlier date" {
+  expect report_of([
+    "zone 2027-03-01T00:00Z +13:00",
+    "asleep 2027-03-02T01:00+13:00 2027-03-02T02:00+13:00",
+    "off 2027-03-02T01:00+13:00 2027-03-02T02:00+13:00",
+    "zone 2027-03-02T10:00+13:00 -10:00",
+    "asleep 2027-03-01T14:00-10:00 2027-03-01T15:00-10:00",
+    "awake 2027-03-01T14:50-10:00 2027-03-01T15:00-10:00",
+  ]) == """
+    Mon 2027-03-01: 50m asleep
+      No main sleep: 10m awake, 36h with no records.
+      Habit: none, with fewer than 3 main sleeps in the last 14 days.
+      Nap: 50m asleep, Mon 14:00 to Mon 14:50 (UTC-10:00)
+        Date: it ended on this date by the wearer's clock.
+        Kind: it scores 50, and a main sleep needs 180.
+      Not counted: 10m, Mon 14:50 to Mon 15:00 (UTC-10:00), recorded as both asleep and awake.
+
+    Tue 2027-03-02: 0m asleep
+      No main sleep: 1h off the finger, 33h with no records.
+      Not counted: 1h, Tue 01:00 to Tue 02:00 (UTC+13:00), recorded as both asleep and off the finger.
+      Clock: went back 23h, from Tue 10:00 to Mon 11:00 (UTC-10:00).
+
+    Total: 50m asleep, in 0 main sleeps, 0 extra sleeps and 1 nap.
+
+    """
+}
+
+test "a clock change after the last record still shortens the last date" {
+  expect report_of([
+    "zone 2027-03-01T00:00Z Europe/Berlin",
+    "off 2027-03-28T00:00+01:00 2027-03-28T01:00+01:00",
+  ])
+    .starts_with("""
+      Sun 2027-03-28: 0m asleep
+        No main sleep: 1h off the finger, 22h with no records.
+        Clock: went forward 1h, from Sun 02:00 to Sun 03:00 (UTC+02:00).
+      """)
+}
+
+// The sleep moves to the next date, and then the clock goes back as far as it can.
+test "the last date can end more than three days after the last record" {
+  expect report_of([
+    "zone 2027-02-01T00:00Z +23:59",
+    "asleep 2027-03-01T00:00+23:59 2027-03-01T07:00+23:59",
+    "asleep 2027-03-01T16:00+23:59 2027-03-01T20:00+23:59",
+    "zone 2027-03-01T21:00+23:59 -23:59",
+    "zone 2027-03-02T23:59:59-23:59 UTC",
+  ]).contains("Clock: went forward 23h 59m, from Tue 23:59:59 to Wed 23:58:59 (UTC+00:00).")
+}
