@@ -37,7 +37,7 @@ fn date_range(diary: Diary) -> (Date, Date)? {
     dates.push(diary.clock.date_at(span.end - 1))
     for change in diary.clock.changes_in(span) {
       dates.push(diary.clock.date_at(change.at - 1))
-      dates.push(diary.clock.date_at(change.at))
+      if change.at < span.end { dates.push(diary.clock.date_at(change.at)) }
     }
   }
 

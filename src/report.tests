@@ -217,3 +217,15 @@ test "the last date can end more than three days after the last record" {
     "zone 2027-03-02T23:59:59-23:59 UTC",
   ]).contains("Clock: went forward 23h 59m, from Tue 23:59:59 to Wed 23:58:59 (UTC+00:00).")
 }
+
+test "a flight just as the last record ends doesn't add a date with no records" {
+  expect report_of([utc, march("awake", "01T10:00", "01T22:00"), "zone 2027-03-01T22:00Z +09:00"])
+    == """
+      Mon 2027-03-01: 0m asleep
+        No main sleep: 12h awake, 10h with no records.
+        Clock: went forward 9h, from Mon 22:00 to Tue 07:00 (UTC+09:00).
+
+      Total: 0m asleep, in 0 main sleeps, 0 extra sleeps and 0 naps.
+
+      """
+}
