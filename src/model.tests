@@ -1,210 +1,386 @@
-// Compares the printed diary with a slow model of README.md's rules, over weeks of random sleep,
-// shifts and travel. The model works in half-hour slots, and calls none of the program's code.
+// Compares every byte of the printed diary with a slow model of the rules in README.md and
+// NOTES.md. The model cuts time into pieces in which nothing changes, and calls none of the
+// program's code.
 import random
-import zone
 import ./diary { Diary }
 import ./helpers { uploads_of }
+import ./lives { Life, day, format_offset, format_time, hour, lines_of, minute, random_life }
 import ./report
 
-const slots_a_day = 48
-const slot_count = 24 * slots_a_day
-
-// Slot 0 is the start of 2027-03-01 in UTC.
-const first_slot = 20_878 * slots_a_day
-
-data Upload { state: Text, start: Int, end: Int }
-
-// `offsets` has the clock's offset at each slot, in slots.
-data Life { uploads: List<Upload>, offsets: List<Int> }
-
-fn random_life(edit rng: random.Rng) -> Life {
-  var uploads = List<Upload>(), at = 0
-  is_regular = rng.below(2) == 0
-  while at < slot_count - 2 * slots_a_day {
-    length = 1 + rng.below(18)
-    uploads.push(Upload { state: "asleep", start: at, end: at + length })
-    if rng.below(2) == 0 {
-      start = at + rng.below(slots_a_day)
-      state = ["asleep", "asleep", "awake", "off"][rng.below(4)]
-      uploads.push(Upload { state, start, end: start + 1 + rng.below(10) })
-    }
-
-    at += if is_regular { slots_a_day - 2 + rng.below(5) } else { length + rng.below(40) }
-    if rng.below(60) == 0 { at += rng.below(16) * slots_a_day }
-  }
-
-  var offsets = List<Int>(), offset = 0
-  for _ in 0..slot_count {
-    if rng.below(300) == 0 { offset = rng.below(53) - 24 }
-    offsets.push(offset)
-  }
-
-  Life { uploads, offsets }
+fn offset_at(life: Life, instant: Int) -> Int {
+  stays = life.stays.sorted_by(each => each.at)
+  known = max(instant, stays[0].at)
+  stay = stays.last_where(each => each.at <= known) else panic("there is a first stay")
+  if known < stay.place.changes_at { stay.place.before } else { stay.place.after }
 }
 
-fn format_slot(pattern: Str, slot: Int) -> Text {
-  zone.format(pattern, Moment.from_seconds((first_slot + slot) * 1800))
-}
+fn reading_at(life: Life, instant: Int) -> Int { instant + offset_at(life, instant) }
 
-fn format_offset(offset: Int) -> Text {
-  "{if offset < 0 { "-" } else { "+" }}{format_slot("%R", offset.abs())}"
-}
+// `state` is the one that counts, and `sleep_reports` is how many records call the piece sleep.
+data Piece { start: Int, end: Int, offset: Int, date: Int, state: Text, sleep_reports: Int }
 
-// Each time is written with a random offset, which mustn't matter.
-fn lines_of(life: Life, edit rng: random.Rng) -> List<Text> {
-  var lines = List<Text>()
-  for upload in life.uploads {
-    shift = rng.below(49) - 24
-    times = [upload.start, upload.end].map(slot => {
-      format_slot("%FT%R", slot + shift) + format_offset(shift)
-    })
+fn pieces_of(life: Life) -> List<Piece> {
+  edges = life.uploads.flat_map(upload => [upload.start, upload.end]).sorted()
+  first = edges[0] - 10 * day
+  last = edges[edges.size - 1] + 10 * day
+  changes = life.stays.flat_map(stay => [stay.at, stay.place.changes_at])
+  cuts = edges + changes.filter(at => first < at < last) + [last]
 
-    lines.push("{upload.state} {times.join(" ")}")
-  }
-
-  for slot, offset in life.offsets {
-    if slot == 0 or offset != life.offsets[slot - 1] {
-      lines.push("zone {format_slot("%FT%RZ", slot)} {format_offset(offset)}")
+  var pieces = List<Piece>(), start = first
+  for cut in cuts.sorted() {
+    while start < cut {
+      offset = offset_at(life, start)
+      date = (start + offset) / day
+      end = min(cut, (date + 1) * day - offset)
+      states = life.uploads.filter(one => one.start <= start < one.end).map(one => one.state)
+      state =
+        ["off", "awake", "asleep"].first_where(name => states.any(one => one == name)) else "none"
+      sleep_reports = states.count(one => one == "asleep")
+      pieces.push(Piece { start, end, offset, date, state, sleep_reports })
+      start = end
     }
   }
 
-  lines
+  pieces
 }
 
-// `slots` are the ones asleep. `bedtime` and `waking` are local, by the clock at waking.
-data Slept { slots: List<Int>, offset: Int, bedtime: Int, waking: Int, date: Int }
+fn seconds_of(pieces: [Piece]) -> Int { pieces.sum(piece => piece.end - piece.start) }
 
-fn model_sleeps(life: Life) -> List<Slept> {
-  var runs = List<List<Int>>(), previous = -100
-  for slot in 0..slot_count {
-    here = life.uploads.filter(upload => upload.start <= slot < upload.end)
-    if here.is_empty() or here.any(upload => upload.state != "asleep") { continue }
-    if slot - previous > 3 { runs.push([]) }
-    runs[runs.size - 1].push(slot)
-    previous = slot
+// `pieces` are the ones asleep, and `offset` is the clock's at waking.
+data Slept { pieces: List<Piece>, start: Int, end: Int, offset: Int, date: Int }
+
+fn Slept.is_full(self) -> Bool { seconds_of(@pieces) >= 4 * hour }
+fn Slept.wakes_late(self) -> Bool { (@end + @offset) % day >= 20 * hour }
+
+fn model_sleeps(life: Life, all: [Piece]) -> List<Slept> {
+  var runs = List<List<Piece>>(), previous = 0
+  for piece in all.filter(each => each.state == "asleep") {
+    if piece.start - previous > life.max_gap { runs.push([]) }
+    runs[runs.size - 1].push(piece)
+    previous = piece.end
   }
 
-  by_waking = runs.map(slots => {
-    end = slots[slots.size - 1] + 1
-    offset = life.offsets[end]
-    date = (end + offset).floor_div(slots_a_day)
-    Slept { slots, offset, bedtime: slots[0] + offset, waking: end + offset, date }
+  by_waking = runs.map(pieces => {
+    end = pieces[pieces.size - 1].end
+    offset = offset_at(life, end)
+    Slept { pieces, start: pieces[0].start, end, offset, date: (end + offset) / day }
   })
 
   var dated = List<Slept>()
   for slept in by_waking {
-    is_second = dated.any(other => other.slots.size >= 8 and other.date == slept.date)
+    is_second = dated.any(other => other.is_full() and other.date == slept.date)
     is_blocked = by_waking.any(other => {
-      other.slots.size >= 8 and other.date == slept.date + 1 and not wakes_late(other)
+      other.is_full() and other.date == slept.date + 1 and not other.wakes_late()
     })
 
-    moves = slept.slots.size >= 8 and wakes_late(slept) and is_second and not is_blocked
+    moves = slept.is_full() and slept.wakes_late() and is_second and not is_blocked
     dated.push(Slept { ..slept, date: slept.date + if moves { 1 } else { 0 } })
   }
 
   dated
 }
 
-fn wakes_late(slept: Slept) -> Bool { slept.waking.floor_mod(slots_a_day) >= 40 }
+// The hours are in seconds from the start of a date, and may be negative.
+data Usual { bedtime: Int, waking: Int, asleep: Int, count: Int }
 
 fn middle(values: [Int]) -> Int { values.sorted()[(values.size - 1) / 2] }
 
-fn model_main(today: [Slept], recent: [Slept]) -> Int? {
-  var usual = Set<Int>(), needed = 180
-  if recent.size >= 3 {
-    bedtime = middle(recent.map(main => main.bedtime - main.date * slots_a_day))
-    waking = middle(recent.map(main => main.waking - main.date * slots_a_day))
-    for slot in bedtime..waking { usual.add(slot.floor_mod(slots_a_day)) }
-    needed = min(max(middle(recent.map(main => main.slots.size)) * 15, 180), 240)
-  }
+fn usual_on(date: Int, mains: [Slept]) -> Usual? {
+  recent = mains.filter(main => main.date >= date - 14).reversed()
+  latest = recent.first_items(7)
+  if latest.size < 3 { return none }
 
-  var best: Int? = none
-  for position, slept in today {
-    in_usual = slept.slots.count(slot => usual.has((slot + slept.offset).floor_mod(slots_a_day)))
-    score = 30 * (slept.slots.size + in_usual)
-    if score >= needed {
-      best = position
-      needed = score + 1
+  bedtime = middle(latest.map(main => main.start + main.offset - main.date * day))
+  waking = middle(latest.map(main => main.end + main.offset - main.date * day))
+  asleep = middle(latest.map(main => seconds_of(main.pieces)))
+  Usual { bedtime, waking: min(waking, bedtime + day), asleep, count: latest.size }
+}
+
+fn seconds_in_usual(slept: Slept, habit: Usual?) -> Int {
+  usual = habit else return 0
+  var total = 0
+  for piece in slept.pieces {
+    for date in piece.date - 10..piece.date + 10 {
+      midnight = date * day - slept.offset
+      overlap = min(piece.end, midnight + usual.waking) - max(piece.start, midnight + usual.bedtime)
+      total += max(overlap, 0)
     }
   }
 
-  best
+  total
 }
 
-fn format_length(slots: Int) -> Text {
-  if slots < 2 {
-    "{slots * 30}m"
-  } else if slots % 2 == 1 {
-    "{slots / 2}h 30m"
+fn format_length(seconds: Int) -> Text {
+  parts = [(seconds / hour, "h"), (seconds / minute % 60, "m"), (seconds % 60, "s")]
+  words = parts.filter(part => part.0 > 0).map(((count, unit)) => "{count}{unit}")
+  if seconds == 0 { "0m" } else { words.join(" ") }
+}
+
+fn format_hour(reading: Int) -> Text {
+  format_time(if reading % 60 == 0 { "%R" } else { "%T" }, reading)
+}
+
+fn format_reading(reading: Int) -> Text { "{format_time("%a", reading)} {format_hour(reading)}" }
+
+fn format_date(date: Int) -> Text { format_time("%a %F", date * day) }
+
+fn format_period(life: Life, start: Int, end: Int, with_offset: Bool) -> Text {
+  from = format_reading(reading_at(life, start))
+  to = format_reading(reading_at(life, end))
+  before = " (UTC{format_offset(offset_at(life, start))})"
+  after = " (UTC{format_offset(offset_at(life, end))})"
+  if before != after { return "{from}{before} to {to}{after}" }
+  "{from} to {to}{if with_offset { after } else { "" }}"
+}
+
+fn format_not_asleep(pieces: [Piece]) -> Text {
+  var parts = List<Text>()
+  for (state, label) in [
+    ("awake", "awake"),
+    ("off", "off the finger"),
+    ("none", "with no records"),
+  ] {
+    seconds = seconds_of(pieces.filter(piece => piece.state == state))
+    if seconds > 0 { parts.push("{format_length(seconds)} {label}") }
+  }
+
+  parts.join(", ")
+}
+
+data Model { life: Life, pieces: List<Piece>, sleeps: List<Slept> }
+
+fn Model.gap(self, start: Int, end: Int, with_offset: Bool) -> Text {
+  inside = @pieces.filter(piece => start <= piece.start < end)
+  "{format_period(@life, start, end, with_offset)}, {format_not_asleep(inside)}"
+}
+
+fn Model.no_main_sleep(self, first: Int, last: Int) -> Text {
+  pieces = @pieces.filter(piece => first <= piece.date <= last)
+  reason = if pieces.is_empty() {
+    "the wearer's clock skipped this date"
+  } else if pieces.all(piece => piece.state == "asleep") {
+    "the time was all part of other dates' sleeps"
   } else {
-    "{slots / 2}h"
+    format_not_asleep(pieces)
   }
+
+  "  No main sleep: {reason}.\n"
 }
 
-// Returns how each line about a day, a sleep, a join or a date should begin.
-fn model_lines(life: Life) -> List<Text> {
-  all = model_sleeps(life)
-  var lines = List<Text>(), mains = List<Slept>()
-  for date in -1..27 {
-    today = all.filter(slept => slept.date == date)
-    if today.is_empty() { continue }
-    total = format_length(today.sum(slept => slept.slots.size))
-    lines.push("{format_slot("%a %F", date * slots_a_day)}: {total} asleep")
+// Returns the lines about a sleep's joins, repeats and date.
+fn Model.reasons(self, slept: Slept) -> Text {
+  var out = ""
+  limit = format_length(@life.max_gap)
+  if @sleeps.last_where(other => other.end < slept.start) is some(previous)
+      and slept.start - previous.end <= @life.max_gap + 2 * hour {
+    out.add("    Not joined: {@gap(previous.end, slept.start, false)}, over the {limit} limit.\n")
+  }
 
-    main = model_main(today, mains.filter(slept => slept.date >= date - 14).last_items(7))
-    for position, slept in today {
-      if position == main { mains.push(slept) }
-      kind = if position == main {
-        "Main sleep"
-      } else if slept.slots.size >= 8 {
-        "Extra sleep"
-      } else {
-        "Nap"
-      }
+  has_change = @pieces.any(piece => {
+    slept.start <= piece.start <= slept.end and piece.offset != slept.offset
+  })
 
-      start = format_slot("%a %R", slept.slots[0] + life.offsets[slept.slots[0]])
-      lines.push("  {kind}: {format_length(slept.slots.size)} asleep, {start}")
-
-      for i in 1..slept.slots.size {
-        gap = slept.slots[i - 1] + 1
-        if gap < slept.slots[i] {
-          lines.push("    Joined: {format_slot("%a %R", gap + life.offsets[gap])}")
-        }
-      }
-
-      has_moved = slept.date != slept.waking.floor_div(slots_a_day)
-      lines.push("    Date: it ended {if has_moved { "late" } else { "on this date" }}")
+  for i in 1..slept.pieces.size {
+    (start, end) = (slept.pieces[i - 1].end, slept.pieces[i].start)
+    if start < end {
+      out.add("    Joined: {@gap(start, end, has_change)}, within the {limit} limit.\n")
     }
   }
 
-  lines.push("Total: {format_length(all.sum(slept => slept.slots.size))} asleep")
-  lines
+  repeated = seconds_of(slept.pieces.filter(piece => piece.sleep_reports > 1))
+  if repeated > 0 {
+    out.add(
+      "    Repeats: {format_length(repeated)} was uploaded more than once, and counts once.\n"
+    )
+  }
+
+  waking = slept.end + slept.offset
+  reason = if slept.date != waking / day {
+    "late on {format_time("%a", waking)}, which already had a full sleep, so it counts toward the "
+      + "next day"
+  } else if slept.pieces[0].date < slept.date {
+    "on this date by the wearer's clock, and stays whole across midnight"
+  } else {
+    "on this date by the wearer's clock"
+  }
+
+  out + "    Date: it ended {reason}.\n"
 }
 
-fn printed(lines: [Text]) -> Text {
-  report.text(Diary.of(uploads_of(lines.map(line => line[..])), 3600))
+// Returns a date's lines about its sleeps, and adds its main sleep to `mains`.
+fn Model.day_lines(self, date: Int, edit mains: List<Slept>) -> Text {
+  today = @sleeps.filter(slept => slept.date == date)
+  habit = usual_on(date, mains)
+  needed = min(max(((habit?.asleep else 0) / 2 + 59) / minute, 180), 240)
+  scores = today.map(slept => seconds_of(slept.pieces) + seconds_in_usual(slept, habit))
+  best = scores.max() else panic("the date has a sleep")
+  main = if best >= needed * minute { scores.find(best) } else { none }
+
+  var out =
+    "{format_date(date)}: {format_length(today.sum(one => seconds_of(one.pieces)))} asleep\n"
+  if main is some(position) {
+    mains.push(today[position])
+  } else {
+    out.add(@no_main_sleep(date, date))
+  }
+
+  out.add(
+    if habit is some(usual) {
+      "  Habit: usually {format_hour(usual.bedtime)} to {format_hour(usual.waking)} with "
+        + "{format_length(usual.asleep)} asleep, from {usual.count} recent main sleeps.\n"
+    } else {
+      "  Habit: none, with fewer than 3 main sleeps in the last 14 days.\n"
+    }
+  )
+
+  for position, slept in today {
+    (kind, verdict) = if main is none {
+      ("Nap", "and a main sleep needs {needed}")
+    } else if main == position {
+      ("Main sleep", "the day's best, and a main sleep needs {needed}")
+    } else {
+      (
+        if slept.is_full() { "Extra sleep" } else { "Nap" },
+        if scores[position] == best {
+          "a tie that the earlier sleep wins"
+        } else {
+          "and the day's main sleep scores {best / minute}"
+        },
+      )
+    }
+
+    period = format_period(@life, slept.start, slept.end, true)
+    in_usual = format_length(seconds_in_usual(slept, habit))
+    bonus = if habit is none { "" } else { " ({in_usual} in the usual hours)" }
+    out.add("  {kind}: {format_length(seconds_of(slept.pieces))} asleep, {period}\n")
+    out.add(@reasons(slept))
+    out.add("    Kind: it scores {scores[position] / minute}{bonus}, {verdict}.\n")
+  }
+
+  out
 }
 
-test "the printed diary agrees with the model" (seed: u64) {
+fn Model.date_touching(self, start: Int, end: Int) -> Int? {
+  @sleeps.first_where(slept => slept.start <= end and start <= slept.end)?.date
+}
+
+// Returns each line about overruled time or a clock change with its date, in order of time.
+fn Model.remarks(self) -> List<(Int, Text)> {
+  var remarks = List<(Int, Text)>(), listed_until = 0
+  for i in 1..@pieces.size {
+    (before, piece) = (@pieces[i - 1], @pieces[i])
+    if piece.sleep_reports > 0 and piece.state != "asleep" and piece.start >= listed_until {
+      more = @pieces[i..].find_where(next => next.sleep_reports == 0 or next.state != piece.state)
+      last = @pieces[i + (more else panic("the last piece has no records")) - 1]
+      listed_until = last.end
+      remarks.push(
+        (
+          @date_touching(piece.start, last.end) else last.date,
+          "  Not counted: {format_length(last.end - piece.start)}, "
+            + "{format_period(@life, piece.start, last.end, true)}, recorded as both asleep and "
+            + if piece.state == "off" { "off the finger.\n" } else { "awake.\n" },
+        )
+      )
+    }
+
+    jump = piece.offset - before.offset
+    if jump != 0 {
+      remarks.push(
+        (
+          @date_touching(piece.start, piece.start) else before.date,
+          "  Clock: went {if jump > 0 { "forward" } else { "back" }} {format_length(jump.abs())}, "
+            + "from {format_reading(piece.start + before.offset)} "
+            + "to {format_reading(piece.start + piece.offset)} (UTC{format_offset(piece.offset)}).\n",
+        )
+      )
+    }
+  }
+
+  remarks
+}
+
+fn plural(count: Int, noun: Str) -> Text { "{count} {noun}{if count == 1 { "" } else { "s" }}" }
+
+fn model_diary(life: Life) -> Text {
+  pieces = pieces_of(life)
+  sleeps = model_sleeps(life, pieces)
+  model = Model { life, pieces, sleeps }
+  remarks = model.remarks()
+  outside = pieces.filter(piece => {
+    piece.state != "none" and not sleeps.any(slept => slept.start <= piece.start < slept.end)
+  })
+
+  dates = (sleeps.map(slept => slept.date) + outside.map(piece => piece.date)).sorted()
+  var out = "", mains = List<Slept>(), first = dates[0]
+  while first <= dates[dates.size - 1] {
+    var last = first
+    if sleeps.any(slept => slept.date == first) {
+      out.add(model.day_lines(first, edit mains))
+    } else {
+      while last < dates[dates.size - 1] and sleeps.all(slept => slept.date != last + 1) {
+        last += 1
+      }
+
+      until = if last == first { "" } else { " to {format_date(last)}" }
+      out.add("{format_date(first)}{until}: 0m asleep\n{model.no_main_sleep(first, last)}")
+    }
+
+    for date in first..=last {
+      for remark in remarks.filter(each => each.0 == date) { out.add(remark.1) }
+    }
+
+    out.add("\n")
+    first = last + 1
+  }
+
+  asleep = format_length(seconds_of(pieces.filter(piece => piece.state == "asleep")))
+  others = sleeps.filter(slept => mains.all(main => main.start != slept.start))
+  extras = plural(others.count(slept => slept.is_full()), "extra sleep")
+  naps = plural(others.count(slept => not slept.is_full()), "nap")
+  out + "Total: {asleep} asleep, in {plural(mains.size, "main sleep")}, {extras} and {naps}.\n"
+}
+
+fn printed(lines: [Text], max_gap: Int) -> Text {
+  report.text(Diary.of(uploads_of(lines.map(line => line[..])), max_gap))
+}
+
+// Returns the diary, once it's been found to agree.
+fn compare_with_model(seed: u64) -> Text {
   var rng = random.new(seed)
   life = random_life(edit rng)
-  expected = model_lines(life)
+  actual = printed(lines_of(life, edit rng), life.max_gap)
+  expect actual == model_diary(life)
+  actual
+}
 
-  text = printed(lines_of(life, edit rng))
-  actual = text.lines()
-    .filter(line => {
-      line.contains(" asleep, ")
-        or line.contains("Joined: ")
-        or line.contains("Date: ")
-        or (line.ends_with(" asleep") and not line.ends_with(": 0m asleep"))
-    })
-    .filter(line => not line.contains("Habit: "))
+test "the printed diary agrees with the model" (seed: u64) { _ = compare_with_model(seed) }
 
-  for i in 0..min(actual.size, expected.size) {
-    expect actual[i].first_bytes(expected[i].size) == expected[i]
-  }
+// A quick run may draw only a few seeds, so these are always tried.
+test "the model agrees on a set of lives that has every kind of line" {
+  set_time_limit(120s)
 
-  expect actual.size == expected.size
+  var all = ""
+  for seed in 0..1000 { all.add(compare_with_model(u64(seed))) }
+  phrases = [
+    "Extra sleep: ",
+    "Nap: ",
+    "Joined: ",
+    "Not joined: ",
+    "Repeats: ",
+    "Habit: usually",
+    "it ended late",
+    "across midnight",
+    "a tie that",
+    "skipped this date",
+    "other dates' sleeps",
+    "asleep and awake",
+    "asleep and off",
+    "went back 30m",
+    "went forward 1h,",
+    ": 0m asleep",
+  ]
+
+  expect phrases.filter(phrase => not all.contains(phrase)) == []
 }
 
 test "the order of the lines, and the offsets they're written with, change nothing" (seed: u64) {
@@ -212,15 +388,15 @@ test "the order of the lines, and the offsets they're written with, change nothi
   life = random_life(edit rng)
   var shuffled = lines_of(life, edit rng)
   rng.shuffle(edit shuffled)
-  expect printed(shuffled) == printed(lines_of(life, edit rng))
+  expect printed(shuffled, life.max_gap) == printed(lines_of(life, edit rng), life.max_gap)
 }
 
 test "uploading everything again changes only the lines about repeats" (seed: u64) {
   var rng = random.new(seed)
   life = random_life(edit rng)
   lines = lines_of(life, edit rng)
-  once = printed(lines)
-  twice = printed(lines + lines_of(life, edit rng))
+  once = printed(lines, life.max_gap)
+  twice = printed(lines + lines_of(life, edit rng), life.max_gap)
   expect twice.lines().filter(line => not line.contains("Repeats: "))
     == once.lines().filter(line => not line.contains("Repeats: "))
 }
