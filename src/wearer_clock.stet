@@ -3,6 +3,7 @@
 // Only zone settings decide this. The offsets that records are written with don't, because a phone
 // that has traveled may upload an old night again with its new offset.
 import time { Date }
+import zone
 import ./records { Uploads, ZoneSetting }
 import ./spans { Instant, Span, day }
 
@@ -10,10 +11,66 @@ import ./spans { Instant, Span, day }
 pub data Change { at: Instant, before: Int, after: Int }
 
 pub type WearerClock { first_offset: Int, pub readonly changes: List<Change> }
+  claim every j in 0..@changes.size {
+    every i in 0..j { @changes[i].at < @changes[j].at }
+  }
+
+// The offset that the clock has at an instant.
+pub spec fn WearerClock.offset(self, instant: Int) -> Int {
+  latest_offset(@first_offset, @changes, instant)
+}
+
+spec fn latest_offset(first: Int, changes: [Change], instant: Int) -> Int {
+  last = changes.last() else return first
+  if last.at <= instant {
+    last.after
+  } else {
+    latest_offset(first, changes[..changes.size - 1], instant)
+  }
+}
 
 pub type ZoneProblem = missing(at: Instant) | conflicting(at: Instant, first: Text, second: Text)
 
+// Every record has a zone setting at or before its start.
+pub spec fn has_zone_in_time(uploads: Uploads) -> Bool {
+  every record in uploads.records {
+    any setting in uploads.settings { setting.at <= record.span.start }
+  }
+}
+
+pub spec fn has_conflict(settings: [ZoneSetting]) -> Bool {
+  any one in settings {
+    any other in settings { one.at == other.at and one.name != other.name }
+  }
+}
+
+// It's the latest of the settings at or before this instant.
+spec fn is_in_force(setting: ZoneSetting, settings: [ZoneSetting], instant: Int) -> Bool {
+  setting.at <= instant and every other in settings { other.at <= setting.at or instant < other.at }
+}
+
+spec fn zone_has(name: Str, instant: Instant, offset: Int) -> Bool {
+  opaque
+  records.find_zone(name) is some(rules)
+    and rules.offset_at(Moment.from_seconds(instant)).seconds == offset
+}
+
+// Until four days after the last record, the clock has the offset of the zone that's in force.
+pub spec fn WearerClock.follows(self, uploads: Uploads) -> Bool {
+  every instant: Instant {
+    every setting in uploads.settings {
+      if is_in_force(setting, uploads.settings, instant)
+          and any record in uploads.records { instant < record.span.end + 4 * day } {
+        zone_has(setting.name, instant, @offset(instant))
+      }
+    }
+  }
+}
+
 pub fn WearerClock.of(uploads: Uploads) -> WearerClock {
+  claim succeeds == (has_zone_in_time(uploads) and not has_conflict(uploads.settings))
+  claim if succeeds { result.follows(uploads) }
+
   settings = distinct_settings(uploads.settings)
   first = uploads.records.min_by(record => record.span.start)
     else return WearerClock { first_offset: 0, changes: [] }
@@ -24,49 +81,127 @@ pub fn WearerClock.of(uploads: Uploads) -> WearerClock {
 
   // The diary reads the clock until the end of its last date, which may be after the last record.
   last = uploads.records.max_by(record => record.span.end) else panic("there is a record")
-  horizon = last.span.end + 4 * day
-
-  var clock: WearerClock? = none
-  for index, setting in settings {
-    until = min(settings.get(index + 1)?.at else horizon, horizon)
-    for (at, offset) in offsets_under(setting, until) {
-      if edit clock is some(running) {
-        running.set(at, offset)
-      } else {
-        clock = WearerClock { first_offset: offset, changes: [] }
+  prove every instant: Instant {
+    every setting in uploads.settings {
+      if is_in_force(setting, uploads.settings, instant) {
+        settings.has(setting) and is_in_force(setting, settings, instant)
       }
     }
   }
 
-  clock else panic("the first setting is before the horizon")
+  WearerClock.following(settings, last.span.end + 4 * day)
+}
+
+spec fn are_in_order(settings: [ZoneSetting]) -> Bool {
+  every j in 0..settings.size {
+    every i in 0..j { settings[i].at < settings[j].at }
+  }
 }
 
 // Returns the settings in order, without repeats.
 fn distinct_settings(settings: [ZoneSetting]) -> List<ZoneSetting> {
-  var sorted = settings.sorted_by(setting => (setting.at, setting.name[..]))
-  sorted.dedup()
-  for i in 1..sorted.size {
-    if sorted[i - 1].at == sorted[i].at {
-      fail ZoneProblem.conflicting(sorted[i].at, sorted[i - 1].name, sorted[i].name)
+  claim fails == has_conflict(settings)
+  claim if succeeds { are_in_order(result) }
+  claim if succeeds {
+    every setting: ZoneSetting { result.has(setting) == settings.has(setting) }
+  }
+
+  var distinct = List<ZoneSetting>()
+  sorted = settings.sorted_by(setting => (setting.at, setting.name[..]))
+  for at, setting in sorted {
+    invariant are_in_order(distinct)
+    invariant every kept in distinct { sorted[..at].has(kept) }
+    invariant every i in 0..at { distinct.has(sorted[i]) }
+
+    if distinct.last() is some(last) and last.at == setting.at {
+      if last.name != setting.name {
+        fail ZoneProblem.conflicting(last.at, last.name, setting.name)
+      }
+    } else {
+      distinct.push(setting)
     }
   }
 
-  sorted
+  distinct
 }
 
-// Returns each offset that the setting's zone has before `until`, with the instant that it begins.
-fn offsets_under(setting: ZoneSetting, until: Instant) -> List<(Instant, Int)> {
-  rules = records.find_zone(setting.name) else panic("zones are checked as they're read")
-  var offsets = List<(Instant, Int)>(), moment = Moment.from_seconds(setting.at)
-  while moment.seconds() < until {
-    offsets.push((moment.seconds(), rules.offset_at(moment).seconds))
-    moment = rules.next_change(moment) else break
+fn WearerClock.following(settings: [ZoneSetting], horizon: Instant) -> WearerClock {
+  proved require settings.size > 0 and are_in_order(settings)
+  claim every instant: Instant {
+    every setting in settings {
+      if is_in_force(setting, settings, instant) and instant < horizon {
+        zone_has(setting.name, instant, result.offset(instant))
+      }
+    }
   }
 
-  offsets
+  first_offset = zone_of(settings[0]).offset_at(Moment.from_seconds(settings[0].at)).seconds
+  var clock = WearerClock { first_offset, changes: [] }
+  for index, setting in settings {
+    invariant every change in clock.changes {
+      every i in index..settings.size { change.at < settings[i].at }
+    }
+
+    invariant every instant: Instant {
+      every i in 0..index {
+        if is_in_force(settings[i], settings, instant) and instant < horizon {
+          zone_has(settings[i].name, instant, clock.offset(instant))
+        }
+      }
+    }
+
+    clock.follow(setting, min(settings.get(index + 1)?.at else horizon, horizon))
+  }
+
+  clock
+}
+
+fn zone_of(setting: ZoneSetting) -> zone.Zone {
+  records.find_zone(setting.name) else panic("zones are checked as they're read")
+}
+
+// Adds each change that the setting and its zone's rules make before `until`.
+fn WearerClock.follow(edit self, setting: ZoneSetting, until: Instant) {
+  proved require every change in @changes { change.at < setting.at }
+  claim every change in @changes { change.at < max(setting.at, until) }
+  claim every instant: Instant {
+    if instant < setting.at { @offset(instant) == (old self).offset(instant) }
+  }
+
+  claim every instant: Instant {
+    if setting.at <= instant < until { zone_has(setting.name, instant, @offset(instant)) }
+  }
+
+  rules = zone_of(setting)
+  var at: Int = setting.at
+  while at < until {
+    invariant setting.at <= at
+    invariant every change in @changes { change.at < at and change.at < max(setting.at, until) }
+    invariant every instant: Instant {
+      if instant < setting.at { @offset(instant) == (old self).offset(instant) }
+    }
+
+    invariant every instant: Instant {
+      if setting.at <= instant < at { zone_has(setting.name, instant, @offset(instant)) }
+    }
+
+    moment = Moment.from_seconds(at)
+    @set(at, rules.offset_at(moment).seconds)
+    next = rules.next_change(moment) else break
+    at = next.micros().ceil_div(1_000_000)
+  }
 }
 
 fn WearerClock.set(edit self, at: Instant, offset: Int) {
+  proved require every change in @changes { change.at < at }
+  claim every change in @changes {
+    change.at <= at and (change.at == at or (old @changes).has(change))
+  }
+
+  claim every instant: Int {
+    @offset(instant) == if instant < at { (old self).offset(instant) } else { offset }
+  }
+
   before = @offset_after(@changes.size)
   if offset != before { @changes.push(Change { at, before, after: offset }) }
 }
@@ -80,15 +215,34 @@ fn WearerClock.changes_until(self, instant: Int) -> Size {
 }
 
 pub fn WearerClock.offset_at(self, instant: Instant) -> Int {
-  @offset_after(@changes_until(instant))
+  claim result == @offset(instant)
+
+  count = @changes_until(instant)
+  proof later_changes_are_ignored(@first_offset, @changes, count, instant)
+  @offset_after(count)
+}
+
+proof fn later_changes_are_ignored(first: Int, changes: [Change], count: Int, instant: Int) {
+  require 0 <= count <= changes.size
+  require every i in count..changes.size { instant < changes[i].at }
+  claim latest_offset(first, changes, instant) == latest_offset(first, changes[..count], instant)
 }
 
 // Returns what the clock showed, as seconds since it would have shown the start of 1970.
 pub fn WearerClock.reading_at(self, instant: Instant) -> Int { instant + @offset_at(instant) }
 
-pub fn WearerClock.date_at(self, instant: Instant) -> Date { date_of(@reading_at(instant)) }
+pub fn WearerClock.date_at(self, instant: Instant) -> Date {
+  claim time.epoch_day(result) == (instant + @offset(instant)).floor_div(day)
 
-pub fn date_of(reading: Int) -> Date { Date.from_day_number(reading.floor_div(day)) }
+  date_of(@reading_at(instant))
+}
+
+pub fn date_of(reading: Int) -> Date {
+  claim time.epoch_day(result) == reading.floor_div(day)
+
+  proof time.date_round_trip_from_day(reading.floor_div(day))
+  Date.from_day_number(reading.floor_div(day))
+}
 
 // Returns the changes that come after the span's start, up to and including its end.
 pub fn WearerClock.changes_in(self, span: Span) -> [Change] {
