@@ -1,5 +1,5 @@
 // Gives each sleep, as a whole, one diary date.
-import time { Date }
+import time { Date, epoch_day }
 import ./sleeps { Sleep }
 import ./spans { day, hour }
 import ./wearer_clock { WearerClock }
@@ -15,7 +15,61 @@ pub type Reason = ended_on_date | moved_from_evening
 // `offset` is the clock's offset from UTC when the sleep ended.
 pub data Dated { sleep: Sleep, date: Date, reason: Reason, offset: Int }
 
-pub fn is_full(sleep: Sleep) -> Bool { sleep.seconds_asleep() >= full_sleep }
+pub fn is_full(sleep: Sleep) -> Bool {
+  claim result == lasts_four_hours(sleep)
+
+  sleep.seconds_asleep() >= full_sleep
+}
+
+// These state the rule in README.md's numbers, apart from the code's constants and helpers. Dates
+// are days since 1970.
+spec fn waking(sleep: Sleep, clock: WearerClock) -> Int { sleep.end() + clock.offset(sleep.end()) }
+
+pub spec fn waking_date(sleep: Sleep, clock: WearerClock) -> Int {
+  waking(sleep, clock).floor_div(24 * 3600)
+}
+
+pub spec fn wakes_late(sleep: Sleep, clock: WearerClock) -> Bool {
+  waking(sleep, clock).floor_mod(24 * 3600) >= 20 * 3600
+}
+
+pub spec fn lasts_four_hours(sleep: Sleep) -> Bool {
+  sleep.fragments.sum(part => part.end - part.start) >= 4 * 3600
+}
+
+pub spec fn has_full_sleep(assigned: [Dated], date: Int) -> Bool {
+  any dated in assigned {
+    lasts_four_hours(dated.sleep) and epoch_day(dated.date) == date
+  }
+}
+
+spec fn has_early_waking(all: [Sleep], clock: WearerClock, date: Int) -> Bool {
+  any sleep in all {
+    lasts_four_hours(sleep) and not wakes_late(sleep, clock) and waking_date(sleep, clock) == date
+  }
+}
+
+spec fn follows_rule(dated: Dated, earlier: [Dated], all: [Sleep], clock: WearerClock) -> Bool {
+  own = waking_date(dated.sleep, clock)
+  if lasts_four_hours(dated.sleep)
+      and wakes_late(dated.sleep, clock)
+      and has_full_sleep(earlier, own)
+      and not has_early_waking(all, clock, own + 1) {
+    epoch_day(dated.date) == own + 1 and dated.reason == :moved_from_evening
+  } else {
+    epoch_day(dated.date) == own and dated.reason == :ended_on_date
+  }
+}
+
+// A sleep is on the date of its waking. Only a full one that ended late can be on the next.
+pub spec fn is_near_waking(dated: Dated, clock: WearerClock) -> Bool {
+  days_later = epoch_day(dated.date) - waking_date(dated.sleep, clock)
+  match dated.reason {
+    :ended_on_date => days_later == 0
+    :moved_from_evening =>
+      days_later == 1 and lasts_four_hours(dated.sleep) and wakes_late(dated.sleep, clock)
+  }
+}
 
 // A sleep belongs to the date on which it ended. That alone would fail someone who wakes near
 // midnight, with two sleeps on some dates and none on others. So a date's second full sleep moves
@@ -23,17 +77,39 @@ pub fn is_full(sleep: Sleep) -> Bool { sleep.seconds_asleep() >= full_sleep }
 pub fn assign_dates(all: [Sleep], clock: WearerClock) -> List<Dated> {
   // Every sleep is dated once, and none is cut.
   claim result.map(dated => dated.sleep) == all
+  claim every i in 0..result.size { follows_rule(result[i], result[..i], all, clock) }
+  claim every dated in result { dated.offset == clock.offset(dated.sleep.end()) }
+
+  // No sleep is filed far from its waking, and no move leaves a date without a full sleep.
+  claim every dated in result { is_near_waking(dated, clock) }
+  claim every sleep in all {
+    if lasts_four_hours(sleep) { has_full_sleep(result, waking_date(sleep, clock)) }
+  }
 
   // A full sleep that ends in the evening doesn't take up a date's room, since it can move on too.
   var without_room = Set<Date>()
-  for sleep in all {
+  for at, sleep in all {
+    invariant every date: Date {
+      without_room.has(date) == has_early_waking(all[..at], clock, epoch_day(date))
+    }
+
     if is_full(sleep) and not ends_in_evening(sleep, clock) {
       without_room.add(clock.date_at(sleep.end()))
     }
   }
 
   var assigned = List<Dated>(), with_full_sleep = Set<Date>()
-  for sleep in all {
+  for at, sleep in all {
+    invariant assigned.size == at
+    invariant every date: Date {
+      with_full_sleep.has(date) == has_full_sleep(assigned, epoch_day(date))
+    }
+
+    invariant every i in 0..at { follows_rule(assigned[i], assigned[..i], all, clock) }
+    invariant every i in 0..at {
+      if lasts_four_hours(all[i]) { has_full_sleep(assigned, waking_date(all[i], clock)) }
+    }
+
     own = clock.date_at(sleep.end())
     next = own.plus_days(1) else panic("records end before the year 9999")
     moves = is_full(sleep)
@@ -51,5 +127,7 @@ pub fn assign_dates(all: [Sleep], clock: WearerClock) -> List<Dated> {
 }
 
 fn ends_in_evening(sleep: Sleep, clock: WearerClock) -> Bool {
+  claim result == wakes_late(sleep, clock)
+
   clock.reading_at(sleep.end()).floor_mod(day) >= evening
 }

@@ -1,12 +1,12 @@
 // Puts the steps together, from uploads to diary days.
-import time { Date }
+import time { Date, epoch_day }
 import ./dating { Dated }
 import ./habits { Habit, Score }
 import ./records { Uploads }
 import ./sleeps
 import ./spans { hour, minute }
 import ./timeline { Timeline, was_asleep }
-import ./wearer_clock { WearerClock }
+import ./wearer_clock { WearerClock, has_conflict, has_zone_in_time }
 
 // An extra sleep is a full one on a date that has another main sleep.
 pub type Kind = main | extra | nap
@@ -17,6 +17,10 @@ pub data Day { date: Date, sleeps: List<Dated>, habit: Habit?, main: Size? }
 pub data Diary { days: List<Day>, timeline: Timeline, clock: WearerClock, max_gap: Int }
 
 pub fn Diary.of(uploads: Uploads, max_gap: Int) -> Diary {
+  // Nothing but a missing or conflicting zone setting is refused.
+  claim succeeds == (has_zone_in_time(uploads) and not has_conflict(uploads.settings))
+  claim if succeeds { result.clock.follows(uploads) }
+
   // Each second of sleep is counted exactly once, and no other time is counted at all.
   claim if succeeds {
     every instant: Int {
@@ -30,6 +34,26 @@ pub fn Diary.of(uploads: Uploads, max_gap: Int) -> Diary {
     every day in result.days {
       every dated in day.sleeps {
         sleeps.join(result.timeline.asleep, max_gap).has(dated.sleep)
+      }
+    }
+  }
+
+  // Each sleep is filed under the date that the rule gave it, which is never far from its waking.
+  claim if succeeds {
+    every day in result.days {
+      every dated in day.sleeps {
+        dating.assign_dates(sleeps.join(result.timeline.asleep, max_gap), result.clock).has(dated)
+          and dated.date == day.date
+          and dating.is_near_waking(dated, result.clock)
+      }
+    }
+  }
+
+  // If I wake from four hours of sleep, that date has a main sleep, even if this one has moved.
+  claim if succeeds {
+    every sleep in sleeps.join(result.timeline.asleep, max_gap) {
+      if dating.lasts_four_hours(sleep) {
+        has_main_on(result.days, dating.waking_date(sleep, result.clock))
       }
     }
   }
@@ -53,6 +77,10 @@ fn days_of(all: [Dated]) -> List<Day> {
 
   claim every day in result {
     every dated in day.sleeps { all.has(dated) and dated.date == day.date }
+  }
+
+  claim every dated in all {
+    if dating.lasts_four_hours(dated.sleep) { has_main_on(result, epoch_day(dated.date)) }
   }
 
   claim are_in_order(result)
@@ -110,6 +138,10 @@ spec fn times_counted(days: [Day], instant: Int) -> Int {
 // No date appears twice.
 spec fn are_in_order(days: [Day]) -> Bool {
   every i in 1..days.size { days[i - 1].date < days[i].date }
+}
+
+spec fn has_main_on(days: [Day], date: Int) -> Bool {
+  any day in days { epoch_day(day.date) == date and day.main is not none }
 }
 
 // A day with a sleep of four hours has a main sleep, and no main sleep is under 90 minutes.
