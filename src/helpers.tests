@@ -5,7 +5,7 @@ import ./records { Uploads }
 import ./spans { Instant }
 
 pub fn uploads_of(lines: [Str]) -> Uploads {
-  var uploads = Uploads {}
+  var uploads = Uploads()
   for line in lines { uploads.add_line(line) }
   uploads
 }

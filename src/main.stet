@@ -43,7 +43,7 @@ fn describe(problem: ZoneProblem) -> Text {
 fn utc(instant: Int) -> Text { "{time.Timestamp.of(Moment.from_seconds(instant))}" }
 
 fn run(options: Options) {
-  var uploads = Uploads {}
+  var uploads = Uploads()
   if options.files.is_empty() { read_into(edit uploads, none, "-") }
   for file in options.files { read_into(edit uploads, file.path(), file.text()) }
 

@@ -13,7 +13,19 @@ pub data Record { state: State, span: Span }
 // The wearer's clock follows the named zone from this instant until the next setting.
 pub data ZoneSetting { at: Instant, name: Text }
 
-pub data Uploads { records: List<Record> = [], settings: List<ZoneSetting> = [] }
+// All that has been read. The rest of the program relies on its having been checked.
+pub type Uploads { pub readonly records: List<Record>, pub readonly settings: List<ZoneSetting> }
+  claim every record in @records {
+    is_allowed(record.span.start) and is_allowed(record.span.end)
+  }
+  claim every setting in @settings {
+    is_allowed(setting.at) and find_zone(setting.name) is not none
+  }
+
+pub fn Uploads.new() -> Uploads { Uploads { records: [], settings: [] } }
+
+// The time is in the years 1 to 9998.
+pub spec fn is_allowed(instant: Int) -> Bool { -62_135_596_800 <= instant < 253_370_764_800 }
 
 pub table Problem | message: Str {
   not_utf8        | "the line isn't UTF-8"
@@ -30,6 +42,10 @@ pub table Problem | message: Str {
 
 // Adds what one line says. A # begins a comment.
 pub fn Uploads.add_line(edit self, line: [u8]) {
+  // A line never changes or drops what earlier lines said, and a bad one adds nothing.
+  claim (old @records).is_prefix_of(@records) and (old @settings).is_prefix_of(@settings)
+  claim if fails { identical(self, old self) }
+
   text = line.utf8() else fail Problem.not_utf8
   words = text.cut('#').0.words().list()
   kind = words.first() else return
@@ -51,6 +67,8 @@ pub fn Uploads.add_line(edit self, line: [u8]) {
 
 // The offset is required because a local time alone can mean two different instants.
 fn parse_instant(text: Str) -> Instant {
+  claim if succeeds { is_allowed(result) }
+
   parsed = zone.parse_iso8601(text) else fail Problem.bad_time
   if parsed.offset is none { fail Problem.no_offset }
   if parsed.local_time().time.ms != 0 or parsed.extra_nanos != 0 { fail Problem.fraction }

@@ -1,5 +1,5 @@
 fn read(line: Str) -> Uploads {
-  var uploads = Uploads {}
+  var uploads = Uploads()
   uploads.add_line(line)
   uploads
 }
@@ -22,7 +22,7 @@ test "a zone is a name or an offset" {
 }
 
 test "blank lines and comments are skipped" {
-  expect read(each("", "  ", "# upload 2")) == Uploads {}
+  expect read(each("", "  ", "# upload 2")) == Uploads()
 }
 
 test "a bad line is refused with its reason" {
@@ -39,7 +39,7 @@ test "a bad line is refused with its reason" {
     "zone 2027-03-01T01:00Z {each("Europe/Atlantis", "+24:00", "+1", "-")}"
   ) fails :unknown_zone
 
-  var uploads = Uploads {}
+  var uploads = Uploads()
   expect uploads.add_line([0xff]) fails :not_utf8
 }
 
@@ -54,8 +54,8 @@ test "a damaged line is read or refused, without a panic" (
     "off 2027-03-01T01:00:30+01:00 2027-03-01T02:00Z"
   }
 
-  var line = copy valid.bytes, uploads = Uploads {}
+  var line = copy valid.bytes, uploads = Uploads()
   index = Int(position) % line.size
   if new_byte is some(byte) { line[index] = byte } else { line.truncate(index) }
-  uploads.add_line(line) catch _ { expect uploads == Uploads {} }
+  uploads.add_line(line) catch _ { expect uploads == Uploads() }
 }
