@@ -1,5 +1,7 @@
 // Gives each sleep, as a whole, one diary date.
 import time { Date, epoch_day }
+import zone { OffsetSeconds }
+import ./records
 import ./sleeps { Sleep }
 import ./spans { day, hour }
 import ./wearer_clock { WearerClock }
@@ -13,7 +15,7 @@ pub const evening = 20 * hour
 pub type Reason = ended_on_date | moved_from_evening
 
 // `offset` is the clock's offset from UTC when the sleep ended.
-pub data Dated { sleep: Sleep, date: Date, reason: Reason, offset: Int }
+pub data Dated { sleep: Sleep, date: Date, reason: Reason, offset: OffsetSeconds }
 
 pub fn is_full(sleep: Sleep) -> Bool {
   claim result == lasts_four_hours(sleep)
@@ -75,6 +77,9 @@ pub spec fn is_near_waking(dated: Dated, clock: WearerClock) -> Bool {
 // midnight, with two sleeps on some dates and none on others. So a date's second full sleep moves
 // to the next date, if it ended in the evening and that date has room. The sleeps must be in order.
 pub fn assign_dates(all: [Sleep], clock: WearerClock) -> List<Dated> {
+  proved require every sleep in all { records.is_allowed(sleep.end()) }
+  claim never panics
+
   // Every sleep is dated once, and none is cut.
   claim result.map(dated => dated.sleep) == all
   claim every i in 0..result.size { follows_rule(result[i], result[..i], all, clock) }

@@ -17,7 +17,9 @@ pub data Day { date: Date, sleeps: List<Dated>, habit: Habit?, main: Size? }
 pub data Diary { days: List<Day>, timeline: Timeline, clock: WearerClock, max_gap: Int }
 
 pub fn Diary.of(uploads: Uploads, max_gap: Int) -> Diary {
-  // Nothing but a missing or conflicting zone setting is refused.
+  // Nothing but a missing or conflicting zone setting keeps a diary from being assembled.
+  claim never panics
+  claim terminates
   claim succeeds == (has_zone_in_time(uploads) and not has_conflict(uploads.settings))
   claim if succeeds { result.clock.follows(uploads) }
 
@@ -65,7 +67,12 @@ pub fn Diary.of(uploads: Uploads, max_gap: Int) -> Diary {
 
   clock = WearerClock.of(uploads)
   timeline = Timeline.of(uploads.records)
-  dated = dating.assign_dates(sleeps.join(timeline.asleep, max_gap), clock)
+  all = sleeps.join(timeline.asleep, max_gap)
+  prove every sleep in all { records.is_allowed(sleep.end()) } by {
+    prove timeline.asleep.covers(sleep.end() - 1)
+  }
+
+  dated = dating.assign_dates(all, clock)
   Diary { days: days_of(dated), timeline, clock, max_gap }
 }
 

@@ -1,7 +1,8 @@
 // Learns when and how long the wearer usually sleeps, and uses that to choose a day's main sleep.
 import time { Date }
+import zone { OffsetSeconds }
 import ./dating { Dated, full_sleep }
-import ./spans { Span, day, hour, minute }
+import ./spans { Instant, Span, day, hour, minute }
 
 // A habit comes from the latest main sleeps, so it follows a new shift within a few days.
 pub const recent_days = 14
@@ -18,12 +19,17 @@ pub data Habit { bedtime: Int, in_bed: Int, seconds_asleep: Int, sample_count: S
 // Returns the habit for a date, given the main sleeps of earlier dates in order. Returns none if
 // too few of them are recent.
 pub fn Habit.on(date: Date, main_sleeps: [Dated]) -> Habit? {
+  claim never panics
+
   recent = main_sleeps.last_items(most_samples)
     .filter(main => time.days_between(main.date, date) <= recent_days)
   if recent.size < fewest_samples { return none }
 
-  bedtime = median(recent.map(main => since_midnight(main, main.sleep.start())))
-  waking = median(recent.map(main => since_midnight(main, main.sleep.end())))
+  bedtimes = recent.map(main => since_midnight(main, main.sleep.start()))
+  wakings = recent.map(main => since_midnight(main, main.sleep.end()))
+  bedtime = median(bedtimes)
+  waking = median(wakings)
+  proof medians_keep_order(bedtimes, wakings, bedtime, waking)
   Habit {
     bedtime: bedtime.floor_mod(day),
     in_bed: min(waking - bedtime, day),  // The usual hours can't be more than all of them.
@@ -33,16 +39,46 @@ pub fn Habit.on(date: Date, main_sleeps: [Dated]) -> Habit? {
 }
 
 // Measures from the start of the sleep's date, so that 23:50 and 00:10 are close together.
-fn since_midnight(dated: Dated, instant: Int) -> Int {
+fn since_midnight(dated: Dated, instant: Instant) -> Int {
   instant + dated.offset - dated.date.day_number() * day
 }
 
 // Of two middle values this takes the lower. Their mean could lie between two shifts, at an hour
 // when the wearer never sleeps.
-fn median(values: [Int]) -> Int { values.sorted()[(values.size - 1) / 2] }
+fn median(values: [Int]) -> Int {
+  require values.size > 0
+  claim never panics
+  claim values.has(result)
+  claim is_median(result, values)
+
+  sorted = values.sorted()
+  middle = (values.size - 1) / 2
+  prove sorted[middle..].count(value => value < sorted[middle]) == 0
+  prove sorted[..middle + 1].count(value => value <= sorted[middle]) == middle + 1
+  sorted[middle]
+}
+
+spec fn is_median(middle: Int, values: [Int]) -> Bool {
+  2 * values.count(value => value < middle) < values.size
+    and 2 * values.count(value => value <= middle) >= values.size
+}
+
+proof fn medians_keep_order(lows: [Int], highs: [Int], low: Int, high: Int) {
+  require is_median(low, lows) and is_median(high, highs)
+  require lows.size == highs.size and every i in 0..lows.size { lows[i] <= highs[i] }
+  claim low <= high
+
+  if high < low {
+    prove every n in 0..=lows.size {
+      highs[..n].count(value => value <= high) <= lows[..n].count(value => value < low)
+    }
+
+    prove lows[..lows.size] == lows and highs[..lows.size] == highs
+  }
+}
 
 // Returns how much of the span is in the usual hours, on a clock with this offset.
-fn Habit.seconds_in(self, span: Span, offset: Int) -> Int {
+fn Habit.seconds_in(self, span: Span, offset: OffsetSeconds) -> Int {
   claim 0 <= result <= span.end - span.start
 
   @usual_seconds_until(span.end + offset) - @usual_seconds_until(span.start + offset)
@@ -55,14 +91,23 @@ fn Habit.usual_seconds_until(self, reading: Int) -> Int {
 }
 
 // A sleep's time asleep, and how much of that was in the usual hours.
-pub data Score { asleep: Int, usual: Int } where 0 <= usual <= asleep
+pub data Score { asleep: Int, usual: Int } where 0 <= usual <= asleep <= spans.longest
 
 pub fn Score.of(dated: Dated, habit: Habit?) -> Score {
+  claim never panics
   claim result.asleep == dated.sleep.seconds_asleep()
 
   asleep = dated.sleep.seconds_asleep()
   known = habit else return Score { asleep, usual: 0 }
-  Score { asleep, usual: dated.sleep.fragments.sum(part => known.seconds_in(part, dated.offset)) }
+  parts = dated.sleep.fragments
+  var usual = 0
+  for at, part in parts {
+    invariant 0 <= usual <= parts[..at].sum(each => each.end - each.start) <= asleep
+
+    usual += known.seconds_in(part, dated.offset)
+  }
+
+  Score { asleep, usual }
 }
 
 // Sleep in the usual hours counts double.
@@ -81,6 +126,10 @@ pub fn choose_main(scores: [Score], habit: Habit?) -> Size? {
   claim (result is not none) == scores.any(score => score.total() >= bar(habit))
   claim if result is some(chosen) {
     chosen < scores.size and every score in scores { score.total() <= scores[chosen].total() }
+  }
+
+  claim if result is some(chosen) {
+    every score in scores[..chosen] { score.total() < scores[chosen].total() }
   }
 
   // Whatever the habit, four hours of sleep give a day a main sleep, and a doze never does.

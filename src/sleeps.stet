@@ -14,7 +14,10 @@ pub fn Sleep.extent(self) -> Span { Span { start: @start(), end: @end() } }
 
 pub fn Sleep.seconds_asleep(self) -> Int {
   claim result == @fragments.sum(fragment => fragment.end - fragment.start)
+  claim 0 < result <= @end() - @start()
+  claim never panics
 
+  proof spans.lengths_fit(@fragments)
   @fragments.sum(fragment => fragment.seconds())
 }
 
@@ -38,6 +41,10 @@ pub spec fn times_counted(sleeps: [Sleep], instant: Int) -> Int {
 pub fn join(asleep: SpanSet, max_gap: Int) -> List<Sleep> {
   claim every instant: Int {
     times_counted(result, instant) == if asleep.covers(instant) { 1 } else { 0 }
+  }
+
+  claim every sleep in result {
+    every fragment in sleep.fragments { asleep.spans.has(fragment) }
   }
 
   // A long gap is never joined, and a brief one never splits a sleep.

@@ -8,6 +8,9 @@ pub const day = 24 * hour
 // Seconds since 1970 in UTC, in the years 0 to 9999.
 pub type Instant = Int where -62_167_219_200 <= it <= 253_402_300_799
 
+// No span is longer than this.
+pub const longest = 10_000 * 366 * day
+
 // It includes its start and not its end, so a span that begins as another ends shares no time with
 // it.
 pub data Span { start: Instant, end: Instant } where start < end
@@ -25,6 +28,14 @@ pub spec fn are_apart(spans: [Span]) -> Bool {
   every j in 0..spans.size {
     every i in 0..j { spans[i].end < spans[j].start }
   }
+}
+
+// Spans that are apart can't add up to more than the time from the first to the last.
+pub proof fn lengths_fit(spans: [Span]) {
+  require spans.size > 0 and are_apart(spans)
+  claim 0 < spans.sum(span => span.end - span.start) <= spans[spans.size - 1].end - spans[0].start
+
+  if spans.size > 1 { lengths_fit(spans[..spans.size - 1]) }
 }
 
 // A set of instants. Adding the same time to it twice changes nothing.

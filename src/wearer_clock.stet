@@ -3,14 +3,14 @@
 // Only zone settings decide this. The offsets that records are written with don't, because a phone
 // that has traveled may upload an old night again with its new offset.
 import time { Date }
-import zone
+import zone { OffsetSeconds }
 import ./records { Uploads, ZoneSetting }
 import ./spans { Instant, Span, day }
 
 // Offsets are in seconds east of UTC. No zone's is as much as a day.
-pub data Change { at: Instant, before: Int, after: Int }
+pub data Change { at: Instant, before: OffsetSeconds, after: OffsetSeconds }
 
-pub type WearerClock { first_offset: Int, pub readonly changes: List<Change> }
+pub type WearerClock { first_offset: OffsetSeconds, pub readonly changes: List<Change> }
   claim every j in 0..@changes.size {
     every i in 0..j { @changes[i].at < @changes[j].at }
   }
@@ -70,6 +70,7 @@ pub spec fn WearerClock.follows(self, uploads: Uploads) -> Bool {
 pub fn WearerClock.of(uploads: Uploads) -> WearerClock {
   claim succeeds == (has_zone_in_time(uploads) and not has_conflict(uploads.settings))
   claim if succeeds { result.follows(uploads) }
+  claim never panics
 
   settings = distinct_settings(uploads.settings)
   first = uploads.records.min_by(record => record.span.start)
@@ -127,6 +128,8 @@ fn distinct_settings(settings: [ZoneSetting]) -> List<ZoneSetting> {
 
 fn WearerClock.following(settings: [ZoneSetting], horizon: Instant) -> WearerClock {
   proved require settings.size > 0 and are_in_order(settings)
+  proved require every setting in settings { records.find_zone(setting.name) is not none }
+  claim never panics
   claim every instant: Instant {
     every setting in settings {
       if is_in_force(setting, settings, instant) and instant < horizon {
@@ -192,7 +195,7 @@ fn WearerClock.follow(edit self, setting: ZoneSetting, until: Instant) {
   }
 }
 
-fn WearerClock.set(edit self, at: Instant, offset: Int) {
+fn WearerClock.set(edit self, at: Instant, offset: OffsetSeconds) {
   proved require every change in @changes { change.at < at }
   claim every change in @changes {
     change.at <= at and (change.at == at or (old @changes).has(change))
@@ -206,7 +209,7 @@ fn WearerClock.set(edit self, at: Instant, offset: Int) {
   if offset != before { @changes.push(Change { at, before, after: offset }) }
 }
 
-fn WearerClock.offset_after(self, change_count: Size) -> Int {
+fn WearerClock.offset_after(self, change_count: Size) -> OffsetSeconds {
   if change_count == 0 { @first_offset } else { @changes[change_count - 1].after }
 }
 
@@ -214,7 +217,7 @@ fn WearerClock.changes_until(self, instant: Int) -> Size {
   @changes.partition_point(change => change.at <= instant)
 }
 
-pub fn WearerClock.offset_at(self, instant: Instant) -> Int {
+pub fn WearerClock.offset_at(self, instant: Instant) -> OffsetSeconds {
   claim result == @offset(instant)
 
   count = @changes_until(instant)
