@@ -14,7 +14,14 @@ pub type Kind = main | extra | nap
 // A date that has some sleep. `main` is a position in `sleeps`, so there can't be two.
 pub data Day { date: Date, sleeps: List<Dated>, habit: Habit?, main: Size? }
 
-pub data Diary { days: List<Day>, timeline: Timeline, clock: WearerClock, max_gap: Int }
+pub type Diary {
+  pub readonly days: List<Day>,
+  pub readonly timeline: Timeline,
+  pub readonly clock: WearerClock,
+  pub readonly max_gap: Int,
+}
+  claim are_in_order(@days)
+  claim every day in @days { day.has_fit_main() }
 
 pub fn Diary.of(uploads: Uploads, max_gap: Int) -> Diary {
   // Nothing but a missing or conflicting zone setting keeps a diary from being assembled.
@@ -22,6 +29,9 @@ pub fn Diary.of(uploads: Uploads, max_gap: Int) -> Diary {
   claim terminates
   claim succeeds == (has_zone_in_time(uploads) and not has_conflict(uploads.settings))
   claim if succeeds { result.clock.follows(uploads) }
+  claim if succeeds {
+    result.timeline == Timeline.of(uploads.records) and result.max_gap == max_gap
+  }
 
   // Each second of sleep is counted exactly once, and no other time is counted at all.
   claim if succeeds {
@@ -58,11 +68,6 @@ pub fn Diary.of(uploads: Uploads, max_gap: Int) -> Diary {
         has_main_on(result.days, dating.waking_date(sleep, result.clock))
       }
     }
-  }
-
-  claim if succeeds { are_in_order(result.days) }
-  claim if succeeds {
-    every day in result.days { day.has_fit_main() }
   }
 
   clock = WearerClock.of(uploads)
@@ -143,8 +148,10 @@ spec fn times_counted(days: [Day], instant: Int) -> Int {
 }
 
 // No date appears twice.
-spec fn are_in_order(days: [Day]) -> Bool {
-  every i in 1..days.size { days[i - 1].date < days[i].date }
+pub spec fn are_in_order(days: [Day]) -> Bool {
+  every j in 0..days.size {
+    every i in 0..j { days[i].date < days[j].date }
+  }
 }
 
 spec fn has_main_on(days: [Day], date: Int) -> Bool {
@@ -152,7 +159,7 @@ spec fn has_main_on(days: [Day], date: Int) -> Bool {
 }
 
 // A day with a sleep of four hours has a main sleep, and no main sleep is under 90 minutes.
-spec fn Day.has_fit_main(self) -> Bool {
+pub spec fn Day.has_fit_main(self) -> Bool {
   if @main is some(main) {
     main < @sleeps.size and length_of(@sleeps[main]) >= 90 * minute
   } else {
@@ -160,4 +167,6 @@ spec fn Day.has_fit_main(self) -> Bool {
   }
 }
 
-spec fn length_of(dated: Dated) -> Int { dated.sleep.fragments.sum(part => part.end - part.start) }
+pub spec fn length_of(dated: Dated) -> Int {
+  dated.sleep.fragments.sum(part => part.end - part.start)
+}

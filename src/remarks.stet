@@ -10,8 +10,17 @@ import ./wording { length }
 
 pub data Remark { date: Date, at: Instant, text: Text }
 
+pub spec fn are_by_date(all: [Remark]) -> Bool {
+  every j in 0..all.size {
+    every i in 0..j { all[i].date <= all[j].date }
+  }
+}
+
 // Returns the remarks in order of date. One that touches a sleep goes on that sleep's date.
 pub fn of(diary: Diary) -> List<Remark> {
+  claim are_by_date(result)
+  claim result.size == diary.timeline.overruled.size + diary.clock.changes.size
+
   sleeps = diary.days.flat_map(day => day.sleeps).sorted_by(dated => dated.sleep.start())
   var remarks = List<Remark>()
   for overruled in diary.timeline.overruled {

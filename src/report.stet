@@ -1,33 +1,75 @@
 // Lays out the whole diary as text.
-import time { Date }
+import time { Date, epoch_day }
 import ./diary { Day, Diary }
 import ./explain
 import ./remarks { Remark }
 import ./spans { SpanSet }
 import ./wording { length }
 
-pub fn text(diary: Diary) -> Text {
-  (first, last) = date_range(diary) else return total(diary)
-  all_remarks = remarks.of(diary)
+// A date with some sleep, which is at `position` in the diary's days, or a run of dates with none.
+data Entry { first: Date, last: Date, position: Size? }
 
-  var out = "", next = first
-  for day in diary.days {
+pub fn text(diary: Diary) -> Text {
+  all_remarks = remarks.of(diary)
+  var out = ""
+  for entry in entries(diary) { out.add(entry_block(diary, entry, all_remarks)) }
+  out + total(diary)
+}
+
+fn entries(diary: Diary) -> List<Entry> {
+  // Each day has one entry, under its own date.
+  claim result.filter_map(entry => entry.position) == range_list(0, diary.days.size)
+  claim every entry in result { entry.is_true_of(diary.days) }
+
+  // No date between the first and the last is left out or repeated.
+  claim are_consecutive(result)
+
+  (first, last) = date_range(diary) else return []
+  var all = List<Entry>(), next = first
+  for position, day in diary.days {
+    invariant all.filter_map(entry => entry.position) == range_list(0, position)
+    invariant every entry in all { entry.is_true_of(diary.days) }
+    invariant are_consecutive(all)
+    invariant if all.last() is some(entry) { epoch_day(next) == epoch_day(entry.last) + 1 }
+    invariant every i in 0..diary.days.size { (diary.days[i].date < next) == (i < position) }
+
     if next < day.date {
-      out.add(sleepless_block(diary, next, step(day.date, -1), all_remarks))
+      all.push(Entry { first: next, last: step(day.date, -1), position: none })
     }
 
-    out.add(day_block(diary, day, all_remarks))
+    all.push(Entry { first: day.date, last: day.date, position })
     next = step(day.date, 1)
+
+    // No date lies between this one and the next.
+    prove every other in diary.days { (other.date < next) == (other.date <= day.date) } by {
+      time.epoch_day_is_monotonic(other.date, next)
+      time.epoch_day_is_monotonic(day.date, other.date)
+    }
   }
 
-  if next <= last { out.add(sleepless_block(diary, next, last, all_remarks)) }
-  out + total(diary)
+  if next <= last { all.push(Entry { first: next, last, position: none }) }
+  all
+}
+
+// An entry with no sleep never covers a date that has some.
+spec fn Entry.is_true_of(self, days: [Day]) -> Bool {
+  if @position is some(position) {
+    position < days.size and @first == days[position].date and @last == @first
+  } else {
+    @first <= @last and every day in days { day.date < @first or @last < day.date }
+  }
+}
+
+spec fn are_consecutive(all: [Entry]) -> Bool {
+  every i in 1..all.size { epoch_day(all[i].first) == epoch_day(all[i - 1].last) + 1 }
 }
 
 // Returns the first and last dates that have a sleep, or a record outside of any sleep. So a night
 // with the ring off is shown even at either end, but the first night doesn't add its evening's
 // date.
 fn date_range(diary: Diary) -> (Date, Date)? {
+  claim every day in diary.days { result is some((first, last)) and first <= day.date <= last }
+
   in_sleeps = SpanSet.of(diary.days.flat_map(day => day.sleeps.map(dated => dated.sleep.extent())))
   not_asleep = SpanSet.of(diary.timeline.awake.spans + diary.timeline.off.spans)
 
@@ -45,24 +87,46 @@ fn date_range(diary: Diary) -> (Date, Date)? {
 }
 
 fn step(date: Date, days: Int) -> Date {
+  claim epoch_day(result) == epoch_day(date) + days
+
   date.plus_days(days) else panic("records keep a year away from the calendar's ends")
 }
 
+fn entry_block(diary: Diary, entry: Entry, all_remarks: [Remark]) -> Text {
+  proved require remarks.are_by_date(all_remarks) and entry.is_true_of(diary.days)
+
+  position = entry.position else return sleepless_block(diary, entry.first, entry.last, all_remarks)
+  day_block(diary, diary.days[position], all_remarks)
+}
+
 fn day_block(diary: Diary, day: Day, all_remarks: [Remark]) -> Text {
+  proved require remarks.are_by_date(all_remarks)
+
   heading = "{wording.date(day.date)}: {length(day.seconds_asleep())} asleep"
   block(heading, explain.day_lines(diary, day) + remarks_on(all_remarks, day.date, day.date))
 }
 
 // A run of dates with no sleep is one block, however long it is.
 fn sleepless_block(diary: Diary, first: Date, last: Date, all_remarks: [Remark]) -> Text {
+  proved require remarks.are_by_date(all_remarks) and first <= last
+
   dates = wording.date(first) + if first == last { "" } else { " to {wording.date(last)}" }
   lines: List<Text> = [explain.no_main_sleep(diary, first, last)]
   block("{dates}: 0m asleep", lines + remarks_on(all_remarks, first, last))
 }
 
 fn remarks_on(all: [Remark], first: Date, last: Date) -> List<Text> {
+  proved require remarks.are_by_date(all) and first <= last
+  claim result == all.filter(remark => first <= remark.date <= last).map(remark => remark.text)
+
   start = all.partition_point(remark => remark.date < first)
   end = all.partition_point(remark => remark.date <= last)
+
+  // Only the middle part has these dates.
+  prove all[..start].filter(remark => first <= remark.date <= last) == []
+  prove all[end..].filter(remark => first <= remark.date <= last) == []
+  prove all[start..end].filter(remark => first <= remark.date <= last) == all[start..end]
+  prove all == all[..start] + all[start..end] + all[end..]
   all[start..end].map(remark => remark.text)
 }
 
