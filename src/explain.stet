@@ -1,7 +1,7 @@
 // Writes one diary day: its sleeps, and the reason for each join, date and kind.
 import time { Date }
 import ./dating { Dated }
-import ./diary { Day, Diary, Kind }
+import ./diary { Day, Diary, Kind, length_of }
 import ./habits { Habit, Score }
 import ./sleeps { Sleep }
 import ./spans { Span, hour, minute }
@@ -16,35 +16,98 @@ table title(kind: Kind) -> Str {
   :nap   => "Nap"
 }
 
+// The claims here tell the lines apart as a reader would, by how they begin.
+type Topic = sleep | join | date | no_main_sleep | other
+
+spec fn topic_of(line: Text) -> Topic {
+  opaque
+  if line.starts_with("Main sleep: ")
+      or line.starts_with("Extra sleep: ")
+      or line.starts_with("Nap: ") {
+    return :sleep
+  }
+
+  if line.starts_with("  Joined: ") { return :join }
+  if line.starts_with("  Date: ") { return :date }
+  if line.starts_with("No main sleep: ") { :no_main_sleep } else { :other }
+}
+
+spec fn lines_on(topic: Topic, lines: [Text]) -> [Text] {
+  lines.filter(line => topic_of(line) == topic)
+}
+
+// The line gives this sleep's kind, and the time in its fragments.
+spec fn shows_sleep(line: Text, day: Day, position: Int) -> Bool {
+  opaque
+  dated = day.sleeps.get(position) else return false
+  seconds = length_of(dated)
+  kind = if day.main == position {
+    "Main sleep: "
+  } else if seconds >= 4 * hour {
+    "Extra sleep: "
+  } else {
+    "Nap: "
+  }
+
+  line.bytes.starts_with(kind.bytes + wording.length_text(seconds) + " asleep, ".bytes)
+}
+
 pub fn day_lines(diary: Diary, day: Day) -> List<Text> {
+  // Each sleep is listed once, in order, and nothing else looks like a sleep.
+  claim lines_on(:sleep, result).size == day.sleeps.size
+  claim every position, line in lines_on(:sleep, result) { shows_sleep(line, day, position) }
+
+  // Each join and each date has its line, and so does the lack of a main sleep.
+  claim lines_on(:join, result).size == day.sleeps.sum(dated => dated.sleep.fragments.size - 1)
+  claim lines_on(:date, result).size == day.sleeps.size
+  claim lines_on(:no_main_sleep, result).size == if day.main is none { 1 } else { 0 }
+
   var lines = List<Text>()
   if day.main is none { lines.push(no_main_sleep(diary, day.date, day.date)) }
-  lines.push("Habit: {describe_habit(day.habit)}")
-  for position, dated in day.sleeps {
-    period = wording.period(dated.sleep.extent(), diary.clock, with_offsets: true)
-    lines.push(
-      "{title(day.kind(position))}: {length(dated.sleep.seconds_asleep())} asleep, {period}"
-    )
-    for reason in reasons(diary, day, position) { lines.push("  {reason}") }
+  lines.push(habit_line(day.habit))
+  for position in 0..day.sleeps.size {
+    invariant lines_on(:sleep, lines).size == position
+    invariant every at, line in lines_on(:sleep, lines) { shows_sleep(line, day, at) }
+    invariant lines_on(:join, lines).size
+      == day.sleeps[..position].sum(dated => dated.sleep.fragments.size - 1)
+    invariant lines_on(:date, lines).size == position
+    invariant lines_on(:no_main_sleep, lines).size == if day.main is none { 1 } else { 0 }
+
+    lines.push(sleep_line(diary, day, position))
+    lines.append(reasons(diary, day, position))
   }
 
   lines
 }
 
+fn sleep_line(diary: Diary, day: Day, position: Size) -> Text {
+  claim topic_of(result) == :sleep and shows_sleep(result, day, position)
+
+  sleep = day.sleeps[position].sleep
+  period = wording.period(sleep.extent(), diary.clock, with_offsets: true)
+  "{title(day.kind(position))}: {length(sleep.seconds_asleep())} asleep, {period}"
+}
+
 // Says where the rest of the time went on dates that have no main sleep. Time asleep is left out,
 // since it's listed on the date of its sleep, and would seem to be counted twice.
 pub fn no_main_sleep(diary: Diary, first: Date, last: Date) -> Text {
+  claim topic_of(result) == :no_main_sleep
+
+  "No main sleep: {time_spent(diary, first, last)}."
+}
+
+fn time_spent(diary: Diary, first: Date, last: Date) -> Text {
   pieces = diary.clock.time_on(first, last)
-  if pieces.is_empty() {
-    return "No main sleep: the wearer's clock skipped this date."
-  }
+  if pieces.is_empty() { return "the wearer's clock skipped this date" }
 
   spent = wording.time_not_asleep(diary.timeline.breakdown(pieces))
-  if spent.is_empty() {
-    return "No main sleep: the time was all part of other dates' sleeps."
-  }
+  if spent.is_empty() { "the time was all part of other dates' sleeps" } else { spent }
+}
 
-  "No main sleep: {spent}."
+fn habit_line(habit: Habit?) -> Text {
+  claim topic_of(result) == :other
+
+  "Habit: {describe_habit(habit)}"
 }
 
 fn describe_habit(habit: Habit?) -> Text {
@@ -57,26 +120,63 @@ fn describe_habit(habit: Habit?) -> Text {
     + "from {known.sample_count} recent main sleeps."
 }
 
+// Returns the lines that go below a sleep, indented.
 fn reasons(diary: Diary, day: Day, position: Size) -> List<Text> {
+  claim lines_on(:sleep, result) == [] and lines_on(:no_main_sleep, result) == []
+  claim lines_on(:join, result).size == day.sleeps[position].sleep.fragments.size - 1
+  claim lines_on(:date, result).size == 1
+
   dated = day.sleeps[position]
-  clock_changed = not diary.clock.changes_in(dated.sleep.extent()).is_empty()
-  var lines = dated.sleep.gaps().map(gap => {
-    "Joined: {describe_gap(diary, gap, clock_changed)}, within the {length(diary.max_gap)} limit."
-  })
-
-  if gap_before(diary, dated.sleep) is some(gap) and gap.seconds() <= diary.max_gap + near_miss {
-    limit = length(diary.max_gap)
-    lines.insert(0, "Not joined: {describe_gap(diary, gap, false)}, over the {limit} limit.")
-  }
-
-  repeated = dated.sleep.fragments.sum(fragment => diary.timeline.repeated.seconds_in(fragment))
-  if repeated > 0 {
-    lines.push("Repeats: {length(repeated)} was uploaded more than once, and counts once.")
-  }
-
-  lines.push("Date: {date_reason(diary, dated)}")
-  lines.push("Kind: {kind_reason(day, position)}")
+  var lines = List<Text>()
+  if not_joined_line(diary, dated.sleep) is some(line) { lines.push(line) }
+  joins = join_lines(diary, dated.sleep)
+  prove lines_on(:join, joins) == joins
+  prove lines_on(:sleep, joins) == [] and lines_on(:date, joins) == []
+  prove lines_on(:no_main_sleep, joins) == []
+  lines.append(joins)
+  if repeats_line(diary, dated.sleep) is some(line) { lines.push(line) }
+  lines.push(date_line(diary, dated))
+  lines.push(kind_line(day, position))
   lines
+}
+
+fn not_joined_line(diary: Diary, sleep: Sleep) -> Text? {
+  claim if result is some(line) { topic_of(line) == :other }
+
+  gap = try gap_before(diary, sleep)
+  if gap.seconds() > diary.max_gap + near_miss { return none }
+  "  Not joined: {describe_gap(diary, gap, false)}, over the {length(diary.max_gap)} limit."
+}
+
+fn join_lines(diary: Diary, sleep: Sleep) -> List<Text> {
+  claim result.size == sleep.fragments.size - 1
+  claim every line in result { topic_of(line) == :join }
+
+  clock_changed = not diary.clock.changes_in(sleep.extent()).is_empty()
+  limit = length(diary.max_gap)
+  sleep.gaps().map(gap => {
+    "  Joined: {describe_gap(diary, gap, clock_changed)}, within the {limit} limit."
+  })
+}
+
+fn repeats_line(diary: Diary, sleep: Sleep) -> Text? {
+  claim if result is some(line) { topic_of(line) == :other }
+
+  repeated = sleep.fragments.sum(fragment => diary.timeline.repeated.seconds_in(fragment))
+  if repeated == 0 { return none }
+  "  Repeats: {length(repeated)} was uploaded more than once, and counts once."
+}
+
+fn date_line(diary: Diary, dated: Dated) -> Text {
+  claim topic_of(result) == :date
+
+  "  Date: {date_reason(diary, dated)}"
+}
+
+fn kind_line(day: Day, position: Size) -> Text {
+  claim topic_of(result) == :other
+
+  "  Kind: {kind_reason(day, position)}"
 }
 
 // Returns the time since the previous sleep, whatever date that has.

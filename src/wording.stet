@@ -6,8 +6,22 @@ import ./spans { Instant, Span, day, hour, minute }
 import ./timeline { Breakdown }
 import ./wearer_clock { WearerClock, date_of }
 
+// A length is its hours, minutes and seconds, without those that are zero.
+pub spec fn length_text(seconds: Int) -> [u8] {
+  if seconds == 0 { return "0m".bytes }
+  parts = unit_text(seconds / 3600, 'h')
+    + unit_text(seconds / 60 % 60, 'm')
+    + unit_text(seconds % 60, 's')
+  if parts.size > 0 { parts[1..] } else { [] }
+}
+
+spec fn unit_text(count: Int, unit: u8) -> [u8] {
+  if count == 0 { [] } else { [' '] + signed_decimal(count) + [unit] }
+}
+
 pub fn length(seconds: Int) -> Text {
   require seconds >= 0
+  claim result.bytes == length_text(seconds)
 
   var parts = List<Text>()
   if seconds >= hour { parts.push("{seconds / hour}h") }
