@@ -141,7 +141,11 @@ pub fn Day.kind(self, position: Size) -> Kind {
   if dating.is_full(@sleeps[position].sleep) { :extra } else { :nap }
 }
 
-pub fn Day.seconds_asleep(self) -> Int { @sleeps.sum(dated => dated.sleep.seconds_asleep()) }
+pub fn Day.seconds_asleep(self) -> Int {
+  claim result == @sleeps.sum(dated => length_of(dated))
+
+  @sleeps.sum(dated => dated.sleep.seconds_asleep())
+}
 
 spec fn times_counted(days: [Day], instant: Int) -> Int {
   days.sum(day => day.sleeps.sum(dated => dated.sleep.times_counted(instant)))

@@ -20,6 +20,10 @@ Options is cli.Cli { files as "FILE" }
 type Failure = bad_input(Text) | read_failed(Text) | write_failed(Text)
 
 fn read_into(edit uploads: Uploads, path: Path?, name: Str) {
+  // No line is skipped for being bad, and no earlier file's records are lost.
+  claim if succeeds { Uploads.add_line never failed }
+  claim (old uploads).records.is_prefix_of(uploads.records)
+
   var line_number = 0
   io.reader_or_stdin(path).each_line(line => {
     line_number += 1
@@ -43,6 +47,14 @@ fn describe(problem: ZoneProblem) -> Text {
 fn utc(instant: Int) -> Text { "{time.Timestamp.of(Moment.from_seconds(instant))}" }
 
 fn run(options: Options) {
+  // What's printed is the whole report of the diary, and only once all of the input is accepted.
+  claim before io.with_stdout(_) { read_into never failed and Diary.of returned _ }
+  claim if succeeds {
+    any Diary.of(_, max_gap) returned assembled {
+      max_gap == options.max_gap.seconds() and io.printed() == report.text(assembled).bytes
+    }
+  }
+
   var uploads = Uploads()
   if options.files.is_empty() { read_into(edit uploads, none, "-") }
   for file in options.files { read_into(edit uploads, file.path(), file.text()) }

@@ -1,15 +1,19 @@
 // Lays out the whole diary as text.
 import time { Date, epoch_day }
-import ./diary { Day, Diary }
+import ./diary { Day, Diary, length_of }
 import ./explain
 import ./remarks { Remark }
 import ./spans { SpanSet }
-import ./wording { length }
+import ./wording { length, length_text }
 
 // A date with some sleep, which is at `position` in the diary's days, or a run of dates with none.
 data Entry { first: Date, last: Date, position: Size? }
 
 pub fn text(diary: Diary) -> Text {
+  claim result.bytes
+    == entries(diary).flat_map(entry => entry_block(diary, entry, remarks.of(diary)).bytes)
+      + total(diary).bytes
+
   all_remarks = remarks.of(diary)
   var out = ""
   for entry in entries(diary) { out.add(entry_block(diary, entry, all_remarks)) }
@@ -92,16 +96,26 @@ fn step(date: Date, days: Int) -> Date {
   date.plus_days(days) else panic("records keep a year away from the calendar's ends")
 }
 
+spec fn block_text(heading: [u8], lines: [Text]) -> [u8] {
+  heading + "\n".bytes + lines.flat_map(line => "  {line}\n".bytes) + "\n".bytes
+}
+
+spec fn seconds_in(day: Day) -> Int { day.sleeps.sum(dated => length_of(dated)) }
+
 fn entry_block(diary: Diary, entry: Entry, all_remarks: [Remark]) -> Text {
   proved require remarks.are_by_date(all_remarks) and entry.is_true_of(diary.days)
 
+  // A day is printed under its date and its total, with all of its lines and then its remarks.
+  claim if entry.position is some(position) {
+    day = diary.days[position]
+    result.bytes == block_text(
+      "{wording.date(day.date)}: ".bytes + length_text(seconds_in(day)) + " asleep".bytes,
+      explain.day_lines(diary, day) + remarks_on(all_remarks, day.date, day.date),
+    )
+  }
+
   position = entry.position else return sleepless_block(diary, entry.first, entry.last, all_remarks)
-  day_block(diary, diary.days[position], all_remarks)
-}
-
-fn day_block(diary: Diary, day: Day, all_remarks: [Remark]) -> Text {
-  proved require remarks.are_by_date(all_remarks)
-
+  day = diary.days[position]
   heading = "{wording.date(day.date)}: {length(day.seconds_asleep())} asleep"
   block(heading, explain.day_lines(diary, day) + remarks_on(all_remarks, day.date, day.date))
 }
@@ -131,16 +145,27 @@ fn remarks_on(all: [Remark], first: Date, last: Date) -> List<Text> {
 }
 
 fn block(heading: Str, lines: [Text]) -> Text {
+  claim result.bytes == block_text(heading.bytes, lines)
+
   var out = "{heading}\n"
   for line in lines { out.add("  {line}\n") }
   out + "\n"
 }
 
 fn total(diary: Diary) -> Text {
+  claim result.bytes.starts_with(
+    "Total: ".bytes + length_text(diary.days.sum(seconds_in)) + " asleep, ".bytes
+  )
+
+  seconds = diary.days.sum(day => day.seconds_asleep())
+  prove seconds == diary.days.sum(seconds_in)
+  "Total: {length(seconds)} asleep, in {describe_kinds(diary)}.\n"
+}
+
+fn describe_kinds(diary: Diary) -> Text {
   kinds = diary.days.flat_map(day => List.filled_by(day.sleeps.size, at => day.kind(at)))
   mains = kinds.count(kind => kind == :main).with_noun("main sleep", "main sleeps")
   extras = kinds.count(kind => kind == :extra).with_noun("extra sleep", "extra sleeps")
   naps = kinds.count(kind => kind == :nap).with_noun("nap", "naps")
-  asleep = length(diary.days.sum(day => day.seconds_asleep()))
-  "Total: {asleep} asleep, in {mains}, {extras} and {naps}.\n"
+  "{mains}, {extras} and {naps}"
 }
