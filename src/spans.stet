@@ -44,6 +44,32 @@ pub type SpanSet { pub readonly spans: List<Span> }
 
 pub spec fn SpanSet.covers(self, instant: Int) -> Bool { any_covers(@spans, instant) }
 
+// There's only one way to write a set of instants.
+pub proof fn same_cover(a: [Span], b: [Span]) {
+  require are_apart(a) and are_apart(b)
+  require every instant: Int { any_covers(a, instant) == any_covers(b, instant) }
+  claim a == b
+
+  prove every span in a { b.has(span) } by { is_in_both(span, a, b) }
+  prove every span in b { a.has(span) } by { is_in_both(span, b, a) }
+
+  same_members_sorted(a, b, (x, y) => x.start < y.start)
+}
+
+proof fn is_in_both(span: Span, a: [Span], b: [Span]) {
+  require are_apart(a) and are_apart(b) and a.has(span)
+  require every instant: Int { any_covers(a, instant) == any_covers(b, instant) }
+  claim b.has(span)
+
+  prove any_covers(a, span.start)
+
+  if b.first_where(each => each.covers(span.start)) is some(other) {
+    prove not any_covers(a, span.start - 1) and not any_covers(a, span.end)
+    prove not any_covers(b, other.end)
+    prove other == span
+  }
+}
+
 // Returns the time that any of the spans covers. They may overlap, and come in any order.
 pub fn SpanSet.of(spans: [Span]) -> SpanSet {
   claim every instant: Int { result.covers(instant) == any_covers(spans, instant) }
@@ -71,8 +97,26 @@ pub fn SpanSet.of(spans: [Span]) -> SpanSet {
 
 // Returns the time that two or more of the spans cover.
 pub fn SpanSet.of_overlaps(spans: [Span]) -> SpanSet {
+  claim every instant: Int {
+    result.covers(instant) == (spans.count(each => each.covers(instant)) >= 2)
+  }
+
+  sorted = spans.sorted_by(each => each.start)
   var overlaps = List<Span>(), latest_end = Int.min_value()
-  for span in spans.sorted_by(each => each.start) {
+  for at, span in sorted {
+    invariant every i in 0..at { sorted[i].end <= latest_end }
+    invariant at == 0 and latest_end == Int.min_value()
+      or any i in 0..at { sorted[i].end == latest_end }
+    invariant every instant: Int {
+      any_covers(overlaps, instant) == (sorted[..at].count(each => each.covers(instant)) >= 2)
+    }
+
+    prove every instant: Int {
+      if span.covers(instant) {
+        (sorted[..at].count(each => each.covers(instant)) >= 1) == (instant < latest_end)
+      }
+    }
+
     if span.start < latest_end {
       overlaps.push(Span { start: span.start, end: min(span.end, latest_end) })
     }

@@ -33,6 +33,22 @@ pub fn Timeline.of(records: [Record]) -> Timeline {
     result.off.covers(instant) == is_reported(records, :off, instant)
   }
 
+  claim every instant: Int {
+    result.awake.covers(instant)
+      == (is_reported(records, :awake, instant) and not is_reported(records, :off, instant))
+  }
+
+  claim every instant: Int {
+    result.repeated.covers(instant)
+      == (records.count(record => record.state == :asleep and record.span.covers(instant)) >= 2)
+  }
+
+  // Whatever a record calls sleep is either counted or listed as overruled.
+  claim every instant: Int {
+    (any each in result.overruled { each.span.covers(instant) })
+      == (is_reported(records, :asleep, instant) and not was_asleep(records, instant))
+  }
+
   sleep_records = spans_with(records, :asleep)
   called_sleep = SpanSet.of(sleep_records)
   off = SpanSet.of(spans_with(records, :off))
@@ -54,6 +70,11 @@ pub fn Timeline.of(records: [Record]) -> Timeline {
 fn spans_with(records: [Record], state: State) -> List<Span> {
   claim every instant: Int {
     spans.any_covers(result, instant) == is_reported(records, state, instant)
+  }
+
+  claim every instant: Int {
+    result.count(span => span.covers(instant))
+      == records.count(record => record.state == state and record.span.covers(instant))
   }
 
   records.filter(record => record.state == state).map(record => record.span)
