@@ -81,6 +81,15 @@ pub fn Diary.of(uploads: Uploads, max_gap: Int) -> Diary {
   Diary { days: days_of(dated), timeline, clock, max_gap }
 }
 
+// The order of my uploads, and how often each is sent, don't change my days or their sleeps.
+pub proof fn order_is_ignored(a: Uploads, b: Uploads, max_gap: Int) {
+  require a.has_same_lines(b)
+  claim if Diary.of(a, max_gap) returns diary { Diary.of(b, max_gap).days == diary.days }
+
+  timeline.order_is_ignored(a.records, b.records)
+  wearer_clock.order_is_ignored(a, b)
+}
+
 // After a flight over the date line a later sleep can have an earlier date, so this has to sort.
 fn days_of(all: [Dated]) -> List<Day> {
   claim every instant: Int {

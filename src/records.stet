@@ -24,6 +24,12 @@ pub type Uploads { pub readonly records: List<Record>, pub readonly settings: Li
 
 pub fn Uploads.new() -> Uploads { Uploads { records: [], settings: [] } }
 
+// They have the same lines, in any order and with any repeats.
+pub spec fn Uploads.has_same_lines(self, other: Uploads) -> Bool {
+  (every record: Record { @records.has(record) == other.records.has(record) })
+    and every setting: ZoneSetting { @settings.has(setting) == other.settings.has(setting) }
+}
+
 // The time is in the years 1 to 9998.
 pub spec fn is_allowed(instant: Int) -> Bool { -62_135_596_800 <= instant < 253_370_764_800 }
 

@@ -67,6 +67,15 @@ pub fn Timeline.of(records: [Record]) -> Timeline {
   }
 }
 
+pub proof fn order_is_ignored(a: [Record], b: [Record]) {
+  require every record: Record { a.has(record) == b.has(record) }
+  claim Timeline.of(a).asleep == Timeline.of(b).asleep
+
+  prove every instant: Int { was_asleep(a, instant) == was_asleep(b, instant) }
+
+  spans.same_cover(Timeline.of(a).asleep.spans, Timeline.of(b).asleep.spans)
+}
+
 fn spans_with(records: [Record], state: State) -> List<Span> {
   claim every instant: Int {
     spans.any_covers(result, instant) == is_reported(records, state, instant)

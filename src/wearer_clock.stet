@@ -93,6 +93,18 @@ pub fn WearerClock.of(uploads: Uploads) -> WearerClock {
   WearerClock.following(settings, last.span.end + 4 * day)
 }
 
+pub proof fn order_is_ignored(a: Uploads, b: Uploads) {
+  require a.has_same_lines(b)
+  claim if WearerClock.of(a) returns clock { WearerClock.of(b) == clock }
+
+  prove has_conflict(a.settings) == has_conflict(b.settings)
+  prove has_zone_in_time(a) == has_zone_in_time(b)
+
+  if distinct_settings(a.settings) returns first and distinct_settings(b.settings) returns second {
+    same_members_sorted(first, second, (x, y) => x.at < y.at)
+  }
+}
+
 spec fn are_in_order(settings: [ZoneSetting]) -> Bool {
   every j in 0..settings.size {
     every i in 0..j { settings[i].at < settings[j].at }
