@@ -67,11 +67,9 @@ pub fn day_lines(diary: Diary, day: Day) -> List<Text> {
   lines.push(habit_line(day.habit))
   for position in 0..day.sleeps.size {
     invariant lines_on(:sleep, lines).size == position
-    invariant every at, line in lines_on(:sleep, lines) { shows_sleep(line, day, at) }
     invariant lines_on(:join, lines).size
       == day.sleeps[..position].sum(dated => dated.sleep.fragments.size - 1)
     invariant lines_on(:date, lines).size == position
-    invariant lines_on(:no_main_sleep, lines).size == if day.main is none { 1 } else { 0 }
 
     lines.push(sleep_line(diary, day, position))
     lines.append(reasons(diary, day, position))

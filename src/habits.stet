@@ -51,11 +51,7 @@ fn median(values: [Int]) -> Int {
   claim values.has(result)
   claim is_median(result, values)
 
-  sorted = values.sorted()
-  middle = (values.size - 1) / 2
-  prove sorted[middle..].count(value => value < sorted[middle]) == 0
-  prove sorted[..middle + 1].count(value => value <= sorted[middle]) == middle + 1
-  sorted[middle]
+  values.sorted()[(values.size - 1) / 2]
 }
 
 spec fn is_median(middle: Int, values: [Int]) -> Bool {
@@ -72,8 +68,6 @@ proof fn medians_keep_order(lows: [Int], highs: [Int], low: Int, high: Int) {
     prove every n in 0..=lows.size {
       highs[..n].count(value => value <= high) <= lows[..n].count(value => value < low)
     }
-
-    prove lows[..lows.size] == lows and highs[..lows.size] == highs
   }
 }
 

@@ -47,7 +47,6 @@ fn entries(diary: Diary) -> List<Entry> {
     // No date lies between this one and the next.
     prove every other in diary.days { (other.date < next) == (other.date <= day.date) } by {
       time.epoch_day_is_monotonic(other.date, next)
-      time.epoch_day_is_monotonic(day.date, other.date)
     }
   }
 
@@ -139,8 +138,6 @@ fn remarks_on(all: [Remark], first: Date, last: Date) -> List<Text> {
   // Only the middle part has these dates.
   prove all[..start].filter(remark => first <= remark.date <= last) == []
   prove all[end..].filter(remark => first <= remark.date <= last) == []
-  prove all[start..end].filter(remark => first <= remark.date <= last) == all[start..end]
-  prove all == all[..start] + all[start..end] + all[end..]
   all[start..end].map(remark => remark.text)
 }
 

@@ -52,8 +52,6 @@ pub proof fn same_cover(a: [Span], b: [Span]) {
 
   prove every span in a { b.has(span) } by { is_in_both(span, a, b) }
   prove every span in b { a.has(span) } by { is_in_both(span, b, a) }
-
-  same_members_sorted(a, b, (x, y) => x.start < y.start)
 }
 
 proof fn is_in_both(span: Span, a: [Span], b: [Span]) {
@@ -61,12 +59,9 @@ proof fn is_in_both(span: Span, a: [Span], b: [Span]) {
   require every instant: Int { any_covers(a, instant) == any_covers(b, instant) }
   claim b.has(span)
 
-  prove any_covers(a, span.start)
-
   if b.first_where(each => each.covers(span.start)) is some(other) {
     prove not any_covers(a, span.start - 1) and not any_covers(a, span.end)
     prove not any_covers(b, other.end)
-    prove other == span
   }
 }
 
@@ -109,12 +104,6 @@ pub fn SpanSet.of_overlaps(spans: [Span]) -> SpanSet {
       or any i in 0..at { sorted[i].end == latest_end }
     invariant every instant: Int {
       any_covers(overlaps, instant) == (sorted[..at].count(each => each.covers(instant)) >= 2)
-    }
-
-    prove every instant: Int {
-      if span.covers(instant) {
-        (sorted[..at].count(each => each.covers(instant)) >= 1) == (instant < latest_end)
-      }
     }
 
     if span.start < latest_end {

@@ -71,8 +71,6 @@ pub proof fn order_is_ignored(a: [Record], b: [Record]) {
   require every record: Record { a.has(record) == b.has(record) }
   claim Timeline.of(a).asleep == Timeline.of(b).asleep
 
-  prove every instant: Int { was_asleep(a, instant) == was_asleep(b, instant) }
-
   spans.same_cover(Timeline.of(a).asleep.spans, Timeline.of(b).asleep.spans)
 }
 

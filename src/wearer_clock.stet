@@ -157,6 +157,7 @@ fn WearerClock.following(settings: [ZoneSetting], horizon: Instant) -> WearerClo
       every i in index..settings.size { change.at < settings[i].at }
     }
 
+    // The clock is already right wherever an earlier setting is in force.
     invariant every instant: Instant {
       every i in 0..index {
         if is_in_force(settings[i], settings, instant) and instant < horizon {
@@ -196,6 +197,7 @@ fn WearerClock.follow(edit self, setting: ZoneSetting, until: Instant) {
       if instant < setting.at { @offset(instant) == (old self).offset(instant) }
     }
 
+    // The clock has the zone's offset from the setting up to here.
     invariant every instant: Instant {
       if setting.at <= instant < at { zone_has(setting.name, instant, @offset(instant)) }
     }
@@ -232,15 +234,7 @@ fn WearerClock.changes_until(self, instant: Int) -> Size {
 pub fn WearerClock.offset_at(self, instant: Instant) -> OffsetSeconds {
   claim result == @offset(instant)
 
-  count = @changes_until(instant)
-  proof later_changes_are_ignored(@first_offset, @changes, count, instant)
-  @offset_after(count)
-}
-
-proof fn later_changes_are_ignored(first: Int, changes: [Change], count: Int, instant: Int) {
-  require 0 <= count <= changes.size
-  require every i in count..changes.size { instant < changes[i].at }
-  claim latest_offset(first, changes, instant) == latest_offset(first, changes[..count], instant)
+  @offset_after(@changes_until(instant))
 }
 
 // Returns what the clock showed, as seconds since it would have shown the start of 1970.
@@ -255,7 +249,6 @@ pub fn WearerClock.date_at(self, instant: Instant) -> Date {
 pub fn date_of(reading: Int) -> Date {
   claim time.epoch_day(result) == reading.floor_div(day)
 
-  proof time.date_round_trip_from_day(reading.floor_div(day))
   Date.from_day_number(reading.floor_div(day))
 }
 
