@@ -400,3 +400,16 @@ test "uploading everything again changes only the lines about repeats" (seed: u6
   expect twice.lines().filter(line => not line.contains("Repeats: "))
     == once.lines().filter(line => not line.contains("Repeats: "))
 }
+
+// Those times are negative, so they show any division that rounds the wrong way. The two years have
+// the same calendar, but not the same daylight saving time.
+test "a life before 1970 has the same diary" {
+  for seed in 0..100 {
+    var rng = random.new(u64(seed))
+    var life = random_life(edit rng)
+    for edit stay in life.stays { stay.place.name = format_offset(stay.place.before) }
+    lines = lines_of(life, edit rng)
+    expect printed(lines.map(line => line.replace("2021-", "1965-")), life.max_gap)
+      == printed(lines, life.max_gap).replace("2021-", "1965-")
+  }
+}

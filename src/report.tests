@@ -229,3 +229,8 @@ test "a flight just as the last record ends doesn't add a date with no records" 
 
       """
 }
+
+test "the diary has a date that's only reached in the middle of a record" {
+  expect report_of([utc, march("off", "02T01:00", "02T09:00"), "zone 2027-03-02T02:00Z -05:00"])
+    .starts_with("Mon 2027-03-01 to Tue 2027-03-02: 0m asleep\n")
+}

@@ -58,3 +58,14 @@ test "two zones at one instant are refused" {
     "zone 2027-01-01T00:00Z Asia/Tokyo",
   ]) fails :conflicting(_, "Asia/Tokyo", "UTC")
 }
+
+test "a long record counts from its own start to its own end, whatever lies inside it" {
+  short = "asleep 2027-01-02T00:00Z 2027-01-02T01:00Z"
+  expect clock_with([short, "zone 2027-01-02T00:00Z UTC"]) fails :missing(_)
+  expect clock_with([short, "zone 2027-01-01T00:00Z Europe/Berlin"]).changes.size == 2
+}
+
+test "leaving a zone just as its clocks change is one change" {
+  expect clock_with(["zone 2027-01-01T00:00Z Europe/Berlin", "zone 2027-03-28T01:00Z UTC"]).changes
+    == [Change { at: instant("2027-03-28T01:00Z"), before: hour, after: 0 }]
+}
