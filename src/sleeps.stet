@@ -8,8 +8,20 @@ pub type Sleep { pub readonly fragments: List<Span> }
 
 pub fn Sleep.of(fragment: Span) -> Sleep { Sleep { fragments: [fragment] } }
 
-pub fn Sleep.start(self) -> Instant { @fragments[0].start }
-pub fn Sleep.end(self) -> Instant { @fragments[@fragments.size - 1].end }
+pub fn Sleep.start(self) -> Instant {
+  claim @fragments.any(fragment => fragment.start == result)
+  claim every fragment in @fragments { result <= fragment.start }
+
+  @fragments[0].start
+}
+
+pub fn Sleep.end(self) -> Instant {
+  claim @fragments.any(fragment => fragment.end == result)
+  claim every fragment in @fragments { fragment.end <= result }
+
+  @fragments[@fragments.size - 1].end
+}
+
 pub fn Sleep.extent(self) -> Span { Span { start: @start(), end: @end() } }
 
 pub fn Sleep.seconds_asleep(self) -> Int {

@@ -41,7 +41,12 @@ pub fn offset(seconds: Int) -> Text {
 }
 
 pub fn weekday(on: Date) -> Text { zone.format("%a", on.start_of_day()) }
-pub fn date(on: Date) -> Text { "{weekday(on)} {on}" }
+
+pub fn date(on: Date) -> Text {
+  claim result.bytes.ends_with(time.date_text(on))
+
+  "{weekday(on)} {on}"
+}
 
 pub fn day_and_time(reading: Int) -> Text { "{weekday(date_of(reading))} {time_of_day(reading)}" }
 
