@@ -23,6 +23,9 @@ SPEC.md is a short brief, so these were decided here. The owner may want them ot
 5. Midnight never splits my sleep, and nor does a brief waking.
 6. The order of my uploads doesn't change my diary.
 7. The diary explains each join and each date.
+8. My sleep is on the date when I woke, or on the next if it was a full one that ended late. A date
+   on which I woke from a full sleep has a main sleep.
+9. If every line is good, I get a diary, unless my time zone is missing or given two ways at once.
 
 ## Other rules
 - One bad line refuses the whole input, with its file and line number, and no diary is printed.
@@ -30,12 +33,14 @@ SPEC.md is a short brief, so these were decided here. The owner may want them ot
 - Two different zones for the same instant are refused, even if their offsets agree.
 - Named zones come from the copy of the tz database that's built into the program, so a country's
   new rules need a new build. Until then, give a fixed offset.
-- If two sleeps tie for a day's best score, the earlier is the main one.
+- If two sleeps tie for a day's best score, the earlier is the main one. Scores are compared to
+  the second and printed in whole points, so two that print alike may not be a tie.
 - Of two middle values, a median is the lower.
 - A sleep during which the clock changed is compared with the usual hours by the clock at waking.
 - The diary runs from the first to the last date that has a sleep, or an awake or off record outside
   a sleep. A run of dates with no sleep is one entry.
 - A date with no main sleep says how long the wearer was awake, had the ring off or has no records.
 - Overruled time and clock changes are listed on the date of a sleep that they touch, or else on
-  their own date.
+  their own date. A clock change's own date is the one just before it, and it isn't listed if that's
+  outside the diary.
 - A gap that's over the joining limit by two hours or less is explained as "Not joined".

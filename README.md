@@ -52,19 +52,45 @@ old night that's uploaded again from another country keeps its date.
 
 ## What's proved, and what's tested
 
-These are proved of every diary that's assembled, from the records as read to the days as they're
-handed over for printing:
+These are proved of the diary's days, for any records and zone settings that were read:
 
+- The days are always assembled, without a crash, unless a record comes before every `zone` line or
+  two zones are given for one instant. Then they're always refused. Memory is assumed to suffice.
 - Each second of sleep is in the diary exactly once, however the records repeat or overlap.
 - No other time is in it, so time that any record calls off the finger or awake is never sleep.
 - Joining never leaves a brief gap between two sleeps, or a long one inside a sleep. Each sleep then
   goes into one day whole, so midnight can't split it.
+- The clock has the offset of the latest `zone` line, until four days after the last record. Finding
+  a zone by its name or offset is only tested, and the tz database is trusted.
+- Each sleep has the date that step 3 gives it. So it's on the date of its waking, unless it's a
+  full one that ended at 20:00 or later, which may be on the next. A date on which the wearer woke
+  from a full sleep always has a main sleep.
 - No date appears twice, and a day has at most one main sleep. A day with a sleep of four hours has
   one, and a sleep of under 90 minutes is never one.
+- The order of the lines, and how often each comes, don't change the days, their sleeps or which is
+  the main one. For the rest of the printed text, that's only tested.
 
-The rest is only tested: reading the lines and refusing bad ones, time zones, which date a sleep
-gets, the habits and scores, that the order of uploads doesn't matter, and all of the printed text
-and its totals. Besides examples, the tests compare the printed diary with a slow model over weeks
-of random shifts and travel, and run ten years of five-minute records, uploaded twice, through the
-built program (2 million lines, in about half a second). Overflow and indexes are checked at run
-time wherever they aren't proved.
+These are proved of what's printed, if the command succeeds:
+
+- Each day is printed once, in order, under its own date. No date between the first and the last is
+  left out, and a date with sleep is never in a run of dates without any.
+- Each sleep has one line, with its kind and its time asleep. Each day's total, and the diary's, is
+  the sum of its sleeps.
+- A day has as many "Joined" lines as joins, as many "Date" lines as sleeps, and a "No main sleep"
+  line just when it has none. What those lines go on to say is only tested.
+
+The rest is only tested:
+
+- Reading the files and lines, refusing bad ones, and the exit codes.
+- The habits and scores, and so which of a day's sleeps is the main one.
+- The weekdays and clock times that are printed, the reasons given for each sleep, and the counts of
+  main sleeps, extra sleeps and naps.
+- The diary's first and last dates, if they have no sleep, and the text for dates with no sleep.
+- The "Repeats", "Not counted" and "Clock" lines. Which time was repeated or overruled is proved,
+  but adding it up and listing it on the right date aren't.
+
+Besides examples, the tests compare every byte of the printed diary with a slow model, over more
+than a thousand random lives with shifts, travel, daylight saving time and several joining limits.
+They also run ten years of five-minute records, uploaded twice, through the built program (2 million
+lines, in about half a second). In the code that reads the lines and writes the text, overflow and
+indexes are checked at run time wherever they aren't proved.
