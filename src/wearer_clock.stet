@@ -192,7 +192,11 @@ fn WearerClock.follow(edit self, setting: ZoneSetting, until: Instant) {
   var at: Int = setting.at
   while at < until {
     invariant setting.at <= at
+
+    // Each new change can go at the end of the list.
     invariant every change in @changes { change.at < at and change.at < max(setting.at, until) }
+
+    // Nothing before the setting has changed.
     invariant every instant: Instant {
       if instant < setting.at { @offset(instant) == (old self).offset(instant) }
     }
