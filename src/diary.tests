@@ -75,3 +75,20 @@ test "a night with the ring off has no sleep" {
     march("off", "01T22:00", "02T08:00"),
   ]).is_empty()
 }
+
+test "one ordinary night doesn't become the habit of someone who wakes around midnight" {
+  days = outline([
+    utc,
+    march("asleep", "01T16:00", "01T23:50"),
+    march("asleep", "02T16:00", "02T23:50"),
+    march("asleep", "03T16:00", "03T23:50"),
+    march("asleep", "04T16:00", "05T00:10"),
+    march("asleep", "05T16:00", "06T00:10"),
+    march("asleep", "06T16:00", "07T00:10"),
+    march("asleep", "07T23:00", "08T07:00"),
+    march("asleep", "09T02:00", "09T04:30"),
+    march("asleep", "09T18:00", "09T22:30"),
+  ])
+
+  expect days.last() == "9: nap 150 main 270"
+}
