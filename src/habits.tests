@@ -1,3 +1,4 @@
+import random
 import ./helpers { date, instant }
 import ./sleeps { Sleep }
 
@@ -23,6 +24,37 @@ fn main_of(all: [Dated], habit: Habit?) -> Size? {
 
 test "bedtimes on both sides of midnight have a median near midnight" {
   expect Habit.on(date("2027-03-04"), [slept(1, 9, 7), slept(2, 6, 7), slept(3, 8, 7)]) == nights
+}
+
+// Makes a sleep of eight hours that ends this long after the start of a day in March, on a clock
+// with any offset. If it ends late, it may have moved to the next date.
+fn woke(day_of_month: Int, after: Int, edit rng: random.Rng) -> Dated {
+  offset = (rng.below(27) - 12) * hour
+  reading = instant("2027-03-01T00:00Z") + (day_of_month - 1) * day + after.floor_mod(day)
+  sleep = Sleep.of(Span { start: reading - offset - 8 * hour, end: reading - offset })
+  moves = reading % day >= 20 * hour and rng.below(2) == 0
+  Dated {
+    sleep,
+    date: Date.from_day_number(reading / day + if moves { 1 } else { 0 }),
+    reason: if moves { :moved_from_evening } else { :ended_on_date },
+    offset,
+  }
+}
+
+test "hours that most main sleeps keep are the habit, wherever they are on the clock" (seed: u64) {
+  var rng = random.new(seed)
+  for earliest in 0..day by 30 * minute {
+    count = 3 + rng.below(5)
+    regular = List.filled_by(count / 2 + 1, _ => earliest + rng.below(3 * hour))
+    var wakings = regular + List.filled_by(count - regular.size, _ => rng.below(day))
+    rng.shuffle(edit wakings)
+    mains = List.filled_by(count, i => woke(2 * i + 1, wakings[i], edit rng))
+
+    habit = Habit.on(date("2027-03-15"), mains) else panic("there are enough main sleeps")
+    expect habit.in_bed == 8 * hour
+    waking = earliest + (habit.bedtime + habit.in_bed - earliest).floor_mod(day)
+    expect regular.any(one => one <= waking) and regular.any(one => waking <= one)
+  }
 }
 
 test "a habit needs three main sleeps in the last 14 days" {
