@@ -35,7 +35,8 @@ SPEC.md is a short brief, so these were decided here. The owner may want them ot
   new rules need a new build. Until then, give a fixed offset.
 - If two sleeps tie for a day's best score, the earlier is the main one. Scores are compared to
   the second and printed in whole points, so two that print alike may not be a tie.
-- Of two middle values, a median is the lower.
+- Of two middle values, a median is the lower. Times of day are put in order along the shortest
+  stretch of the clock that holds all the wakings, so 23:50 comes just before 00:10.
 - A sleep during which the clock changed is compared with the usual hours by the clock at waking.
 - The diary runs from the first to the last date that has a sleep, or an awake or off record outside
   a sleep. A run of dates with no sleep is one entry.

@@ -2,7 +2,7 @@
 import time { Date }
 import zone { OffsetSeconds }
 import ./dating { Dated, full_sleep }
-import ./spans { Instant, Span, day, hour, minute }
+import ./spans { Span, day, hour, minute }
 
 // A habit comes from the latest main sleeps, so it follows a new shift within a few days.
 pub const recent_days = 14
@@ -25,8 +25,10 @@ pub fn Habit.on(date: Date, main_sleeps: [Dated]) -> Habit? {
     .filter(main => time.days_between(main.date, date) <= recent_days)
   if recent.size < fewest_samples { return none }
 
-  bedtimes = recent.map(main => since_midnight(main, main.sleep.start()))
-  wakings = recent.map(main => since_midnight(main, main.sleep.end()))
+  clock_times = recent.map(main => (main.sleep.end() + main.offset).floor_mod(day))
+  first = start_of_cluster(clock_times)
+  wakings = clock_times.map(each => if each < first { each + day } else { each })
+  bedtimes = List.filled_by(recent.size, i => wakings[i] - recent[i].sleep.extent().seconds())
   bedtime = median(bedtimes)
   waking = median(wakings)
   proof medians_keep_order(bedtimes, wakings, bedtime, waking)
@@ -38,9 +40,14 @@ pub fn Habit.on(date: Date, main_sleeps: [Dated]) -> Habit? {
   }
 }
 
-// Measures from the start of the sleep's date, so that 23:50 and 00:10 are close together.
-fn since_midnight(dated: Dated, instant: Instant) -> Int {
-  instant + dated.offset - dated.date.day_number() * day
+// Times of day lie on a circle, so they have no order until it's cut. This returns the one that
+// begins the shortest stretch that holds them all, which puts 23:50 just before 00:10.
+fn start_of_cluster(times: [Int]) -> Int {
+  require times.size > 0 and times.all(each => 0 <= each < day)
+
+  times.sorted().min_by(start => {
+    times.map(each => (each - start).floor_mod(day)).max() else panic("there is a time")
+  }) else panic("there is a time")
 }
 
 // Of two middle values this takes the lower. Their mean could lie between two shifts, at an hour

@@ -51,6 +51,7 @@ data Slept { pieces: List<Piece>, start: Int, end: Int, offset: Int, date: Int }
 
 fn Slept.is_full(self) -> Bool { seconds_of(@pieces) >= 4 * hour }
 fn Slept.wakes_late(self) -> Bool { (@end + @offset) % day >= 20 * hour }
+fn Slept.waking_from(self, begins: Int) -> Int { begins + (@end + @offset - begins) % day }
 
 fn model_sleeps(life: Life, all: [Piece]) -> List<Slept> {
   var runs = List<List<Piece>>(), previous = 0
@@ -90,8 +91,18 @@ fn usual_on(date: Int, mains: [Slept]) -> Usual? {
   latest = recent.first_items(7)
   if latest.size < 3 { return none }
 
-  bedtime = middle(latest.map(main => main.start + main.offset - main.date * day))
-  waking = middle(latest.map(main => main.end + main.offset - main.date * day))
+  // The day is taken to begin after the longest time in which the wearer never woke.
+  times = latest.map(main => (main.end + main.offset) % day).sorted()
+  var begins = times[0], longest = times[0] + day - times[times.size - 1]
+  for i in 1..times.size {
+    if times[i] - times[i - 1] > longest {
+      begins = times[i]
+      longest = times[i] - times[i - 1]
+    }
+  }
+
+  bedtime = middle(latest.map(main => main.waking_from(begins) - (main.end - main.start)))
+  waking = middle(latest.map(main => main.waking_from(begins)))
   asleep = middle(latest.map(main => seconds_of(main.pieces)))
   Usual { bedtime, waking: min(waking, bedtime + day), asleep, count: latest.size }
 }
