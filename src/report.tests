@@ -67,6 +67,19 @@ test "a move to the next date and a tie are explained" {
     """)
 }
 
+test "two sleeps that show the same score are a tie, whatever their seconds" {
+  report = report_of([
+    utc,
+    march("asleep", "01T00:00", "01T05:00"),
+    march("asleep", "01T10:00", "01T15:00:20"),
+  ])
+
+  expect report.lines().filter(line => line.contains("Kind: ")) == [
+    "    Kind: it scores 300, the day's best, and a main sleep needs 180.",
+    "    Kind: it scores 300, a tie that the earlier sleep wins.",
+  ]
+}
+
 test "a join in the repeated hour says which time round it was" {
   report = report_of([
     "zone 2027-10-01T00:00Z Europe/Berlin",
