@@ -122,6 +122,8 @@ pub fn bar(habit: Habit?) -> Int {
   (known.seconds_asleep / 2).round_up(minute).clamp(lowest_bar, full_sleep)
 }
 
+spec fn whole_minutes(score: Score) -> Int { (score.asleep + score.usual) / 60 }
+
 // Returns which of a date's sleeps is its main one, if any. The earliest wins a tie.
 pub fn choose_main(scores: [Score], habit: Habit?) -> Size? {
   claim (result is not none) == scores.any(score => score.total() >= bar(habit))
@@ -131,6 +133,13 @@ pub fn choose_main(scores: [Score], habit: Habit?) -> Size? {
 
   claim if result is some(chosen) {
     every score in scores[..chosen] { score.total() < scores[chosen].total() }
+  }
+
+  // The points that I'm shown explain the choice: no sleep has more, and no earlier one as many.
+  claim if result is some(chosen) {
+    every i, score in scores {
+      whole_minutes(score) + (if i < chosen { 1 } else { 0 }) <= whole_minutes(scores[chosen])
+    }
   }
 
   // Whatever the habit, four hours of sleep give a day a main sleep, and a doze never does.
