@@ -33,8 +33,8 @@ SPEC.md is a short brief, so these were decided here. The owner may want them ot
 - Two different zones for the same instant are refused, even if their offsets agree.
 - Named zones come from the copy of the tz database that's built into the program, so a country's
   new rules need a new build. Until then, give a fixed offset.
-- If two sleeps tie for a day's best score, the earlier is the main one. Scores are compared to
-  the second and printed in whole points, so two that print alike may not be a tie.
+- If two sleeps tie for a day's best score, the earlier is the main one. Scores are rounded down
+  to whole points first.
 - Of two middle values, a median is the lower. Times of day are put in order along the shortest
   stretch of the clock that holds all the wakings, so 23:50 comes just before 00:10.
 - A sleep during which the clock changed is compared with the usual hours by the clock at waking.

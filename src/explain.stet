@@ -4,7 +4,7 @@ import ./dating { Dated }
 import ./diary { Day, Diary, Kind, length_of }
 import ./habits { Habit, Score }
 import ./sleeps { Sleep }
-import ./spans { Span, hour, minute }
+import ./spans { Span, hour }
 import ./wording { length }
 
 // A gap that's over the limit by no more than this may look like a night that was cut in two.
@@ -204,8 +204,8 @@ fn date_reason(diary: Diary, dated: Dated) -> Text {
 fn kind_reason(day: Day, position: Size) -> Text {
   score = Score.of(day.sleeps[position], day.habit)
   usual = if day.habit is none { "" } else { " ({length(score.usual)} in the usual hours)" }
-  scored = "it scores {points(score)}{usual}"
-  needed = habits.bar(day.habit) / minute
+  scored = "it scores {score.points()}{usual}"
+  needed = habits.bar(day.habit)
 
   main = day.main else return "{scored}, and a main sleep needs {needed}."
   if main == position {
@@ -213,9 +213,6 @@ fn kind_reason(day: Day, position: Size) -> Text {
   }
 
   best = Score.of(day.sleeps[main], day.habit)
-  if best.total() == score.total() { return "{scored}, a tie that the earlier sleep wins." }
-  "{scored}, and the day's main sleep scores {points(best)}."
+  if best.points() == score.points() { return "{scored}, a tie that the earlier sleep wins." }
+  "{scored}, and the day's main sleep scores {best.points()}."
 }
-
-// A score is shown as points and not as a time, so that nobody takes it for sleep counted twice.
-fn points(score: Score) -> Int { score.total() / minute }

@@ -9,8 +9,8 @@ pub const recent_days = 14
 pub const fewest_samples = 3
 const most_samples = 7
 
-// The score that makes a main sleep when there's no habit, and the least that a habit can ask for.
-const lowest_bar = 3 * hour
+// The points that make a main sleep when there's no habit, and the least that a habit can ask for.
+const lowest_bar = 180
 
 // Each value is a median. The usual hours begin at `bedtime`, a time of day, and last `in_bed`.
 pub data Habit { bedtime: Int, in_bed: Int, seconds_asleep: Int, sample_count: Size }
@@ -111,29 +111,28 @@ pub fn Score.of(dated: Dated, habit: Habit?) -> Score {
   Score { asleep, usual }
 }
 
-// Sleep in the usual hours counts double.
-pub fn Score.total(self) -> Int { @asleep + @usual }
+// Sleep in the usual hours counts double. A score is in points and isn't a time, so that nobody
+// takes it for sleep counted twice.
+pub fn Score.points(self) -> Int {
+  claim result == whole_minutes(self)
 
-// Returns the score that a main sleep needs, which is half the usual length within fixed limits.
-// Without those, a run of short nights would promote naps, and a run of long ones would hide
-// nights.
-pub fn bar(habit: Habit?) -> Int {
-  known = habit else return lowest_bar
-  (known.seconds_asleep / 2).round_up(minute).clamp(lowest_bar, full_sleep)
+  (@asleep + @usual) / minute
 }
 
 spec fn whole_minutes(score: Score) -> Int { (score.asleep + score.usual) / 60 }
 
+// Returns the points that a main sleep needs, which is half the usual length within fixed limits.
+// Without those, a run of short nights would promote naps, and a run of long ones would hide
+// nights.
+pub fn bar(habit: Habit?) -> Int {
+  known = habit else return lowest_bar
+  (known.seconds_asleep / 2).ceil_div(minute).clamp(lowest_bar, full_sleep / minute)
+}
+
 // Returns which of a date's sleeps is its main one, if any. The earliest wins a tie.
 pub fn choose_main(scores: [Score], habit: Habit?) -> Size? {
-  claim (result is not none) == scores.any(score => score.total() >= bar(habit))
-  claim if result is some(chosen) {
-    chosen < scores.size and every score in scores { score.total() <= scores[chosen].total() }
-  }
-
-  claim if result is some(chosen) {
-    every score in scores[..chosen] { score.total() < scores[chosen].total() }
-  }
+  claim (result is not none) == scores.any(score => whole_minutes(score) >= bar(habit))
+  claim if result is some(chosen) { chosen < scores.size }
 
   // The points that I'm shown explain the choice: no sleep has more, and no earlier one as many.
   claim if result is some(chosen) {
@@ -146,6 +145,6 @@ pub fn choose_main(scores: [Score], habit: Habit?) -> Size? {
   claim if scores.any(score => score.asleep >= 4 * hour) { result is not none }
   claim if result is some(chosen) { scores[chosen].asleep >= 90 * minute }
 
-  best = try scores.find_max_by(score => score.total())
-  if scores[best].total() >= bar(habit) { best } else { none }
+  best = try scores.find_max_by(score => score.points())
+  if scores[best].points() >= bar(habit) { best } else { none }
 }

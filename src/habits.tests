@@ -97,5 +97,5 @@ test "the earlier sleep wins a tie" { expect main_of([slept(5, 5, 6), slept(5, 5
 
 test "the bar is half the usual length, from three hours to four" {
   bars = [4, 7, 12].map(hours => bar(Habit { ..nights, seconds_asleep: hours * hour }))
-  expect bars == [180 * minute, 210 * minute, 240 * minute]
+  expect bars == [180, 210, 240]
 }

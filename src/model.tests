@@ -223,9 +223,9 @@ fn Model.day_lines(self, date: Int, edit mains: List<Slept>) -> Text {
   today = @sleeps.filter(slept => slept.date == date)
   habit = usual_on(date, mains)
   needed = min(max(((habit?.asleep else 0) / 2 + 59) / minute, 180), 240)
-  scores = today.map(slept => seconds_of(slept.pieces) + seconds_in_usual(slept, habit))
+  scores = today.map(slept => (seconds_of(slept.pieces) + seconds_in_usual(slept, habit)) / minute)
   best = scores.max() else panic("the date has a sleep")
-  main = if best >= needed * minute { scores.find(best) } else { none }
+  main = if best >= needed { scores.find(best) } else { none }
 
   var out =
     "{format_date(date)}: {format_length(today.sum(one => seconds_of(one.pieces)))} asleep\n"
@@ -255,7 +255,7 @@ fn Model.day_lines(self, date: Int, edit mains: List<Slept>) -> Text {
         if scores[position] == best {
           "a tie that the earlier sleep wins"
         } else {
-          "and the day's main sleep scores {best / minute}"
+          "and the day's main sleep scores {best}"
         },
       )
     }
@@ -265,7 +265,7 @@ fn Model.day_lines(self, date: Int, edit mains: List<Slept>) -> Text {
     bonus = if habit is none { "" } else { " ({in_usual} in the usual hours)" }
     out.add("  {kind}: {format_length(seconds_of(slept.pieces))} asleep, {period}\n")
     out.add(@reasons(slept))
-    out.add("    Kind: it scores {scores[position] / minute}{bonus}, {verdict}.\n")
+    out.add("    Kind: it scores {scores[position]}{bonus}, {verdict}.\n")
   }
 
   out
