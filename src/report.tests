@@ -247,3 +247,20 @@ test "the diary has a date that's only reached in the middle of a record" {
   expect report_of([utc, march("off", "02T01:00", "02T09:00"), "zone 2027-03-02T02:00Z -05:00"])
     .starts_with("Mon 2027-03-01 to Tue 2027-03-02: 0m asleep\n")
 }
+
+test "overruled nights in a long run of dates with no sleep say which nights they were" {
+  expect report_of([
+    utc,
+    march("off", "01T00:00", "31T00:00"),
+    march("asleep", "08T23:00", "09T07:00"),
+    march("asleep", "22T23:00", "23T07:00"),
+    "zone 2027-03-25T12:00Z +01:00",
+  ])
+    .starts_with("""
+      Mon 2027-03-01 to Wed 2027-03-31: 0m asleep
+        No main sleep: 720h off the finger, 23h with no records.
+        On Tue 2027-03-09: Not counted: 8h, Mon 23:00 to Tue 07:00 (UTC+00:00), recorded as both asleep and off the finger.
+        On Tue 2027-03-23: Not counted: 8h, Mon 23:00 to Tue 07:00 (UTC+00:00), recorded as both asleep and off the finger.
+        On Thu 2027-03-25: Clock: went forward 1h, from Thu 12:00 to Thu 13:00 (UTC+01:00).
+      """)
+}
