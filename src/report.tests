@@ -264,3 +264,24 @@ test "overruled nights in a long run of dates with no sleep say which nights the
         On Thu 2027-03-25: Clock: went forward 1h, from Thu 12:00 to Thu 13:00 (UTC+01:00).
       """)
 }
+
+// A reader takes a line to be about the last date that was written before it.
+test "each remark can be dated, wherever it falls among dates with and without sleep" {
+  (sleep_date, remark_date) = (each(1, 2, 9, 20), each(1..=20))
+  on = remark_date.zero_pad(2)
+  report = report_of([
+    utc,
+    march("asleep", "{sleep_date.zero_pad(2)}T00:00", "{sleep_date.zero_pad(2)}T07:00"),
+    march("awake", "01T10:00", "01T11:00"),
+    march("awake", "20T10:00", "20T11:00"),
+    march("asleep", "{on}T14:00", "{on}T15:00"),
+    march(each("awake", "off"), "{on}T14:00", "{on}T15:00"),
+    "zone 2027-03-{on}T18:00Z +01:00",
+  ])
+
+  for label in ["Not counted: ", "Clock: "] {
+    (before, after) = report.cut_text(label)
+    expect after is not none
+    expect before.split_text("2027-03-").last()?.first_bytes(2) == on
+  }
+}
