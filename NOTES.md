@@ -39,7 +39,8 @@ SPEC.md is a short brief, so these were decided here. The owner may want them ot
   stretch of the clock that holds all the wakings, so 23:50 comes just before 00:10.
 - A sleep during which the clock changed is compared with the usual hours by the clock at waking.
 - The diary runs from the first to the last date that has a sleep, or an awake or off record outside
-  a sleep. A run of dates with no sleep is one entry.
+  a sleep. A run of dates with no sleep is one entry, in which any overruled time or clock change
+  is given with its date.
 - A date with no main sleep says how long the wearer was awake, had the ring off or has no records.
 - Overruled time and clock changes are listed on the date of a sleep that they touch, or else on
   their own date. A clock change's own date is the one just before it, and it isn't listed if that's

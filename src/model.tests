@@ -287,7 +287,7 @@ fn Model.remarks(self) -> List<(Int, Text)> {
       remarks.push(
         (
           @date_touching(piece.start, last.end) else last.date,
-          "  Not counted: {format_length(last.end - piece.start)}, "
+          "Not counted: {format_length(last.end - piece.start)}, "
             + "{format_period(@life, piece.start, last.end, true)}, recorded as both asleep and "
             + if piece.state == "off" { "off the finger.\n" } else { "awake.\n" },
         )
@@ -299,7 +299,7 @@ fn Model.remarks(self) -> List<(Int, Text)> {
       remarks.push(
         (
           @date_touching(piece.start, piece.start) else before.date,
-          "  Clock: went {if jump > 0 { "forward" } else { "back" }} {format_length(jump.abs())}, "
+          "Clock: went {if jump > 0 { "forward" } else { "back" }} {format_length(jump.abs())}, "
             + "from {format_reading(piece.start + before.offset)} "
             + "to {format_reading(piece.start + piece.offset)} (UTC{format_offset(piece.offset)}).\n",
         )
@@ -337,7 +337,8 @@ fn model_diary(life: Life) -> Text {
     }
 
     for date in first..=last {
-      for remark in remarks.filter(each => each.0 == date) { out.add(remark.1) }
+      indent = if first == last { "  " } else { "  On {format_date(date)}: " }
+      for remark in remarks.filter(each => each.0 == date) { out.add(indent + remark.1) }
     }
 
     out.add("\n")

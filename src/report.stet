@@ -109,28 +109,35 @@ fn entry_block(diary: Diary, entry: Entry, all_remarks: [Remark]) -> Text {
     day = diary.days[position]
     result.bytes == block_text(
       "{wording.date(day.date)}: ".bytes + length_text(seconds_in(day)) + " asleep".bytes,
-      explain.day_lines(diary, day) + remarks_on(all_remarks, day.date, day.date),
+      explain.day_lines(diary, day)
+        + remarks_on(all_remarks, day.date, day.date).map(remark => remark.text),
     )
   }
 
   position = entry.position else return sleepless_block(diary, entry.first, entry.last, all_remarks)
   day = diary.days[position]
   heading = "{wording.date(day.date)}: {length(day.seconds_asleep())} asleep"
-  block(heading, explain.day_lines(diary, day) + remarks_on(all_remarks, day.date, day.date))
+  notes = remarks_on(all_remarks, day.date, day.date).map(remark => remark.text)
+  block(heading, explain.day_lines(diary, day) + notes)
 }
 
-// A run of dates with no sleep is one block, however long it is.
+// A run of dates with no sleep is one block, however long it is. A remark only names weekdays, so
+// among several dates it's given its own.
 fn sleepless_block(diary: Diary, first: Date, last: Date, all_remarks: [Remark]) -> Text {
   proved require remarks.are_by_date(all_remarks) and first <= last
 
   dates = wording.date(first) + if first == last { "" } else { " to {wording.date(last)}" }
   lines: List<Text> = [explain.no_main_sleep(diary, first, last)]
-  block("{dates}: 0m asleep", lines + remarks_on(all_remarks, first, last))
+  notes = remarks_on(all_remarks, first, last).map(remark => {
+    if first == last { remark.text } else { "On {wording.date(remark.date)}: {remark.text}" }
+  })
+
+  block("{dates}: 0m asleep", lines + notes)
 }
 
-fn remarks_on(all: [Remark], first: Date, last: Date) -> List<Text> {
+fn remarks_on(all: [Remark], first: Date, last: Date) -> [Remark] {
   proved require remarks.are_by_date(all) and first <= last
-  claim result == all.filter(remark => first <= remark.date <= last).map(remark => remark.text)
+  claim result == all.filter(remark => first <= remark.date <= last)
 
   start = all.partition_point(remark => remark.date < first)
   end = all.partition_point(remark => remark.date <= last)
@@ -138,7 +145,7 @@ fn remarks_on(all: [Remark], first: Date, last: Date) -> List<Text> {
   // Only the middle part has these dates.
   prove all[..start].filter(remark => first <= remark.date <= last) == []
   prove all[end..].filter(remark => first <= remark.date <= last) == []
-  all[start..end].map(remark => remark.text)
+  all[start..end]
 }
 
 fn block(heading: Str, lines: [Text]) -> Text {

@@ -102,8 +102,8 @@ test "a night that was overruled is shown, even if nothing else is" {
   ]) == """
     Mon 2027-03-01 to Tue 2027-03-02: 0m asleep
       No main sleep: 2h awake, 8h off the finger, 38h with no records.
-      Not counted: 7h, Mon 23:00 to Tue 06:00 (UTC+00:00), recorded as both asleep and off the finger.
-      Not counted: 1h, Tue 06:00 to Tue 07:00 (UTC+00:00), recorded as both asleep and awake.
+      On Tue 2027-03-02: Not counted: 7h, Mon 23:00 to Tue 06:00 (UTC+00:00), recorded as both asleep and off the finger.
+      On Tue 2027-03-02: Not counted: 1h, Tue 06:00 to Tue 07:00 (UTC+00:00), recorded as both asleep and awake.
 
     Total: 0m asleep, in 0 main sleeps, 0 extra sleeps and 0 naps.
 
