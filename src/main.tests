@@ -67,6 +67,13 @@ test "bad input prints no diary, and exits with 1" with scenarios {
   })
 }
 
+test "a comment can't swallow an upload whose lines end in CR alone" with scenarios {
+  with_tool(() => {
+    expect run_command("evening -", input: "# upload 2\r" + morning.replace("\n", ""))
+      == refusal(1, "-:1: a line must end with LF or CR LF, and not with CR alone")
+  })
+}
+
 test "a missing file or a bad option exits with 2" with scenarios {
   with_tool(() => {
     expect run_command("evening x") == refusal(2, "\"x\": no such file or folder")
