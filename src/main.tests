@@ -74,6 +74,21 @@ test "a comment can't swallow an upload whose lines end in CR alone" with scenar
   })
 }
 
+test "an upload is read whole or refused, whatever its line ends and comments" with scenarios {
+  line_end = each("\n", "\r\n", "\r\r\n", "\n\r", "\r")
+  lines = (each("", "\n", "# upload\n") + evening + "\n" + morning).lines()
+  comment = each("", " # a note")
+  input = lines.map(line => "{line}{comment}{line_end}").join("")
+  with_tool(() => {
+    outcome = run_command("--max-gap 90m", input: input)
+    if line_end.has('\n') {
+      expect outcome == CommandResult { stdout: joined }
+    } else {
+      expect outcome.exit_code == 1 and outcome.stdout == ""
+    }
+  })
+}
+
 test "a missing file or a bad option exits with 2" with scenarios {
   with_tool(() => {
     expect run_command("evening x") == refusal(2, "\"x\": no such file or folder")
