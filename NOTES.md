@@ -29,6 +29,7 @@ SPEC.md is a short brief, so these were decided here. The owner may want them ot
 
 ## Other rules
 - One bad line refuses the whole input, with its file and line number, and no diary is printed.
+- Lines end with LF or CR LF. A CR in the middle of a line is refused, even in a comment.
 - A record must end after it starts. Times are whole seconds, in the years 1 to 9998.
 - Two different zones for the same instant are refused, even if their offsets agree.
 - Named zones come from the copy of the tz database that's built into the program, so a country's

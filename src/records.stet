@@ -35,6 +35,7 @@ pub spec fn is_allowed(instant: Int) -> Bool { -62_135_596_800 <= instant < 253_
 
 pub table Problem | message: Str {
   not_utf8        | "the line isn't UTF-8"
+  lone_cr         | "a line must end with LF or CR LF, and not with CR alone"
   unknown_kind    | "expected a line that begins with asleep, awake, off or zone"
   bad_record      | "expected a start and an end, and nothing else"
   bad_setting     | "expected a time and a zone, and nothing else"
@@ -53,6 +54,10 @@ pub fn Uploads.add_line(edit self, line: [u8]) {
   claim if fails { identical(self, old self) }
 
   text = line.utf8() else fail Problem.not_utf8
+
+  // Such a file arrives as one line, so its first comment would hide all of the rest.
+  if text.trim().has('\r') { fail Problem.lone_cr }
+
   words = text.cut('#').0.words().list()
   kind = words.first() else return
 
