@@ -101,6 +101,11 @@ spec fn block_text(heading: [u8], lines: [Text]) -> [u8] {
 
 spec fn seconds_in(day: Day) -> Int { day.sleeps.sum(dated => length_of(dated)) }
 
+spec fn has_sleepless_heading(printed: Text, first: Date, last: Date) -> Bool {
+  until = if first == last { [] } else { " to ".bytes + wording.date(last).bytes }
+  printed.bytes.starts_with(wording.date(first).bytes + until + ": 0m asleep\n".bytes)
+}
+
 fn entry_block(diary: Diary, entry: Entry, all_remarks: [Remark]) -> Text {
   proved require remarks.are_by_date(all_remarks) and entry.is_true_of(diary.days)
 
@@ -114,6 +119,9 @@ fn entry_block(diary: Diary, entry: Entry, all_remarks: [Remark]) -> Text {
     )
   }
 
+  // Dates with no sleep are printed too.
+  claim if entry.position is none { has_sleepless_heading(result, entry.first, entry.last) }
+
   position = entry.position else return sleepless_block(diary, entry.first, entry.last, all_remarks)
   day = diary.days[position]
   heading = "{wording.date(day.date)}: {length(day.seconds_asleep())} asleep"
@@ -125,6 +133,7 @@ fn entry_block(diary: Diary, entry: Entry, all_remarks: [Remark]) -> Text {
 // among several dates it's given its own.
 fn sleepless_block(diary: Diary, first: Date, last: Date, all_remarks: [Remark]) -> Text {
   proved require remarks.are_by_date(all_remarks) and first <= last
+  claim has_sleepless_heading(result, first, last)
 
   dates = wording.date(first) + if first == last { "" } else { " to {wording.date(last)}" }
   lines: List<Text> = [explain.no_main_sleep(diary, first, last)]
