@@ -38,6 +38,24 @@ test "files and standard input make one diary" with scenarios {
   })
 }
 
+const example_week: [u8] = embed "../examples/week.txt"
+
+test "the example week has the day that README.md shows" with scenarios {
+  scenarios.run(main, autostart: false, files: [("week.txt"[..], example_week)], () => {
+    diary = run_command("week.txt").stdout
+    expect diary.contains("""
+      Tue 2027-11-02: 7h 50m asleep
+        Habit: none, with fewer than 3 main sleeps in the last 14 days.
+        Main sleep: 7h 50m asleep, Mon 22:50 to Tue 06:50 (UTC+00:00)
+          Joined: Mon 23:55 to Tue 00:05, 10m awake, within the 1h limit.
+          Repeats: 6h 45m was uploaded more than once, and counts once.
+          Date: it ended on this date by the wearer's clock, and stays whole across midnight.
+          Kind: it scores 470, the day's best, and a main sleep needs 180.
+      """)
+    expect diary.ends_with("Total: 45h 15m asleep, in 6 main sleeps, 0 extra sleeps and 1 nap.\n")
+  })
+}
+
 test "by default a gap of over an hour isn't joined" with scenarios {
   with_tool(() => {
     expect run_command("evening morning").stdout.ends_with("and 1 nap.\n")
