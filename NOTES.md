@@ -13,6 +13,20 @@ SPEC.md is a short brief, so these were decided here. The owner may want them ot
 - **Is a date that's lived twice one diary day or two?** One. Someone who crosses the date line
   eastward can wake from two full nights on the same date. One is the main sleep, and the other is
   listed and counted as an extra sleep, so that later nights keep their true dates.
+- **Should one extra sleep move every evening sleep after it?** It does. Someone wakes at 07:00 on
+  Monday, sleeps 14:00 to 21:00 from Monday to Thursday, and 08:00 to 14:00 on Friday. Each of the
+  first three evening sleeps moves to the next date, so Thursday shows 14 hours, though Monday was
+  the day with two sleeps. That can look like a sleep counted twice. The alternative is to move a run
+  of sleeps only if that fills an empty date, but then each day's upload could change weeks of old
+  dates. Today it can only move the last of them back.
+- **Is a night with a long waking near midnight one night?** No. Sleep from 19:30 to 23:45 and from
+  00:50 to 05:00 is two sleeps on two dates, and each can be its date's main sleep. The diary says
+  "Not joined". The alternative is a longer joining limit within the wearer's usual hours.
+- **Are the built-in time zone rules the right ones?** They're version 2026f of the tz database. From
+  autumn 2026 it differs from version 2025b for Cuba, Morocco, Western Sahara and parts of Canada, and
+  those changes haven't been checked against another source. For instance, it keeps Havana on summer
+  time through winter 2026-27. A wrong rule would shift clock times by an hour, and so the date of a
+  waking near midnight, but never a length. The alternative is to read the system's database.
 
 ## Rules that must always hold
 1. No minute is counted twice, however often it's uploaded, and even if my clock shows the same hour

@@ -9,7 +9,8 @@ each join and each date, so that support can see why a night seems to have vanis
 
 Give it any number of files for one wearer, in any order. With none, or with `-`, it reads standard
 input. It exits with 1 for bad records, 2 for a bad option or an unreadable file, and 3 if the diary
-couldn't be written. Here is one day of the example's diary:
+couldn't be written (or quietly with 141, if a pipe's reader went away). Here is one day of the
+example's diary:
 
     Tue 2027-11-02: 7h 50m asleep
       Habit: none, with fewer than 3 main sleeps in the last 14 days.
@@ -85,7 +86,8 @@ The rest is only tested:
 - The habits and scores, and so which of a day's sleeps is the main one.
 - The weekdays and clock times that are printed, the reasons given for each sleep, and the counts of
   main sleeps, extra sleeps and naps.
-- The diary's first and last dates, if they have no sleep, and the text for dates with no sleep.
+- The diary's first and last dates, if they have no sleep, and the lines below the heading of dates
+  with no sleep.
 - The "Repeats", "Not counted" and "Clock" lines. Which time was repeated or overruled is proved,
   but adding it up and listing it on the right date aren't.
 
