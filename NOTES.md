@@ -3,30 +3,12 @@
 ## Open questions about the spec
 SPEC.md is a short brief, so these were decided here. The owner may want them otherwise.
 
-- **What does the ring's export look like?** No format is given. The program reads one line of text
-  for each record, for one wearer at a time.
-- **Which upload is right when two disagree?** Records don't say when they were uploaded, so the
-  cautious reading wins: off the finger beats awake, and awake beats asleep. A later upload can't
-  turn a waking back into sleep. The diary lists all the time that was overruled.
-- **How brief is a brief waking?** Up to an hour, unless the command is told otherwise. This and the
-  thresholds for a main sleep are judgments, and weren't fitted to real wearers' data.
-- **Is a date that's lived twice one diary day or two?** One. Someone who crosses the date line
-  eastward can wake from two full nights on the same date. One is the main sleep, and the other is
-  listed and counted as an extra sleep, so that later nights keep their true dates.
 - **Should one extra sleep move every evening sleep after it?** It does. Someone wakes at 07:00 on
   Monday, sleeps 14:00 to 21:00 from Monday to Thursday, and 08:00 to 14:00 on Friday. Each of the
   first three evening sleeps moves to the next date, so Thursday shows 14 hours, though Monday was
   the day with two sleeps. That can look like a sleep counted twice. The alternative is to move a run
   of sleeps only if that fills an empty date, but then each day's upload could change weeks of old
   dates. Today it can only move the last of them back.
-- **Is a night with a long waking near midnight one night?** No. Sleep from 19:30 to 23:45 and from
-  00:50 to 05:00 is two sleeps on two dates, and each can be its date's main sleep. The diary says
-  "Not joined". The alternative is a longer joining limit within the wearer's usual hours.
-- **Are the built-in time zone rules the right ones?** They're version 2026f of the tz database. From
-  autumn 2026 it differs from version 2025b for Cuba, Morocco, Western Sahara and parts of Canada, and
-  those changes haven't been checked against another source. For instance, it keeps Havana on summer
-  time through winter 2026-27. A wrong rule would shift clock times by an hour, and so the date of a
-  waking near midnight, but never a length. The alternative is to read the system's database.
 
 ## Rules that must always hold
 1. No minute is counted twice, however often it's uploaded, and even if my clock shows the same hour
@@ -40,14 +22,30 @@ SPEC.md is a short brief, so these were decided here. The owner may want them ot
 8. My sleep is on the date when I woke, or on the next if it was a full one that ended late. A date
    on which I woke from a full sleep has a main sleep.
 9. If every line is good, I get a diary, unless my time zone is missing or given two ways at once.
+10. Every good line that I upload is taken into account, however short its record or long its text.
+11. Joining a broken night never changes my total time asleep, and no gap over 2 hours is joined
+    unless I ask by `--max-gap`.
 
 ## Other rules
+- The input is text, with one line for each record, for one wearer at a time.
+- Records don't say when they were uploaded, so where they disagree the cautious reading wins: off
+  the finger beats awake, and awake beats asleep. A later upload can't turn a waking back into
+  sleep. The diary lists all the time that was overruled.
+- A brief waking is one of up to an hour, unless `--max-gap` says otherwise. That limit and the
+  thresholds for a main sleep stand as README.md gives them.
+- After brief wakings are joined, each sleep in turn joins the one before it, as that now stands, in
+  a *broken night*, if each has 2 hours asleep or more, the gap is at most 2 hours, and the result
+  is at most 12 elapsed hours from start to end. With `--max-gap`, even `1h`, none is joined.
+- A broken night's "Joined" line ends "within the 2h limit for a broken night." A "Not joined" line
+  always names the limit for a brief waking.
+- A date that's lived twice is one diary day. If the wearer wakes from two full nights on it, one is
+  the main sleep and the other is an extra sleep, so that later nights keep their true dates.
 - One bad line refuses the whole input, with its file and line number, and no diary is printed.
 - Lines end with LF or CR LF. A CR in the middle of a line is refused, even in a comment.
 - A record must end after it starts. Times are whole seconds, in the years 1 to 9998.
 - Two different zones for the same instant are refused, even if their offsets agree.
-- Named zones come from the copy of the tz database that's built into the program, so a country's
-  new rules need a new build. Until then, give a fixed offset.
+- Named zones come from the copy of the tz database that's built into the program (version 2026f),
+  and never the system's. So a country's new rules need a new build. Until then, give a fixed offset.
 - If two sleeps tie for a day's best score, the earlier is the main one. Scores are rounded down
   to whole points first.
 - Of two middle values, a median is the lower. Times of day are put in order along the shortest
