@@ -44,3 +44,14 @@ test "a long sleep before a night shift doesn't crowd the next day's sleep" {
   expect days_for([("01T00:00", "01T07:00"), ("01T16:00", "01T21:00"), ("02T08:00", "02T14:00")])
     == [1, 1, 2]
 }
+
+test "one extra sleep doesn't shift a week of evening sleeps" {
+  expect days_for([
+    ("07T23:00", "08T07:00"),
+    ("08T14:00", "08T21:00"),
+    ("09T14:00", "09T21:00"),
+    ("10T14:00", "10T21:00"),
+    ("11T14:00", "11T21:00"),
+    ("12T08:00", "12T14:00"),
+  ]) == [8, 8, 9, 10, 11, 12]
+}
