@@ -35,6 +35,10 @@ pub spec fn wakes_late(sleep: Sleep, clock: WearerClock) -> Bool {
   waking(sleep, clock).floor_mod(24 * 3600) >= 20 * 3600
 }
 
+spec fn wakes_before_four(sleep: Sleep, clock: WearerClock) -> Bool {
+  waking(sleep, clock).floor_mod(24 * 3600) < 4 * 3600
+}
+
 pub spec fn lasts_four_hours(sleep: Sleep) -> Bool {
   sleep.fragments.sum(part => part.end - part.start) >= 4 * 3600
 }
@@ -42,6 +46,12 @@ pub spec fn lasts_four_hours(sleep: Sleep) -> Bool {
 pub spec fn has_full_sleep(assigned: [Dated], date: Int) -> Bool {
   any dated in assigned {
     lasts_four_hours(dated.sleep) and epoch_day(dated.date) == date
+  }
+}
+
+pub spec fn has_waking(all: [Sleep], clock: WearerClock, date: Int) -> Bool {
+  any sleep in all {
+    lasts_four_hours(sleep) and waking_date(sleep, clock) == date
   }
 }
 
@@ -73,6 +83,27 @@ pub spec fn is_near_waking(dated: Dated, clock: WearerClock) -> Bool {
   }
 }
 
+// I woke from a full sleep before 04:00 on this date. Or I did on an earlier one, and have woken
+// from one on every date since, but never before 20:00.
+pub spec fn wakes_near_midnight(all: [Sleep], clock: WearerClock, date: Int) -> Bool {
+  any sleep in all {
+    lasts_four_hours(sleep)
+      and wakes_before_four(sleep, clock)
+      and waking_date(sleep, clock) <= date
+      and every since in waking_date(sleep, clock) + 1..=date {
+        has_waking(all, clock, since) and not has_early_waking(all, clock, since)
+      }
+  }
+}
+
+// A sleep never moves onto a date on which I woke from a full sleep, unless I wake near midnight.
+pub spec fn crowds_no_date(dated: Dated, all: [Sleep], clock: WearerClock) -> Bool {
+  own = waking_date(dated.sleep, clock)
+  epoch_day(dated.date) == own
+    or not has_waking(all, clock, epoch_day(dated.date))
+    or wakes_near_midnight(all, clock, own)
+}
+
 // A sleep belongs to the date on which it ended. That alone would fail someone who wakes near
 // midnight, with two sleeps on some dates and none on others. So a date's second full sleep moves
 // to the next date, if it ended in the evening and that date has room. The sleeps must be in order.
@@ -85,8 +116,10 @@ pub fn assign_dates(all: [Sleep], clock: WearerClock) -> List<Dated> {
   claim every i in 0..result.size { follows_rule(result[i], result[..i], all, clock) }
   claim every dated in result { dated.offset == clock.offset(dated.sleep.end()) }
 
-  // No sleep is filed far from its waking, and no move leaves a date without a full sleep.
+  // No sleep is filed far from its waking, and no move crowds a date or leaves it without a full
+  // sleep.
   claim every dated in result { is_near_waking(dated, clock) }
+  claim every dated in result { crowds_no_date(dated, all, clock) }
   claim every sleep in all {
     if lasts_four_hours(sleep) { has_full_sleep(result, waking_date(sleep, clock)) }
   }
