@@ -3,12 +3,10 @@
 ## Open questions about the spec
 SPEC.md is a short brief, so these were decided here. The owner may want them otherwise.
 
-- **Should one extra sleep move every evening sleep after it?** It does. Someone wakes at 07:00 on
-  Monday, sleeps 14:00 to 21:00 from Monday to Thursday, and 08:00 to 14:00 on Friday. Each of the
-  first three evening sleeps moves to the next date, so Thursday shows 14 hours, though Monday was
-  the day with two sleeps. That can look like a sleep counted twice. The alternative is to move a run
-  of sleeps only if that fills an empty date, but then each day's upload could change weeks of old
-  dates. Today it can only move the last of them back.
+- **Does one waking before 04:00 make someone a wearer who wakes near midnight?** It does. Someone
+  gets up at 03:30 on Monday for once, sleeps 14:00 to 21:00 from Monday to Thursday, and 08:00 to
+  14:00 on Friday. The first three evening sleeps still move, so Thursday shows 14 hours. The
+  alternative is to ask for a habit of such wakings.
 
 ## Rules that must always hold
 1. No minute is counted twice, however often it's uploaded, and even if my clock shows the same hour
@@ -25,6 +23,8 @@ SPEC.md is a short brief, so these were decided here. The owner may want them ot
 10. Every good line that I upload is taken into account, however short its record or long its text.
 11. Joining a broken night never changes my total time asleep, and no gap over 2 hours is joined
     unless I ask by `--max-gap`.
+12. My evening sleep never moves onto a date on which I woke from a full sleep, unless I wake near
+    midnight.
 
 ## Other rules
 - The input is text, with one line for each record, for one wearer at a time.

@@ -40,10 +40,12 @@ old night that's uploaded again from another country keeps its date.
    are real elapsed time, whatever the clock did.
 2. **Joins.** Fragments at most an hour apart (or `--max-gap`) are one sleep, whether the wearer was
    awake, the ring was off or there are no records. The gap itself never counts.
-3. **Dates.** A sleep has the date on which it ended, by the wearer's clock. There's one exception,
-   for people who wake near midnight. A *full* sleep (4 hours or more) that ends at 20:00 or later
-   moves to the next date, if its own date already has a full sleep and the next has none that ends
-   before 20:00.
+3. **Dates.** A sleep has the date on which it ended, by the wearer's clock. But a *full* sleep (4
+   hours or more) that ends at 20:00 or later, on a date that already has one, moves to the next
+   date in two cases:
+   - No full sleep ends on the next date.
+   - All that do end at 20:00 or later, and the wearer wakes near midnight: an earlier full sleep of
+     its own date ended before 04:00 on that date, or was moved there.
 4. **Habits.** The usual hours and length are the medians of the last 7 main sleeps in the previous
    14 days, by the local clock. With fewer than 3 there's no habit.
 5. **Main sleep.** A sleep scores a point for each minute asleep, and another for each of those in

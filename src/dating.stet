@@ -12,6 +12,9 @@ pub const full_sleep = 4 * hour
 // From this time of day on, a waking is late enough to count toward the next date.
 pub const evening = 20 * hour
 
+// Someone who wakes from a full sleep before this time of day wakes near midnight.
+const small_hours_end = 4 * hour
+
 pub type Reason = ended_on_date | moved_from_evening
 
 // `offset` is the clock's offset from UTC when the sleep ended.
@@ -61,12 +64,23 @@ spec fn has_early_waking(all: [Sleep], clock: WearerClock, date: Int) -> Bool {
   }
 }
 
+// A full sleep of this date ended on it before 04:00, or was moved there.
+spec fn has_midnight_sleep(assigned: [Dated], clock: WearerClock, date: Int) -> Bool {
+  any dated in assigned {
+    lasts_four_hours(dated.sleep)
+      and epoch_day(dated.date) == date
+      and (wakes_before_four(dated.sleep, clock) or dated.reason == :moved_from_evening)
+  }
+}
+
 spec fn follows_rule(dated: Dated, earlier: [Dated], all: [Sleep], clock: WearerClock) -> Bool {
   own = waking_date(dated.sleep, clock)
+  has_room = not has_waking(all, clock, own + 1)
+    or (not has_early_waking(all, clock, own + 1) and has_midnight_sleep(earlier, clock, own))
   if lasts_four_hours(dated.sleep)
       and wakes_late(dated.sleep, clock)
       and has_full_sleep(earlier, own)
-      and not has_early_waking(all, clock, own + 1) {
+      and has_room {
     epoch_day(dated.date) == own + 1 and dated.reason == :moved_from_evening
   } else {
     epoch_day(dated.date) == own and dated.reason == :ended_on_date
@@ -124,25 +138,40 @@ pub fn assign_dates(all: [Sleep], clock: WearerClock) -> List<Dated> {
     if lasts_four_hours(sleep) { has_full_sleep(result, waking_date(sleep, clock)) }
   }
 
-  // A full sleep that ends in the evening doesn't take up a date's room, since it can move on too.
-  var without_room = Set<Date>()
+  var with_waking = Set<Date>(), with_early_waking = Set<Date>()
   for at, sleep in all {
     invariant every date: Date {
-      without_room.has(date) == has_early_waking(all[..at], clock, epoch_day(date))
+      with_waking.has(date) == has_waking(all[..at], clock, epoch_day(date))
     }
 
-    if is_full(sleep) and not ends_in_evening(sleep, clock) {
-      without_room.add(clock.date_at(sleep.end()))
+    invariant every date: Date {
+      with_early_waking.has(date) == has_early_waking(all[..at], clock, epoch_day(date))
     }
+
+    if not is_full(sleep) { continue }
+    own = clock.date_at(sleep.end())
+    with_waking.add(own)
+    if not ends_in_evening(sleep, clock) { with_early_waking.add(own) }
   }
 
-  var assigned = List<Dated>(), with_full_sleep = Set<Date>()
+  var assigned = List<Dated>(), with_full_sleep = Set<Date>(), with_midnight_sleep = Set<Date>()
   for at, sleep in all {
     invariant assigned.size == at
     invariant every date: Date {
       with_full_sleep.has(date) == has_full_sleep(assigned, epoch_day(date))
     }
 
+    invariant every date: Date {
+      with_midnight_sleep.has(date) == has_midnight_sleep(assigned, clock, epoch_day(date))
+    }
+
+    invariant every date: Date {
+      if with_midnight_sleep.has(date) and with_waking.has(date) {
+        wakes_near_midnight(all, clock, epoch_day(date))
+      }
+    }
+
+    invariant every dated in assigned { crowds_no_date(dated, all, clock) }
     invariant every i in 0..at { follows_rule(assigned[i], assigned[..i], all, clock) }
     invariant every i in 0..at {
       if lasts_four_hours(all[i]) { has_full_sleep(assigned, waking_date(all[i], clock)) }
@@ -150,14 +179,20 @@ pub fn assign_dates(all: [Sleep], clock: WearerClock) -> List<Dated> {
 
     own = clock.date_at(sleep.end())
     next = own.plus_days(1) else panic("records end before the year 9999")
-    moves = is_full(sleep)
-      and ends_in_evening(sleep, clock)
-      and with_full_sleep.has(own)
-      and not without_room.has(next)
+
+    // For someone who wakes near midnight, an evening sleep leaves room, since it can move on too.
+    has_room = not with_waking.has(next)
+      or (with_midnight_sleep.has(own) and not with_early_waking.has(next))
+    moves =
+      is_full(sleep) and ends_in_evening(sleep, clock) and with_full_sleep.has(own) and has_room
 
     date = if moves { next } else { own }
     reason: Reason = if moves { :moved_from_evening } else { :ended_on_date }
-    if is_full(sleep) { with_full_sleep.add(date) }
+    if is_full(sleep) {
+      with_full_sleep.add(date)
+      if moves or ends_in_small_hours(sleep, clock) { with_midnight_sleep.add(date) }
+    }
+
     assigned.push(Dated { sleep, date, reason, offset: clock.offset_at(sleep.end()) })
   }
 
@@ -168,4 +203,10 @@ fn ends_in_evening(sleep: Sleep, clock: WearerClock) -> Bool {
   claim result == wakes_late(sleep, clock)
 
   clock.reading_at(sleep.end()).floor_mod(day) >= evening
+}
+
+fn ends_in_small_hours(sleep: Sleep, clock: WearerClock) -> Bool {
+  claim result == wakes_before_four(sleep, clock)
+
+  clock.reading_at(sleep.end()).floor_mod(day) < small_hours_end
 }

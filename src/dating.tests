@@ -55,3 +55,20 @@ test "one extra sleep doesn't shift a week of evening sleeps" {
     ("12T08:00", "12T14:00"),
   ]) == [8, 8, 9, 10, 11, 12]
 }
+
+test "only a waking before 04:00 from a full sleep lets an evening sleep displace the next one" {
+  evenings = [("02T16:00"[..], "02T23:00"[..]), ("03T16:00"[..], "03T23:00"[..])]
+  expect days_for([("01T21:00"[..], "02T03:59:59"[..])] + evenings) == [2, 3, 4]
+  expect days_for([("01T21:00"[..], "02T04:00"[..])] + evenings) == [2, 2, 3]
+  expect days_for([("01T23:00"[..], "02T02:00"[..]), ("02T06:00"[..], "02T12:00"[..])] + evenings)
+    == [2, 2, 2, 3]
+}
+
+test "someone who wakes near midnight doesn't crowd a date with an earlier waking" {
+  expect days_for([
+    ("01T17:00", "02T00:30"),
+    ("02T16:00", "02T23:00"),
+    ("03T06:00", "03T12:00"),
+    ("03T17:00", "03T23:00"),
+  ]) == [2, 2, 3, 4]
+}

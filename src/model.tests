@@ -70,11 +70,18 @@ fn model_sleeps(life: Life, all: [Piece]) -> List<Slept> {
   var dated = List<Slept>()
   for slept in by_waking {
     is_second = dated.any(other => other.is_full() and other.date == slept.date)
-    is_blocked = by_waking.any(other => {
-      other.is_full() and other.date == slept.date + 1 and not other.wakes_late()
+    tomorrow = by_waking.filter(other => other.is_full() and other.date == slept.date + 1)
+
+    // A sleep that was moved to a date ended before that date began, and so before its 04:00.
+    is_near_midnight = dated.any(other => {
+      other.is_full()
+        and other.date == slept.date
+        and other.end + other.offset < slept.date * day + 4 * hour
     })
 
-    moves = slept.is_full() and slept.wakes_late() and is_second and not is_blocked
+    has_room =
+      tomorrow.is_empty() or (tomorrow.all(other => other.wakes_late()) and is_near_midnight)
+    moves = slept.is_full() and slept.wakes_late() and is_second and has_room
     dated.push(Slept { ..slept, date: slept.date + if moves { 1 } else { 0 } })
   }
 
