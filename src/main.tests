@@ -256,3 +256,28 @@ test "evening sleeps move on after a waking at 03:59, and otherwise only to a fr
 
     """)
 }
+
+test "a sleep that ends at midnight has the new date, but didn't cross midnight" with scenarios {
+  input = """
+    zone 2027-05-01T00:00Z +00:00
+    asleep 2027-05-03T17:00Z 2027-05-04T00:00Z
+    asleep 2027-05-04T17:00Z 2027-05-05T00:01Z
+    """
+
+  expect_diary("", input, """
+    Tue 2027-05-04: 7h asleep
+      Habit: none, with fewer than 3 main sleeps in the last 14 days.
+      Main sleep: 7h asleep, Mon 17:00 to Tue 00:00 (UTC+00:00)
+        Date: it ended on this date by the wearer's clock.
+        Kind: it scores 420, the day's best, and a main sleep needs 180.
+
+    Wed 2027-05-05: 7h 1m asleep
+      Habit: none, with fewer than 3 main sleeps in the last 14 days.
+      Main sleep: 7h 1m asleep, Tue 17:00 to Wed 00:01 (UTC+00:00)
+        Date: it ended on this date by the wearer's clock, and stays whole across midnight.
+        Kind: it scores 421, the day's best, and a main sleep needs 180.
+
+    Total: 14h 1m asleep, in 2 main sleeps, 0 extra sleeps and 0 naps.
+
+    """)
+}
