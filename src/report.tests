@@ -1,4 +1,5 @@
-import ./helpers { march, uploads_of }
+import ./helpers { instant, march, uploads_of }
+import ./lives { format_offset, format_time }
 import ./spans { hour }
 
 const utc = "zone 2027-01-01T00:00Z UTC"
@@ -284,4 +285,26 @@ test "each remark can be dated, wherever it falls among dates with and without s
     expect after is not none
     expect before.split_text("2027-03-").last()?.first_bytes(2) == on
   }
+}
+
+// The clock may jump forward just as the sleep ends, by which time the wearer is awake.
+test "a sleep is said to cross midnight just if its first and last seconds have different dates" {
+  // These are in seconds from a midnight.
+  next = 24 * hour
+  times = [-6 * hour, -hour, -1, 0, 1, hour, next - 1, next, next + 1]
+  (start, end) = (times[each(0..times.size)], times[each(0..times.size)])
+  if start >= end { return }
+
+  offset = each(0, -5 * hour, 9 * hour)
+  midnight = instant("2027-03-02T00:00Z") - offset
+  from = format_time("%FT%TZ", midnight + start)
+  until = format_time("%FT%TZ", midnight + end)
+  report = report_of([
+    "zone 2027-01-01T00:00Z {format_offset(offset)}",
+    "asleep {from} {until}",
+    "zone {until} {format_offset(offset + each(0, hour, 9 * hour))}",
+  ])
+
+  crosses = start < 0 < end or start < next < end
+  expect report.contains("whole across midnight") == crosses
 }
