@@ -50,6 +50,8 @@ SPEC.md is a short brief, so these were decided here. The owner may want them ot
   to whole points first.
 - Of two middle values, a median is the lower. Times of day are put in order along the shortest
   stretch of the clock that holds all the wakings, so 23:50 comes just before 00:10.
+- A sleep that ends just as a date begins, at 00:00 or as the clock jumps, has the new date. It isn't
+  said to stay "whole across midnight" unless it crossed an earlier one.
 - A sleep during which the clock changed is compared with the usual hours by the clock at waking.
 - The diary runs from the first to the last date that has a sleep, or an awake or off record outside
   a sleep. A run of dates with no sleep is one entry, in which any overruled time or clock change

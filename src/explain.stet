@@ -192,10 +192,13 @@ fn describe_gap(diary: Diary, gap: Span, with_offsets: Bool) -> Text {
 fn date_reason(diary: Diary, dated: Dated) -> Text {
   began = diary.clock.date_at(dated.sleep.start())
   ended = diary.clock.date_at(dated.sleep.end())
+
+  // A sleep that ends just as a date begins has no time on that date.
+  last_asleep = diary.clock.date_at(dated.sleep.end() - 1)
   match dated.reason {
     :moved_from_evening => "it ended late on {wording.weekday(ended)}, which already had a full "
       + "sleep, so it counts toward the next day."
-    :ended_on_date if began < ended =>
+    :ended_on_date if began < ended and began < last_asleep =>
       "it ended on this date by the wearer's clock, and stays whole across midnight."
     :ended_on_date => "it ended on this date by the wearer's clock."
   }

@@ -216,7 +216,7 @@ fn Model.reasons(self, slept: Slept) -> Text {
   reason = if slept.date != waking / day {
     "late on {format_time("%a", waking)}, which already had a full sleep, so it counts toward the "
       + "next day"
-  } else if slept.pieces[0].date < slept.date {
+  } else if slept.pieces[0].date < min(slept.date, slept.pieces[slept.pieces.size - 1].date) {
     "on this date by the wearer's clock, and stays whole across midnight"
   } else {
     "on this date by the wearer's clock"
