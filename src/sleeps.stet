@@ -1,6 +1,12 @@
-// Joins fragments of sleep across brief gaps. This happens in real time, before any date is chosen,
-// so neither midnight nor a change of clocks can split a sleep.
-import ./spans { Instant, Span, SpanSet }
+// Joins fragments of sleep across brief gaps, and then the parts of broken nights. This happens in
+// real time, before any date is chosen, so neither midnight nor a change of clocks can split a
+// sleep.
+import ./spans { Instant, Span, SpanSet, hour }
+
+// A broken night has a longer gap than a brief waking, so it takes a long sleep on either side.
+pub const broken_night_gap = 2 * hour
+const shortest_part = 2 * hour
+const longest_night = 12 * hour
 
 // One night or nap. Only its fragments count as sleep, and never the gaps between them.
 pub type Sleep { pub readonly fragments: List<Span> }
@@ -49,6 +55,15 @@ pub spec fn times_counted(sleeps: [Sleep], instant: Int) -> Int {
   sleeps.sum(sleep => sleep.times_counted(instant))
 }
 
+// Returns the longest gap that's joined whatever lies around it. `max_gap` is the user's, if any.
+pub fn brief_gap(max_gap: Int?) -> Int { max_gap else hour }
+
+// Returns the sleeps in order. If the user gives a `max_gap`, it's the only limit.
+pub fn of(asleep: SpanSet, max_gap: Int?) -> List<Sleep> {
+  parts = join(asleep, brief_gap(max_gap))
+  if max_gap is none { join_broken_nights(parts) } else { parts }
+}
+
 // Returns the sleeps in order. Fragments are joined if they're at most `max_gap` seconds apart.
 pub fn join(asleep: SpanSet, max_gap: Int) -> List<Sleep> {
   claim every instant: Int {
@@ -82,6 +97,36 @@ pub fn join(asleep: SpanSet, max_gap: Int) -> List<Sleep> {
   }
 
   sleeps
+}
+
+// Joins each sleep to the one before it, as that now stands, if they make a broken night.
+fn join_broken_nights(parts: [Sleep]) -> List<Sleep> {
+  proved require every i in 1..parts.size { parts[i - 1].end() < parts[i].start() }
+
+  var sleeps = List<Sleep>()
+  for part in parts {
+    if sleeps.last() is some(last) and make_broken_night(last, part) {
+      sleeps[sleeps.size - 1].append(part)
+    } else {
+      sleeps.push(part)
+    }
+  }
+
+  sleeps
+}
+
+fn make_broken_night(earlier: Sleep, later: Sleep) -> Bool {
+  earlier.seconds_asleep() >= shortest_part
+    and later.seconds_asleep() >= shortest_part
+    and later.start() - earlier.end() <= broken_night_gap
+    and later.end() - earlier.start() <= longest_night
+}
+
+fn Sleep.append(edit self, later: Sleep) {
+  require @end() < later.start()
+  claim @fragments == old @fragments + later.fragments
+
+  @fragments.extend(later.fragments)
 }
 
 fn Sleep.extend(edit self, fragment: Span) {

@@ -12,3 +12,39 @@ test "a joined gap doesn't count as sleep" {
 }
 
 expect join(SpanSet.of([]), 60).is_empty()
+
+// Takes the lengths of fragments and gaps by turns, and returns how many fragments each sleep has.
+fn grouped(lengths: [Int], max_gap: Int? = none) -> List<Int> {
+  var fragments = List<Span>(), at = 0
+  for i, length in lengths {
+    if i % 2 == 0 { fragments.push(span(at, at + length)) }
+    at += length
+  }
+
+  of(SpanSet.of(fragments), max_gap).map(sleep => sleep.fragments.size)
+}
+
+test "a broken night is joined at each of its limits, and not a second past any" {
+  expect grouped([2 * hour, 2 * hour, 2 * hour]) == [2]
+  expect grouped([2 * hour - 1, 2 * hour, 2 * hour]) == [1, 1]
+  expect grouped([2 * hour, 2 * hour + 1, 2 * hour]) == [1, 1]
+  expect grouped([2 * hour, 2 * hour, 2 * hour - 1]) == [1, 1]
+  expect grouped([5 * hour, 2 * hour, 5 * hour]) == [2]
+  expect grouped([5 * hour, 2 * hour, 5 * hour + 1]) == [1, 1]
+}
+
+test "brief gaps are joined first, and don't count toward a part's two hours" {
+  expect grouped([3 * hour, 2 * hour, hour, hour, hour]) == [3]
+  expect grouped([3 * hour, 2 * hour, hour, hour, hour - 1]) == [1, 2]
+  expect grouped([3 * hour, 2 * hour, 3 * hour, hour, 4 * hour]) == [1, 2]
+}
+
+test "parts are joined from the earliest, until the night is full" {
+  expect grouped(List.filled(13, 2 * hour)) == [3, 3, 1]
+  expect grouped([2 * hour, 2 * hour, 4 * hour, 2 * hour, 4 * hour]) == [2, 1]
+}
+
+test "a limit that's given is the only one" {
+  expect grouped([3 * hour, hour + 1, 3 * hour], hour) == [1, 1]
+  expect grouped([9 * hour, 3 * hour, hour], 3 * hour) == [2]
+}
