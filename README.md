@@ -39,7 +39,13 @@ old night that's uploaded again from another country keeps its date.
 1. **What counts.** Time is sleep if a record says `asleep`, and none says `awake` or `off`. Lengths
    are real elapsed time, whatever the clock did.
 2. **Joins.** Fragments at most an hour apart (or `--max-gap`) are one sleep, whether the wearer was
-   awake, the ring was off or there are no records. The gap itself never counts.
+   awake, the ring was off or there are no records. The gap itself never counts. Then, from the
+   earliest, each sleep joins the one before it, as that now stands, in a *broken night* if:
+   - each has at least 2 hours asleep;
+   - the gap is at most 2 hours;
+   - and the result is at most 12 elapsed hours from start to end.
+
+   If `--max-gap` is given, even as `1h`, it's the only limit, and no broken night is joined.
 3. **Dates.** A sleep has the date on which it ended, by the wearer's clock. But a *full* sleep (4
    hours or more) that ends at 20:00 or later, on a date that already has one, moves to the next
    date in two cases:
@@ -52,6 +58,17 @@ old night that's uploaded again from another country keeps its date.
    the usual hours. The day's best is its main sleep if it scores half the usual length, kept
    between 180 and 240 (180 with no habit). Any other full sleep is an *extra sleep*, and the rest
    are *naps*.
+
+The rule for a broken night is a guess. It looks only at lengths, and not at the time of day or the
+wearer's habits, so it can be wrong either way:
+
+- It joins a long nap to a night, as with 18:00 to 20:00 and 22:00 to 06:00, or to another nap. The
+  result is dated, scored and used for habits like any sleep.
+- It leaves a night in two if a part is under 2 hours, the waking is over 2 hours or the whole is
+  over 12. If the waking is near midnight, the parts may then be on two dates.
+- An early nap can use up the 12 hours. Of 17:00 to 19:00, 21:00 to 01:00 and 02:30 to 07:00, the
+  first two are joined, and the last is left out.
+- `--max-gap 90m` turns it off, so that splits a night with a 2-hour waking that the default joins.
 
 ## What's proved, and what's tested
 

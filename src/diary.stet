@@ -18,12 +18,13 @@ pub type Diary {
   pub readonly days: List<Day>,
   pub readonly timeline: Timeline,
   pub readonly clock: WearerClock,
-  pub readonly max_gap: Int,
+  pub readonly max_gap: Int?,
 }
   claim are_in_order(@days)
   claim every day in @days { day.has_fit_main() }
 
-pub fn Diary.of(uploads: Uploads, max_gap: Int) -> Diary {
+// `max_gap` is the limit on joins that the user gave, if any.
+pub fn Diary.of(uploads: Uploads, max_gap: Int?) -> Diary {
   // Nothing but a missing or conflicting zone setting keeps a diary from being assembled.
   claim never panics
   claim terminates
@@ -44,9 +45,7 @@ pub fn Diary.of(uploads: Uploads, max_gap: Int) -> Diary {
   // Every sleep in the diary is whole, just as it was joined.
   claim if succeeds {
     every day in result.days {
-      every dated in day.sleeps {
-        sleeps.join(result.timeline.asleep, max_gap).has(dated.sleep)
-      }
+      every dated in day.sleeps { sleeps.of(result.timeline.asleep, max_gap).has(dated.sleep) }
     }
   }
 
@@ -54,7 +53,7 @@ pub fn Diary.of(uploads: Uploads, max_gap: Int) -> Diary {
   claim if succeeds {
     every day in result.days {
       every dated in day.sleeps {
-        dating.assign_dates(sleeps.join(result.timeline.asleep, max_gap), result.clock).has(dated)
+        dating.assign_dates(sleeps.of(result.timeline.asleep, max_gap), result.clock).has(dated)
           and dated.date == day.date
           and dating.is_near_waking(dated, result.clock)
       }
@@ -63,7 +62,7 @@ pub fn Diary.of(uploads: Uploads, max_gap: Int) -> Diary {
 
   // If I wake from four hours of sleep, that date has a main sleep, even if this one has moved.
   claim if succeeds {
-    every sleep in sleeps.join(result.timeline.asleep, max_gap) {
+    every sleep in sleeps.of(result.timeline.asleep, max_gap) {
       if dating.lasts_four_hours(sleep) {
         has_main_on(result.days, dating.waking_date(sleep, result.clock))
       }
@@ -72,7 +71,7 @@ pub fn Diary.of(uploads: Uploads, max_gap: Int) -> Diary {
 
   clock = WearerClock.of(uploads)
   timeline = Timeline.of(uploads.records)
-  all = sleeps.join(timeline.asleep, max_gap)
+  all = sleeps.of(timeline.asleep, max_gap)
   prove every sleep in all { records.is_allowed(sleep.end()) } by {
     prove timeline.asleep.covers(sleep.end() - 1)
   }
@@ -82,7 +81,7 @@ pub fn Diary.of(uploads: Uploads, max_gap: Int) -> Diary {
 }
 
 // The order of my uploads, and how often each is sent, don't change my days or their sleeps.
-pub proof fn order_is_ignored(a: Uploads, b: Uploads, max_gap: Int) {
+pub proof fn order_is_ignored(a: Uploads, b: Uploads, max_gap: Int?) {
   require a.has_same_lines(b)
   claim if Diary.of(a, max_gap) returns diary { Diary.of(b, max_gap).days == diary.days }
 

@@ -5,7 +5,7 @@ const utc = "zone 2027-01-01T00:00Z UTC"
 
 // Returns a line for each day, with its day of the month and each sleep's kind and minutes.
 fn outline(lines: [Text]) -> List<Text> {
-  Diary.of(uploads_of(lines.map(line => line[..])), hour).days.map(day => {
+  Diary.of(uploads_of(lines.map(line => line[..])), none).days.map(day => {
     var line = "{day.date.day}:"
     for position, dated in day.sleeps {
       line.add(" {day.kind(position).name} {dated.sleep.seconds_asleep() / minute}")
@@ -91,4 +91,24 @@ test "one ordinary night doesn't become the habit of someone who wakes around mi
   ])
 
   expect days.last() == "9: nap 150 main 270"
+}
+
+test "a broken night's twelve hours are elapsed time, whatever the clock did" {
+  berlin = "zone 2027-01-01T00:00Z Europe/Berlin"
+  expect outline([
+    berlin,
+    "asleep 2027-03-27T20:00+01:00 2027-03-28T00:00+01:00",
+    "asleep 2027-03-28T01:30+01:00 2027-03-28T09:00+02:00",
+    "asleep 2027-10-30T20:00+02:00 2027-10-31T00:00+02:00",
+    "asleep 2027-10-31T01:30+02:00 2027-10-31T08:00+01:00",
+  ]) == ["28: main 630", "31: extra 240 main 450"]
+}
+
+test "a broken night is a full sleep when its parts add up to one, and can move like any other" {
+  expect outline([
+    utc,
+    march("asleep", "01T00:00", "01T07:00"),
+    march("asleep", "01T16:00", "01T18:00"),
+    march("asleep", "01T19:30", "01T21:30"),
+  ]) == ["1: main 420", "2: main 240"]
 }

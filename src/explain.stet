@@ -142,8 +142,9 @@ fn not_joined_line(diary: Diary, sleep: Sleep) -> Text? {
   claim if result is some(line) { topic_of(line) == :other }
 
   gap = try gap_before(diary, sleep)
-  if gap.seconds() > diary.max_gap + near_miss { return none }
-  "  Not joined: {describe_gap(diary, gap, false)}, over the {length(diary.max_gap)} limit."
+  limit = sleeps.brief_gap(diary.max_gap)
+  if gap.seconds() > limit + near_miss { return none }
+  "  Not joined: {describe_gap(diary, gap, false)}, over the {length(limit)} limit."
 }
 
 fn join_lines(diary: Diary, sleep: Sleep) -> List<Text> {
@@ -151,10 +152,16 @@ fn join_lines(diary: Diary, sleep: Sleep) -> List<Text> {
   claim every line in result { topic_of(line) == :join }
 
   clock_changed = not diary.clock.changes_in(sleep.extent()).is_empty()
-  limit = length(diary.max_gap)
   sleep.gaps().map(gap => {
-    "  Joined: {describe_gap(diary, gap, clock_changed)}, within the {limit} limit."
+    "  Joined: {describe_gap(diary, gap, clock_changed)}, within the {joining_limit(diary, gap)}."
   })
+}
+
+// Only a broken night has a gap that isn't brief.
+fn joining_limit(diary: Diary, gap: Span) -> Text {
+  brief = sleeps.brief_gap(diary.max_gap)
+  if gap.seconds() <= brief { return "{length(brief)} limit" }
+  "{length(sleeps.broken_night_gap)} limit for a broken night"
 }
 
 fn repeats_line(diary: Diary, sleep: Sleep) -> Text? {

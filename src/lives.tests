@@ -19,7 +19,7 @@ pub data Place { name: Text, before: Int, changes_at: Int, after: Int }
 // The wearer is in this place from `at` until the next stay.
 pub data Stay { at: Int, place: Place }
 
-pub data Life { uploads: List<Upload>, stays: List<Stay>, max_gap: Int }
+pub data Life { uploads: List<Upload>, stays: List<Stay>, max_gap: Int? }
 
 // The offsets are in minutes. The change is at an hour in UTC, on a day that counts from 1 March.
 fn named(name: Str, before: Int, day_of_march: Int, at_hour: Int, after: Int) -> Place {
@@ -107,8 +107,8 @@ pub fn random_life(edit rng: random.Rng) -> Life {
     if stays.all(stay => stay.at != at) { stays.push(Stay { at, place: random_place(edit rng) }) }
   }
 
-  max_gap = pick(edit rng, [hour, hour, hour, 0, 30 * minute - 1, 90 * minute, 6 * hour])
-  Life { uploads, stays, max_gap }
+  limits: List<Int?> = [none, none, none, hour, 0, 30 * minute - 1, 90 * minute, 6 * hour]
+  Life { uploads, stays, max_gap: limits[rng.below(limits.size)] }
 }
 
 // Each time is written with a random offset, which mustn't matter.

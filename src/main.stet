@@ -11,7 +11,7 @@ import ./wearer_clock { ZoneProblem }
 // Prints a sleep diary from a ring's records. With no FILE, it reads standard input.
 data Options {
   files: List<cli.FileOrDash>,
-  max_gap: Duration = 1h,  // the longest break that still joins two fragments of sleep
+  max_gap: Duration?,  // the longest break that's joined (by default 1h, or 2h in a broken night)
 }
 
 Options is cli.Cli { files as "FILE" }
@@ -51,7 +51,7 @@ fn run(options: Options) {
   claim before io.with_stdout(_) { read_into never failed and Diary.of returned _ }
   claim if succeeds {
     any Diary.of(_, max_gap) returned assembled {
-      max_gap == options.max_gap.seconds() and io.printed() == report.text(assembled).bytes
+      max_gap == options.max_gap?.seconds() and io.printed() == report.text(assembled).bytes
     }
   }
 
@@ -59,7 +59,7 @@ fn run(options: Options) {
   if options.files.is_empty() { read_into(edit uploads, none, "-") }
   for file in options.files { read_into(edit uploads, file.path(), file.text()) }
 
-  assembled = Diary.of(uploads, options.max_gap.seconds()) catch problem {
+  assembled = Diary.of(uploads, options.max_gap?.seconds()) catch problem {
     fail Failure.bad_input(describe(problem))
   }
 

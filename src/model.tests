@@ -53,15 +53,33 @@ fn Slept.is_full(self) -> Bool { seconds_of(@pieces) >= 4 * hour }
 fn Slept.wakes_late(self) -> Bool { (@end + @offset) % day >= 20 * hour }
 fn Slept.waking_from(self, begins: Int) -> Int { begins + (@end + @offset - begins) % day }
 
-fn model_sleeps(life: Life, all: [Piece]) -> List<Slept> {
+// Returns the pieces of each sleep.
+fn model_runs(life: Life, all: [Piece]) -> List<List<Piece>> {
   var runs = List<List<Piece>>(), previous = 0
   for piece in all.filter(each => each.state == "asleep") {
-    if piece.start - previous > life.max_gap { runs.push([]) }
+    if piece.start - previous > (life.max_gap else hour) { runs.push([]) }
     runs[runs.size - 1].push(piece)
     previous = piece.end
   }
 
-  by_waking = runs.map(pieces => {
+  var i = 1
+  while life.max_gap is none and i < runs.size {
+    both = runs[i - 1] + runs[i]
+    if min(seconds_of(runs[i - 1]), seconds_of(runs[i])) >= 2 * hour
+        and runs[i][0].start - runs[i - 1][runs[i - 1].size - 1].end <= 2 * hour
+        and both[both.size - 1].end - both[0].start <= 12 * hour {
+      runs[i - 1] = both
+      _ = runs.remove(i)
+    } else {
+      i += 1
+    }
+  }
+
+  runs
+}
+
+fn model_sleeps(life: Life, all: [Piece]) -> List<Slept> {
+  by_waking = model_runs(life, all).map(pieces => {
     end = pieces[pieces.size - 1].end
     offset = offset_at(life, end)
     Slept { pieces, start: pieces[0].start, end, offset, date: (end + offset) / day }
@@ -188,9 +206,10 @@ fn Model.no_main_sleep(self, first: Int, last: Int) -> Text {
 // Returns the lines about a sleep's joins, repeats and date.
 fn Model.reasons(self, slept: Slept) -> Text {
   var out = ""
-  limit = format_length(@life.max_gap)
+  max_gap = @life.max_gap else hour
+  limit = format_length(max_gap)
   if @sleeps.last_where(other => other.end < slept.start) is some(previous)
-      and slept.start - previous.end <= @life.max_gap + 2 * hour {
+      and slept.start - previous.end <= max_gap + 2 * hour {
     out.add("    Not joined: {@gap(previous.end, slept.start, false)}, over the {limit} limit.\n")
   }
 
@@ -201,7 +220,8 @@ fn Model.reasons(self, slept: Slept) -> Text {
   for i in 1..slept.pieces.size {
     (start, end) = (slept.pieces[i - 1].end, slept.pieces[i].start)
     if start < end {
-      out.add("    Joined: {@gap(start, end, has_change)}, within the {limit} limit.\n")
+      within = if end - start > max_gap { "2h limit for a broken night" } else { "{limit} limit" }
+      out.add("    Joined: {@gap(start, end, has_change)}, within the {within}.\n")
     }
   }
 
@@ -359,7 +379,7 @@ fn model_diary(life: Life) -> Text {
   out + "Total: {asleep} asleep, in {plural(mains.size, "main sleep")}, {extras} and {naps}.\n"
 }
 
-fn printed(lines: [Text], max_gap: Int) -> Text {
+fn printed(lines: [Text], max_gap: Int?) -> Text {
   report.text(Diary.of(uploads_of(lines.map(line => line[..])), max_gap))
 }
 
@@ -385,6 +405,7 @@ test "the model agrees on a set of lives that has every kind of line" {
     "Nap: ",
     "Joined: ",
     "Not joined: ",
+    "for a broken night",
     "Repeats: ",
     "Habit: usually",
     "it ended late",
