@@ -78,13 +78,17 @@ These are proved of the diary's days, for any records and zone settings that wer
   two zones are given for one instant. Then they're always refused. Memory is assumed to suffice.
 - Each second of sleep is in the diary exactly once, however the records repeat or overlap.
 - No other time is in it, so time that any record calls off the finger or awake is never sleep.
-- Joining never leaves a brief gap between two sleeps, or a long one inside a sleep. Each sleep then
-  goes into one day whole, so midnight can't split it.
+- Joining never leaves a brief gap between two sleeps. No gap inside a sleep is over `--max-gap`, or
+  over 2 hours without it. Each sleep then goes into one day whole, so midnight can't split it.
+- Broken nights are joined just as step 2 says, and that never changes the total time asleep.
 - The clock has the offset of the latest `zone` line, until four days after the last record. Finding
   a zone by its name or offset is only tested, and the tz database is trusted.
 - Each sleep has the date that step 3 gives it. So it's on the date of its waking, unless it's a
   full one that ended at 20:00 or later, which may be on the next. A date on which the wearer woke
   from a full sleep always has a main sleep.
+- A sleep never moves onto a date on which the wearer woke from a full sleep, unless they wake near
+  midnight. That is, they woke from a full sleep before 04:00 on the sleep's own date, or did on an
+  earlier one and have woken from one on every date since, never before 20:00.
 - No date appears twice, and a day has at most one main sleep. A day with a sleep of four hours has
   one, and a sleep of under 90 minutes is never one.
 - The order of the lines, and how often each comes, don't change the days, their sleeps or which is

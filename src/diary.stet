@@ -49,6 +49,13 @@ pub fn Diary.of(uploads: Uploads, max_gap: Int?) -> Diary {
     }
   }
 
+  // No gap over two hours is joined, unless I ask.
+  claim if succeeds {
+    every day in result.days {
+      every dated in day.sleeps { sleeps.has_gaps_within(dated.sleep, max_gap else (2 * 3600)) }
+    }
+  }
+
   // Each sleep is filed under the date that the rule gave it, which is never far from its waking.
   claim if succeeds {
     every day in result.days {
@@ -56,6 +63,7 @@ pub fn Diary.of(uploads: Uploads, max_gap: Int?) -> Diary {
         dating.assign_dates(sleeps.of(result.timeline.asleep, max_gap), result.clock).has(dated)
           and dated.date == day.date
           and dating.is_near_waking(dated, result.clock)
+          and dating.crowds_no_date(dated, sleeps.of(result.timeline.asleep, max_gap), result.clock)
       }
     }
   }

@@ -60,6 +60,25 @@ pub fn brief_gap(max_gap: Int?) -> Int { max_gap else hour }
 
 // Returns the sleeps in order. If the user gives a `max_gap`, it's the only limit.
 pub fn of(asleep: SpanSet, max_gap: Int?) -> List<Sleep> {
+  claim every instant: Int {
+    times_counted(result, instant) == if asleep.covers(instant) { 1 } else { 0 }
+  }
+
+  claim every sleep in result {
+    every fragment in sleep.fragments { asleep.spans.has(fragment) }
+  }
+
+  // No gap over two hours is joined unless I ask, and a brief one never splits my sleep.
+  claim every sleep in result { has_gaps_within(sleep, max_gap else (2 * 3600)) }
+  claim are_apart_by(result, max_gap else 3600)
+
+  // Broken nights are joined just if I give no limit.
+  claim if max_gap is some(limit) {
+    result == join(asleep, limit)
+  } else {
+    result == join_broken_nights(join(asleep, 3600))
+  }
+
   parts = join(asleep, brief_gap(max_gap))
   if max_gap is none { join_broken_nights(parts) } else { parts }
 }
@@ -75,8 +94,8 @@ pub fn join(asleep: SpanSet, max_gap: Int) -> List<Sleep> {
   }
 
   // A long gap is never joined, and a brief one never splits a sleep.
-  claim every sleep in result { has_brief_gaps(sleep, max_gap) }
-  claim every i in 1..result.size { result[i].start() - result[i - 1].end() > max_gap }
+  claim every sleep in result { has_gaps_within(sleep, max_gap) }
+  claim are_apart_by(result, max_gap)
 
   var sleeps = List<Sleep>()
   for at, fragment in asleep.spans {
@@ -101,10 +120,55 @@ pub fn join(asleep: SpanSet, max_gap: Int) -> List<Sleep> {
 
 // Joins each sleep to the one before it, as that now stands, if they make a broken night.
 fn join_broken_nights(parts: [Sleep]) -> List<Sleep> {
-  proved require every i in 1..parts.size { parts[i - 1].end() < parts[i].start() }
+  proved require are_apart_by(parts, 3600) and every part in parts { has_gaps_within(part, 3600) }
+
+  // Joining never changes my total time asleep, or which time that is.
+  claim result.sum(seconds_in) == parts.sum(seconds_in)
+  claim every instant: Int {
+    times_counted(result, instant) == times_counted(parts, instant)
+  }
+
+  claim every sleep in result {
+    every fragment in sleep.fragments {
+      any part in parts { part.fragments.has(fragment) }
+    }
+  }
+
+  claim every sleep in result { has_gaps_within(sleep, 2 * 3600) }
+  claim are_apart_by(result, 3600)
+
+  // Whatever is joined is within the limits, and each sleep begins with a part that couldn't join.
+  claim every sleep in result { parts.has(sleep) or is_broken_night(sleep, parts) }
+  claim every i in 1..result.size {
+    any part in parts {
+      part.start() == result[i].start() and not can_join(result[i - 1], part)
+    }
+  }
 
   var sleeps = List<Sleep>()
-  for part in parts {
+  for at, part in parts {
+    invariant sleeps.sum(seconds_in) == parts[..at].sum(seconds_in)
+    invariant every instant: Int {
+      times_counted(sleeps, instant) == times_counted(parts[..at], instant)
+    }
+
+    invariant every sleep in sleeps {
+      every fragment in sleep.fragments {
+        any each in parts { each.fragments.has(fragment) }
+      }
+    }
+
+    invariant (at == 0) == sleeps.is_empty()
+    invariant if at > 0 { sleeps[sleeps.size - 1].end() == parts[at - 1].end() }
+    invariant every sleep in sleeps { has_gaps_within(sleep, 2 * 3600) }
+    invariant are_apart_by(sleeps, 3600)
+    invariant every sleep in sleeps { parts.has(sleep) or is_broken_night(sleep, parts) }
+    invariant every i in 1..sleeps.size {
+      any each in parts {
+        each.start() == sleeps[i].start() and not can_join(sleeps[i - 1], each)
+      }
+    }
+
     if sleeps.last() is some(last) and make_broken_night(last, part) {
       sleeps[sleeps.size - 1].append(part)
     } else {
@@ -115,7 +179,26 @@ fn join_broken_nights(parts: [Sleep]) -> List<Sleep> {
   sleeps
 }
 
+// These state the rule in README.md's numbers, apart from the code's constants and helpers.
+spec fn seconds_in(sleep: Sleep) -> Int { sleep.fragments.sum(each => each.end - each.start) }
+
+spec fn can_join(earlier: Sleep, later: Sleep) -> Bool {
+  min(seconds_in(earlier), seconds_in(later)) >= 2 * 3600
+    and later.start() <= earlier.end() + 2 * 3600
+    and later.end() <= earlier.start() + 12 * 3600
+}
+
+spec fn is_broken_night(sleep: Sleep, parts: [Sleep]) -> Bool {
+  sleep.end() - sleep.start() <= 12 * 3600 and every fragment in sleep.fragments {
+    any part in parts {
+      part.fragments.has(fragment) and seconds_in(part) >= 2 * 3600
+    }
+  }
+}
+
 fn make_broken_night(earlier: Sleep, later: Sleep) -> Bool {
+  claim result == can_join(earlier, later)
+
   earlier.seconds_asleep() >= shortest_part
     and later.seconds_asleep() >= shortest_part
     and later.start() - earlier.end() <= broken_night_gap
@@ -136,7 +219,11 @@ fn Sleep.extend(edit self, fragment: Span) {
   @fragments.push(fragment)
 }
 
-spec fn has_brief_gaps(sleep: Sleep, max_gap: Int) -> Bool {
+spec fn are_apart_by(sleeps: [Sleep], max_gap: Int) -> Bool {
+  every i in 1..sleeps.size { sleeps[i].start() - sleeps[i - 1].end() > max_gap }
+}
+
+pub spec fn has_gaps_within(sleep: Sleep, max_gap: Int) -> Bool {
   every i in 1..sleep.fragments.size {
     sleep.fragments[i].start - sleep.fragments[i - 1].end <= max_gap
   }
