@@ -1,5 +1,8 @@
 // These tests run the real main on a simulated machine.
-import server/scenarios { CommandResult, run_command, start_command }
+import server/scenarios { CommandResult, run_command, start_command, write_file }
+import ./helpers { instant }
+import ./lives { format_time }
+import ./wording
 
 const evening = """
   zone   2027-03-01T00:00+01:00 Europe/Berlin
@@ -410,4 +413,99 @@ test "a broken night is joined at its limits, and not past them" with scenarios 
     Total: 34h 59m asleep, in 4 main sleeps, 1 extra sleep and 3 naps.
 
     """)
+}
+
+test "twenty seconds off the finger aren't sleep" with scenarios {
+  input = """
+    zone 2027-05-01T00:00Z +00:00
+    asleep 2027-05-03T23:00Z 2027-05-04T07:00Z
+    off 2027-05-04T03:00:10Z 2027-05-04T03:00:30Z
+    """
+
+  expect_diary("", input, """
+    Tue 2027-05-04: 7h 59m 40s asleep
+      Habit: none, with fewer than 3 main sleeps in the last 14 days.
+      Main sleep: 7h 59m 40s asleep, Mon 23:00 to Tue 07:00 (UTC+00:00)
+        Joined: Tue 03:00:10 to Tue 03:00:30, 20s off the finger, within the 1h limit.
+        Date: it ended on this date by the wearer's clock, and stays whole across midnight.
+        Kind: it scores 479, the day's best, and a main sleep needs 180.
+      Not counted: 20s, Tue 03:00:10 to Tue 03:00:30 (UTC+00:00), recorded as both asleep and off the finger.
+
+    Total: 7h 59m 40s asleep, in 1 main sleep, 0 extra sleeps and 0 naps.
+
+    """)
+}
+
+test "a record with a long comment counts" with scenarios {
+  comment = "sent again after the phone was replaced; ".repeat(8) + "end"
+  input = """
+    zone 2027-05-01T00:00Z +00:00
+    asleep 2027-05-03T23:00Z 2027-05-04T07:00Z # {comment}
+    """
+
+  expect_diary("", input, """
+    Tue 2027-05-04: 8h asleep
+      Habit: none, with fewer than 3 main sleeps in the last 14 days.
+      Main sleep: 8h asleep, Mon 23:00 to Tue 07:00 (UTC+00:00)
+        Date: it ended on this date by the wearer's clock, and stays whole across midnight.
+        Kind: it scores 480, the day's best, and a main sleep needs 180.
+
+    Total: 8h asleep, in 1 main sleep, 0 extra sleeps and 0 naps.
+
+    """)
+}
+
+// The record covers a night's last seconds, or follows it. Lengths are in seconds, and in bytes.
+test "a record counts, however short it is and however long its line" with scenarios {
+  state = each("asleep", "awake", "off")
+  seconds = each(1, 59, 60, 3600)
+  padding = each(0, 200, 5000, 200_000)
+  waking = instant("2027-03-02T02:00Z")
+  start = if state == "asleep" { waking } else { waking - seconds }
+  times = [start, start + seconds].map(at => format_time("%FT%TZ", at))
+  lines: List<Text> = [
+    "{state} {times[0]} {times[1]} #{"x".repeat(padding)}",
+    "{state}{" ".repeat(padding)} {times[0]} {times[1]}",
+  ]
+
+  asleep = 4 * 3600 + if state == "asleep" { seconds } else { -seconds }
+  with_tool(() => {
+    for line in lines {
+      for input in ["{line}\n{evening}", "{evening}\n{line}"] {
+        write_file("upload", input)
+        for diary in [run_command("upload").stdout, run_command("", input: input).stdout] {
+          expect diary.contains("Total: {wording.length(asleep)} asleep")
+        }
+      }
+    }
+  })
+}
+
+test "a zone line counts, however long it is" with scenarios {
+  line = "zone 2027-03-01T12:00Z +05:00 #{"x".repeat(each(0, 200, 5000, 200_000))}"
+  with_tool(() => {
+    expect run_command("evening -", input: line).stdout
+      .contains("Tue 03:00 to Tue 07:00 (UTC+05:00)")
+  })
+}
+
+// Each line has one second of sleep, so the total shows if any is dropped.
+test "every line of every upload counts" with scenarios {
+  (file_count, line_count) = each((1, 1), (1, 3000), (2, 2), (40, 3))
+  midnight = instant("2027-03-05T00:00Z")
+  with_tool(() => {
+    var args = "evening"
+    for file in 0..file_count {
+      lines = List.filled_by(line_count, line => {
+        start = midnight + file * line_count + line
+        "asleep {format_time("%FT%TZ", start)} {format_time("%FT%TZ", start + 1)}"
+      })
+
+      write_file("upload{file}", lines.join("\n"))
+      args.add(" upload{file}")
+    }
+
+    asleep = 4 * 3600 + file_count * line_count
+    expect run_command(args).stdout.contains("Total: {wording.length(asleep)} asleep")
+  })
 }
