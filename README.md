@@ -72,6 +72,13 @@ wearer's habits, so it can be wrong either way:
 
 ## What's proved, and what's tested
 
+These are proved of reading, if the command succeeds:
+
+- Each file that's named is read, with no limit on a line's length, and each line is passed on
+  whole. The standard library is trusted to split the input into lines.
+- A line is accepted just if it's good, and then adds exactly its record or zone, however short the
+  record is. Earlier lines are kept. What counts as a time or a zone, and its value, are only tested.
+
 These are proved of the diary's days, for any records and zone settings that were read:
 
 - The days are always assembled, without a crash, unless a record comes before every `zone` line or
@@ -105,7 +112,8 @@ These are proved of what's printed, if the command succeeds:
 
 The rest is only tested:
 
-- Reading the files and lines, refusing bad ones, and the exit codes.
+- That the command opens the right files, and hands all that it read to the diary.
+- The messages for bad input, and the exit codes.
 - The habits and scores, and so which of a day's sleeps is the main one.
 - The weekdays and clock times that are printed, the reasons given for each sleep, and the counts of
   main sleeps, extra sleeps and naps.

@@ -20,12 +20,22 @@ Options is cli.Cli { files as "FILE" }
 type Failure = bad_input(Text) | read_failed(Text) | write_failed(Text)
 
 fn read_into(edit uploads: Uploads, path: Path?, name: Str) {
+  // The input is read, however long its lines are.
+  claim if succeeds {
+    any io.Reader.each_line(max_line_bytes: limit) returned _ { limit == system.no_limit }
+  }
+
   // No line is skipped for being bad, and no earlier file's records are lost.
   claim if succeeds { Uploads.add_line never failed }
   claim (old uploads).records.is_prefix_of(uploads.records)
 
   var line_number = 0
   io.reader_or_stdin(path).each_line(line => {
+    // Each line is added, whole.
+    claim if succeeds {
+      any Uploads.add_line(_, added) returned _ { added == line }
+    }
+
     line_number += 1
     uploads.add_line(line)
   }) catch e {
@@ -52,6 +62,14 @@ fn run(options: Options) {
   claim if succeeds {
     any Diary.of(_, max_gap) returned assembled {
       max_gap == options.max_gap?.seconds() and io.printed() == report.text(assembled).bytes
+    }
+  }
+
+  // Each file is read, or else standard input.
+  claim if succeeds { read_into returned _ }
+  claim if succeeds {
+    every file in options.files {
+      any read_into(_, _, name) returned _ { name == file.text() }
     }
   }
 

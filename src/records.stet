@@ -47,11 +47,47 @@ pub table Problem | message: Str {
   unknown_zone    | "expected a zone such as Europe/Berlin or +05:30"
 }
 
+// The record that a line gives, if it gives one.
+spec fn records_in(text: Str) -> [Record] {
+  [kind, from, until] = words_in(text) else return []
+  if State.from_name(kind) is some(state)
+      and parse_instant(from) returns start
+      and parse_instant(until) returns end
+      and start < end {
+    [Record { state, span: Span { start, end } }]
+  } else {
+    []
+  }
+}
+
+spec fn settings_in(text: Str) -> [ZoneSetting] {
+  [kind, from, name] = words_in(text) else return []
+  if kind == "zone" and parse_instant(from) returns at and find_zone(name) is not none {
+    [ZoneSetting { at, name }]
+  } else {
+    []
+  }
+}
+
+spec fn words_in(text: Str) -> [Str] { text.cut('#').0.words().list() }
+
+spec fn is_good(line: [u8]) -> Bool {
+  text = line.utf8() else return false
+  not text.trim().has('\r')
+    and (words_in(text).is_empty() or records_in(text).size + settings_in(text).size == 1)
+}
+
 // Adds what one line says. A # begins a comment.
 pub fn Uploads.add_line(edit self, line: [u8]) {
   // A line never changes or drops what earlier lines said, and a bad one adds nothing.
   claim (old @records).is_prefix_of(@records) and (old @settings).is_prefix_of(@settings)
   claim if fails { identical(self, old self) }
+
+  // A good line is never refused, and all that it says is kept, with nothing else.
+  claim succeeds == is_good(line)
+  claim if succeeds and line.utf8() is some(said) {
+    @records == old @records + records_in(said) and @settings == old @settings + settings_in(said)
+  }
 
   text = line.utf8() else fail Problem.not_utf8
 
