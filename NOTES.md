@@ -33,9 +33,6 @@ SPEC.md is a short brief, so these were decided here. The owner may want them ot
   sleep. The diary lists all the time that was overruled.
 - A brief waking is one of up to an hour, unless `--max-gap` says otherwise. That limit and the
   thresholds for a main sleep stand as README.md gives them.
-- After brief wakings are joined, each sleep in turn joins the one before it, as that now stands, in
-  a *broken night*, if each has 2 hours asleep or more, the gap is at most 2 hours, and the result
-  is at most 12 elapsed hours from start to end. With `--max-gap`, even `1h`, none is joined.
 - A broken night's "Joined" line ends "within the 2h limit for a broken night." A "Not joined" line
   always names the limit for a brief waking.
 - A date that's lived twice is one diary day. If the wearer wakes from two full nights on it, one is

@@ -68,7 +68,8 @@ wearer's habits, so it can be wrong either way:
   over 12. If the waking is near midnight, the parts may then be on two dates.
 - An early nap can use up the 12 hours. Of 17:00 to 19:00, 21:00 to 01:00 and 02:30 to 07:00, the
   first two are joined, and the last is left out.
-- `--max-gap 90m` turns it off, so that splits a night with a 2-hour waking that the default joins.
+- Any `--max-gap` turns it off, so `--max-gap 90m` splits a night at a 2-hour waking that the
+  default would join.
 
 ## What's proved, and what's tested
 

@@ -84,7 +84,7 @@ pub fn of(asleep: SpanSet, max_gap: Int?) -> List<Sleep> {
 }
 
 // Returns the sleeps in order. Fragments are joined if they're at most `max_gap` seconds apart.
-pub fn join(asleep: SpanSet, max_gap: Int) -> List<Sleep> {
+fn join(asleep: SpanSet, max_gap: Int) -> List<Sleep> {
   claim every instant: Int {
     times_counted(result, instant) == if asleep.covers(instant) { 1 } else { 0 }
   }
