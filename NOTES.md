@@ -3,41 +3,52 @@
 ## Open questions about the spec
 SPEC.md is a short brief, so these were decided here. The owner may want them otherwise.
 
-- **Does one waking before 04:00 make someone a wearer who wakes near midnight?** It does. Someone
-  gets up at 03:30 on Monday for once, sleeps 14:00 to 21:00 from Monday to Thursday, and 08:00 to
-  14:00 on Friday. The first three evening sleeps still move, so Thursday shows 14 hours. The
-  alternative is to ask for a habit of such wakings.
+- **Does `fix awake` remove the "Not counted" line for time recorded as both asleep and off the
+  finger?** It doesn't. That time stays off the finger, and the ticket only removes the line for
+  "both asleep and awake". So the diary has both the "Corrected" line and the "Not counted" line.
+- **Can time that's marked asleep be in "Repeats"?** Only if two `asleep` records cover it. The
+  correction itself is never counted as an upload, but it doesn't hide the ring's own repeats.
 
 ## Rules that must always hold
 1. No minute is counted twice, however often it's uploaded, and even if my clock shows the same hour
    again.
-2. Time off my finger never counts as sleep, and nor does time awake or with no records.
-3. My sleep never vanishes: every minute that I slept is in the diary.
+2. Time off my finger never counts as sleep. Nor does time awake or with no records, unless it's
+   marked asleep.
+3. My sleep never vanishes: every minute that I slept is in the diary, unless it's marked awake.
 4. Each diary day has at most one main sleep, and a day with a full night's sleep has one.
 5. Midnight never splits my sleep, and nor does a brief waking.
 6. The order of my uploads doesn't change my diary.
 7. The diary explains each join and each date.
 8. My sleep is on the date when I woke, or on the next if it was a full one that ended late. A date
-   on which I woke from a full sleep has a main sleep.
-9. If every line is good, I get a diary, unless my time zone is missing or given two ways at once.
+   on which I woke from a full sleep has a main sleep. Both give way only to `fix date`.
+9. If every line is good, I get a diary, unless my time zone is missing or given two ways at once,
+   or a correction is refused for one of the reasons in README.md.
 10. Every good line that I upload is taken into account, however short its record or long its text.
 11. Joining a broken night never changes my total time asleep, and no gap over 2 hours is joined
     unless I ask by `--max-gap`.
 12. My evening sleep never moves onto a date on which I woke from a full sleep, unless I wake near
-    midnight.
+    midnight. This gives way only to `fix date`.
+13. Every correction is either carried out and shown in my diary, or refused. None is silently
+    ignored.
+14. Even with corrections, no minute counts twice, time off my finger is never sleep, and no day has
+    two main sleeps.
 
 ## Other rules
 - The input is text, with one line for each record, for one wearer at a time.
 - Records don't say when they were uploaded, so where they disagree the cautious reading wins: off
-  the finger beats awake, and awake beats asleep. A later upload can't turn a waking back into
+  the finger beats awake, and awake beats asleep. Only `fix asleep` can turn a waking back into
   sleep. The diary lists all the time that was overruled.
 - A brief waking is one of up to an hour, unless `--max-gap` says otherwise. That limit and the
   thresholds for a main sleep stand as README.md gives them.
 - A broken night's "Joined" line ends "within the 2h limit for a broken night." A "Not joined" line
-  always names the limit for a brief waking.
+  names the limit for a brief waking, unless the gap was split by a correction.
+- One waking before 04:00 is enough to count as waking near midnight. But a sleep that `fix date`
+  puts on the day before it ended doesn't count as such a waking for either date.
 - A date that's lived twice is one diary day. If the wearer wakes from two full nights on it, one is
   the main sleep and the other is an extra sleep, so that later nights keep their true dates.
 - One bad line refuses the whole input, with its file and line number, and no diary is printed.
+- If several corrections are at fault, one is named, of the first kind that has a fault.
+- Marked time with no zone is refused in the same words as a record with none, with no line number.
 - Lines end with LF or CR LF. A CR in the middle of a line is refused, even in a comment.
 - A record must end after it starts. Times are whole seconds, in the years 1 to 9998.
 - Two different zones for the same instant are refused, even if their offsets agree.
@@ -50,11 +61,12 @@ SPEC.md is a short brief, so these were decided here. The owner may want them ot
 - A sleep that ends just as a date begins, at 00:00 or as the clock jumps, has the new date. It isn't
   said to stay "whole across midnight" unless it crossed an earlier one.
 - A sleep during which the clock changed is compared with the usual hours by the clock at waking.
-- The diary runs from the first to the last date that has a sleep, or an awake or off record outside
-  a sleep. A run of dates with no sleep is one entry, in which any overruled time or clock change
-  is given with its date.
+- The diary runs from the first to the last date that has a sleep, or time awake or off the finger
+  outside a sleep. A run of dates with no sleep is one entry, in which any marked time, overruled
+  time or clock change is given with its date.
 - A date with no main sleep says how long the wearer was awake, had the ring off or has no records.
-- Overruled time and clock changes are listed on the date of a sleep that they touch, or else on
-  their own date. A clock change's own date is the one just before it, and it isn't listed if that's
-  outside the diary.
-- A gap that's over the joining limit by two hours or less is explained as "Not joined".
+- Marked time, overruled time and clock changes are listed on the date of the first sleep that they
+  touch, or else on their own date. A clock change's own date is the one just before it, and it
+  isn't listed if that's outside the diary.
+- A gap that's over the joining limit by two hours or less is explained as "Not joined", and so is
+  any gap that's split.
