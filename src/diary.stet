@@ -1,5 +1,6 @@
 // Puts the steps together, from uploads to diary days.
 import time { Date, epoch_day }
+import ./corrections { Marks }
 import ./dating { Dated }
 import ./habits { Habit, Score }
 import ./records { Uploads }
@@ -25,20 +26,24 @@ pub type Diary {
 
 // `max_gap` is the limit on joins that the user gave, if any.
 pub fn Diary.of(uploads: Uploads, max_gap: Int?) -> Diary {
-  // Nothing but a missing or conflicting zone setting keeps a diary from being assembled.
+  // Nothing but a bad zone setting or a refused correction keeps a diary from being assembled.
   claim never panics
   claim terminates
-  claim succeeds == (has_zone_in_time(uploads) and not has_conflict(uploads.settings))
+  claim succeeds
+    == (has_zone_in_time(uploads)
+      and not has_conflict(uploads.settings)
+      and Marks.of(uploads.corrections) succeeds)
   claim if succeeds { result.clock.follows(uploads) }
   claim if succeeds {
-    result.timeline == Timeline.of(uploads.records) and result.max_gap == max_gap
+    result.timeline == Timeline.of(uploads.records, Marks.of(uploads.corrections))
+      and result.max_gap == max_gap
   }
 
   // Each second of sleep is counted exactly once, and no other time is counted at all.
   claim if succeeds {
     every instant: Int {
       times_counted(result.days, instant)
-        == if was_asleep(uploads.records, instant) { 1 } else { 0 }
+        == if was_asleep(uploads.records, result.timeline.marks, instant) { 1 } else { 0 }
     }
   }
 
@@ -78,7 +83,7 @@ pub fn Diary.of(uploads: Uploads, max_gap: Int?) -> Diary {
   }
 
   clock = WearerClock.of(uploads)
-  timeline = Timeline.of(uploads.records)
+  timeline = Timeline.of(uploads.records, Marks.of(uploads.corrections))
   all = sleeps.of(timeline.asleep, max_gap)
   prove every sleep in all { records.is_allowed(sleep.end()) } by {
     prove timeline.asleep.covers(sleep.end() - 1)
@@ -93,7 +98,10 @@ pub proof fn order_is_ignored(a: Uploads, b: Uploads, max_gap: Int?) {
   require a.has_same_lines(b)
   claim if Diary.of(a, max_gap) returns diary { Diary.of(b, max_gap).days == diary.days }
 
-  timeline.order_is_ignored(a.records, b.records)
+  if Marks.of(a.corrections) returns marks {
+    timeline.order_is_ignored(a.records, b.records, marks)
+  }
+
   wearer_clock.order_is_ignored(a, b)
 }
 

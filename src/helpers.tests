@@ -6,7 +6,7 @@ import ./spans { Instant }
 
 pub fn uploads_of(lines: [Str]) -> Uploads {
   var uploads = Uploads()
-  for line in lines { uploads.add_line(line) }
+  for index, line in lines { uploads.add_line(line, "test", index + 1) }
   uploads
 }
 

@@ -3,6 +3,7 @@ import cli
 import io
 import system
 import time
+import ./corrections { Refusal }
 import ./diary { Diary }
 import ./records { Uploads }
 import ./report
@@ -25,19 +26,20 @@ fn read_into(edit uploads: Uploads, path: Path?, name: Str) {
     any io.Reader.each_line(max_line_bytes: limit) returned _ { limit == system.no_limit }
   }
 
-  // No line is skipped for being bad, and no earlier file's records are lost.
+  // No line is skipped for being bad, and no earlier file's records or corrections are lost.
   claim if succeeds { Uploads.add_line never failed }
   claim (old uploads).records.is_prefix_of(uploads.records)
+  claim (old uploads).corrections.is_prefix_of(uploads.corrections)
 
   var line_number = 0
   io.reader_or_stdin(path).each_line(line => {
     // Each line is added, whole.
     claim if succeeds {
-      any Uploads.add_line(_, added) returned _ { added == line }
+      any Uploads.add_line(_, added, _, _) returned _ { added == line }
     }
 
     line_number += 1
-    uploads.add_line(line)
+    uploads.add_line(line, name, line_number)
   }) catch e {
     match e {
       records.Problem(problem) => fail Failure.bad_input("{name}:{line_number}: {problem.message}")
@@ -77,8 +79,12 @@ fn run(options: Options) {
   if options.files.is_empty() { read_into(edit uploads, none, "-") }
   for file in options.files { read_into(edit uploads, file.path(), file.text()) }
 
-  assembled = Diary.of(uploads, options.max_gap?.seconds()) catch problem {
-    fail Failure.bad_input(describe(problem))
+  assembled = Diary.of(uploads, options.max_gap?.seconds()) catch e {
+    match e {
+      ZoneProblem(problem) => fail Failure.bad_input(describe(problem))
+      Refusal { source, fault } =>
+        fail Failure.bad_input("{source.file}:{source.line_number}: {fault.message}")
+    }
   }
 
   io.with_stdout(add => add(report.text(assembled))) catch e {

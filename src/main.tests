@@ -509,3 +509,112 @@ test "every line of every upload counts" with scenarios {
     expect run_command(args).stdout.contains("Total: {wording.length(asleep)} asleep")
   })
 }
+
+// The files are named in both orders.
+fn expect_corrected(ring: Str, fixes: Str, expected: CommandResult) {
+  with_tool(() => {
+    write_file("ring.txt", ring)
+    write_file("fixes.txt", fixes)
+    expect run_command("ring.txt fixes.txt") == expected
+    expect run_command("fixes.txt ring.txt") == expected
+  })
+}
+
+test "a night misread as awake is marked asleep, but not while off the finger" with scenarios {
+  ring = """
+    zone 2027-05-01T00:00Z +00:00
+    awake 2027-05-05T23:00Z 2027-05-06T07:00Z
+    asleep 2027-05-05T23:00Z 2027-05-06T07:00Z
+    off 2027-05-06T03:00Z 2027-05-06T03:20Z
+    """
+
+  fixes = """
+    fix asleep 2027-05-06T02:00Z 2027-05-06T06:30Z
+    fix asleep 2027-05-05T23:00Z 2027-05-06T02:00Z
+    fix asleep 2027-05-06T02:00Z 2027-05-06T06:30Z
+    """
+
+  diary = """
+    Thu 2027-05-06: 7h 10m asleep
+      Habit: none, with fewer than 3 main sleeps in the last 14 days.
+      Main sleep: 7h 10m asleep, Wed 23:00 to Thu 06:30 (UTC+00:00)
+        Joined: Thu 03:00 to Thu 03:20, 20m off the finger, within the 1h limit.
+        Date: it ended on this date by the wearer's clock, and stays whole across midnight.
+        Kind: it scores 430, the day's best, and a main sleep needs 180.
+      Corrected: 7h 30m, Wed 23:00 to Thu 06:30 (UTC+00:00), marked asleep.
+      Not counted: 20m, Thu 03:00 to Thu 03:20 (UTC+00:00), recorded as both asleep and off the finger.
+      Not counted: 30m, Thu 06:30 to Thu 07:00 (UTC+00:00), recorded as both asleep and awake.
+
+    Total: 7h 10m asleep, in 1 main sleep, 0 extra sleeps and 0 naps.
+
+    """
+
+  expect_corrected(ring, fixes, CommandResult { stdout: diary })
+}
+
+test "marked time needs no records, and can add dates to the diary" with scenarios {
+  input = """
+    zone 2027-05-01T00:00Z Europe/Berlin
+    asleep 2027-05-03T21:30+02:00 2027-05-04T00:20+02:00
+    fix awake 2027-05-03T21:30+02:00 2027-05-03T22:45+02:00
+    fix asleep 2027-05-03T22:20Z 2027-05-04T04:45Z  # flat battery
+    fix awake 2027-05-05T14:00+02:00 2027-05-05T14:30+02:00
+    """
+
+  expect_diary("", input, """
+    Mon 2027-05-03: 0m asleep
+      No main sleep: 1h 15m awake, 21h 30m with no records.
+
+    Tue 2027-05-04: 8h asleep
+      Habit: none, with fewer than 3 main sleeps in the last 14 days.
+      Main sleep: 8h asleep, Mon 22:45 to Tue 06:45 (UTC+02:00)
+        Date: it ended on this date by the wearer's clock, and stays whole across midnight.
+        Kind: it scores 480, the day's best, and a main sleep needs 180.
+      Corrected: 1h 15m, Mon 21:30 to Mon 22:45 (UTC+02:00), marked awake.
+      Corrected: 6h 25m, Tue 00:20 to Tue 06:45 (UTC+02:00), marked asleep.
+
+    Wed 2027-05-05: 0m asleep
+      No main sleep: 30m awake, 23h 30m with no records.
+      Corrected: 30m, Wed 14:00 to Wed 14:30 (UTC+02:00), marked awake.
+
+    Total: 8h asleep, in 1 main sleep, 0 extra sleeps and 0 naps.
+
+    """)
+}
+
+const two_nights = """
+  zone 2027-05-01T00:00Z +00:00
+  asleep 2027-05-02T23:00Z 2027-05-03T07:00Z
+  asleep 2027-05-03T23:00Z 2027-05-04T02:00Z
+  asleep 2027-05-04T03:00Z 2027-05-04T07:00Z
+  """
+
+fn expect_refused(fixes: [Str], message: Str) {
+  expect_corrected(two_nights, fixes.join("\n"), refusal(1, message))
+}
+
+test "a malformed correction is refused with its file and line" with scenarios {
+  expect_refused(
+    ["", "fix asleep 2027-05-03T07:00Z"],
+    "fixes.txt:2: expected a start and an end, and nothing else",
+  )
+}
+
+test "marks of both kinds may touch, but not share a second" with scenarios {
+  expect_refused(
+    [
+      "fix awake 2027-05-03T06:00Z 2027-05-03T07:00Z",
+      "fix awake 2027-05-03T07:59:59Z 2027-05-03T09:00Z",
+      "fix asleep 2027-05-03T07:00Z 2027-05-03T08:00Z",
+    ],
+    "fixes.txt:2: some of this time is marked both asleep and awake",
+  )
+}
+
+test "marked time needs a zone" with scenarios {
+  expect_refused(
+    ["fix {each("asleep", "awake")} 2027-04-30T23:59Z 2027-05-01T07:00Z"],
+    "the wearer's time zone isn't known when the records begin; "
+      + "add a line such as: zone 2027-04-30T23:59:00Z Europe/Berlin",
+  )
+}

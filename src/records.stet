@@ -1,7 +1,9 @@
-// Reads the ring's export. It has a line for each record, and one for each change of time zone:
+// Reads the ring's export. It has a line for each record, and one for each change of time zone.
+// Support's corrections are lines too:
 //
 //   zone   2027-03-01T00:00+01:00 Europe/Berlin
 //   asleep 2027-03-01T23:10+01:00 2027-03-01T23:40+01:00
+//   fix awake 2027-03-01T23:10+01:00 2027-03-01T23:20+01:00
 import time
 import tzdata
 import zone
@@ -13,21 +15,65 @@ pub data Record { state: State, span: Span }
 // The wearer's clock follows the named zone from this instant until the next setting.
 pub data ZoneSetting { at: Instant, name: Text }
 
+pub type Mark = asleep | awake
+pub type Fix = mark(Mark, Span)
+
+// A correction may be refused once everything has been read, so it remembers where it came from.
+pub data Correction { fix: Fix, source: Source }
+pub data Source { file: Text, line_number: Int }
+
+pub spec fn is_marked(corrections: [Correction], mark: Mark, instant: Int) -> Bool {
+  any correction in corrections {
+    correction.fix is :mark(kind, span) and kind == mark and span.covers(instant)
+  }
+}
+
+pub spec fn has_fix(corrections: [Correction], fix: Fix) -> Bool {
+  any correction in corrections { correction.fix == fix }
+}
+
 // All that has been read. The rest of the program relies on its having been checked.
-pub type Uploads { pub readonly records: List<Record>, pub readonly settings: List<ZoneSetting> }
+pub type Uploads {
+  pub readonly records: List<Record>,
+  pub readonly settings: List<ZoneSetting>,
+  pub readonly corrections: List<Correction>,
+}
   claim every record in @records {
     is_allowed(record.span.start) and is_allowed(record.span.end)
   }
   claim every setting in @settings {
     is_allowed(setting.at) and find_zone(setting.name) is not none
   }
+  claim every correction in @corrections {
+    if correction.fix is :mark(_, span) { is_allowed(span.start) and is_allowed(span.end) }
+  }
 
-pub fn Uploads.new() -> Uploads { Uploads { records: [], settings: [] } }
+pub fn Uploads.new() -> Uploads { Uploads { records: [], settings: [], corrections: [] } }
+
+// A record or a correction says how this time was spent.
+pub spec fn Uploads.describes(self, span: Span) -> Bool {
+  (any record in @records { record.span == span })
+    or any correction in @corrections { correction.fix is :mark(_, marked) and marked == span }
+}
+
+pub fn Uploads.spans(self) -> List<Span> {
+  claim every span: Span { result.has(span) == @describes(span) }
+
+  var all = @records.map(record => record.span)
+  for correction in @corrections {
+    if correction.fix is :mark(_, span) { all.push(span) }
+  }
+
+  all
+}
 
 // They have the same lines, in any order and with any repeats.
 pub spec fn Uploads.has_same_lines(self, other: Uploads) -> Bool {
   (every record: Record { @records.has(record) == other.records.has(record) })
-    and every setting: ZoneSetting { @settings.has(setting) == other.settings.has(setting) }
+    and (every setting: ZoneSetting { @settings.has(setting) == other.settings.has(setting) })
+    and every fix: Fix {
+      has_fix(@corrections, fix) == has_fix(other.corrections, fix)
+    }
 }
 
 // The time is in the years 1 to 9998.
@@ -36,7 +82,8 @@ pub spec fn is_allowed(instant: Int) -> Bool { -62_135_596_800 <= instant < 253_
 pub table Problem | message: Str {
   not_utf8        | "the line isn't UTF-8"
   lone_cr         | "a line must end with LF or CR LF, and not with CR alone"
-  unknown_kind    | "expected a line that begins with asleep, awake, off or zone"
+  unknown_kind    | "expected a line that begins with asleep, awake, off, zone or fix"
+  unknown_fix     | "expected asleep or awake after fix"
   bad_record      | "expected a start and an end, and nothing else"
   bad_setting     | "expected a time and a zone, and nothing else"
   bad_time        | "expected a time such as 2027-03-01T23:10+01:00"
@@ -50,13 +97,18 @@ pub table Problem | message: Str {
 // The record that a line gives, if it gives one.
 spec fn records_in(text: Str) -> [Record] {
   [kind, from, until] = words_in(text) else return []
-  if State.from_name(kind) is some(state)
-      and parse_instant(from) returns start
-      and parse_instant(until) returns end
-      and start < end {
-    [Record { state, span: Span { start, end } }]
+  if State.from_name(kind) is some(state) and span_in(from, until) is some(span) {
+    [Record { state, span }]
   } else {
     []
+  }
+}
+
+spec fn span_in(from: Str, until: Str) -> Span? {
+  if parse_instant(from) returns start and parse_instant(until) returns end and start < end {
+    Span { start, end }
+  } else {
+    none
   }
 }
 
@@ -69,24 +121,43 @@ spec fn settings_in(text: Str) -> [ZoneSetting] {
   }
 }
 
+// The correction that a line's words give, if they give one.
+spec fn fix_in(words: [Str]) -> Fix? {
+  match words {
+    ["fix", "asleep", from, until] => :mark(:asleep, try span_in(from, until))
+    ["fix", "awake", from, until] => :mark(:awake, try span_in(from, until))
+    else => none
+  }
+}
+
+spec fn corrections_in(text: Str, file: Str, line_number: Int) -> [Correction] {
+  fix = fix_in(words_in(text)) else return []
+  [Correction { fix, source: Source { file, line_number } }]
+}
+
 spec fn words_in(text: Str) -> [Str] { text.cut('#').0.words().list() }
 
 spec fn is_good(line: [u8]) -> Bool {
   text = line.utf8() else return false
   not text.trim().has('\r')
-    and (words_in(text).is_empty() or records_in(text).size + settings_in(text).size == 1)
+    and (words_in(text).is_empty()
+      or records_in(text).size + settings_in(text).size == 1
+      or fix_in(words_in(text)) is not none)
 }
 
 // Adds what one line says. A # begins a comment.
-pub fn Uploads.add_line(edit self, line: [u8]) {
+pub fn Uploads.add_line(edit self, line: [u8], file: Str, line_number: Int) {
   // A line never changes or drops what earlier lines said, and a bad one adds nothing.
   claim (old @records).is_prefix_of(@records) and (old @settings).is_prefix_of(@settings)
+  claim (old @corrections).is_prefix_of(@corrections)
   claim if fails { identical(self, old self) }
 
   // A good line is never refused, and all that it says is kept, with nothing else.
   claim succeeds == is_good(line)
   claim if succeeds and line.utf8() is some(said) {
-    @records == old @records + records_in(said) and @settings == old @settings + settings_in(said)
+    @records == old @records + records_in(said)
+      and @settings == old @settings + settings_in(said)
+      and @corrections == old @corrections + corrections_in(said, file, line_number)
   }
 
   text = line.utf8() else fail Problem.not_utf8
@@ -104,12 +175,35 @@ pub fn Uploads.add_line(edit self, line: [u8]) {
     return
   }
 
+  if kind == "fix" {
+    @corrections.push(Correction { fix: parse_fix(words), source: Source { file, line_number } })
+    return
+  }
+
   state = State.from_name(kind) else fail Problem.unknown_kind
-  [_, start_text, end_text] = words else fail Problem.bad_record
+  @records.push(Record { state, span: parse_span(words[1..]) })
+}
+
+fn parse_fix(words: [Str]) -> Fix {
+  proved require words.size > 0 and words[0] == "fix"
+  claim succeeds == (fix_in(words) is not none)
+  claim if succeeds { fix_in(words) == result }
+
+  kind = words.get(1) else fail Problem.unknown_fix
+  rest = words[2..]
+  match kind {
+    "asleep" => :mark(:asleep, parse_span(rest))
+    "awake" => :mark(:awake, parse_span(rest))
+    else => fail Problem.unknown_fix
+  }
+}
+
+fn parse_span(words: [Str]) -> Span {
+  [start_text, end_text] = words else fail Problem.bad_record
   start = parse_instant(start_text)
   end = parse_instant(end_text)
   if end <= start { fail Problem.not_after_start }
-  @records.push(Record { state, span: Span { start, end } })
+  Span { start, end }
 }
 
 // The offset is required because a local time alone can mean two different instants.

@@ -1,6 +1,6 @@
 fn read(line: Str) -> Uploads {
   var uploads = Uploads()
-  uploads.add_line(line)
+  uploads.add_line(line, "upload", 7)
   uploads
 }
 
@@ -40,7 +40,26 @@ test "a bad line is refused with its reason" {
   ) fails :unknown_zone
 
   var uploads = Uploads()
-  expect uploads.add_line([0xff]) fails :not_utf8
+  expect uploads.add_line([0xff], "upload", 7) fails :not_utf8
+}
+
+test "a correction is read with its file and line" {
+  mark = each(Mark.all)
+  expect read("fix {mark.name} 1970-01-01T01:00Z 1970-01-01T03:00+01:00 # why").corrections == [
+    Correction {
+      fix: :mark(mark, Span { start: 3600, end: 7200 }),
+      source: Source { file: "upload", line_number: 7 },
+    },
+  ]
+}
+
+test "a malformed correction is refused with its reason" {
+  expect read("fix") fails :unknown_fix
+  expect read("fix off 2027-03-01T01:00Z 2027-03-01T02:00Z") fails :unknown_fix
+  expect read("fix asleep 2027-03-01T01:00Z") fails :bad_record
+  expect read("fix awake 2027-03-01T01:00Z 2027-03-01T02:00Z x") fails :bad_record
+  expect read("fix asleep 2027-03-01T01:00 2027-03-01T02:00Z") fails :no_offset
+  expect read("fix awake 2027-03-01T01:00Z 2027-03-01T01:00Z") fails :not_after_start
 }
 
 test "a damaged line is read or refused, without a panic" (
@@ -57,5 +76,5 @@ test "a damaged line is read or refused, without a panic" (
   var line = copy valid.bytes, uploads = Uploads()
   index = Int(position) % line.size
   if new_byte is some(byte) { line[index] = byte } else { line.truncate(index) }
-  uploads.add_line(line) catch _ { expect uploads == Uploads() }
+  uploads.add_line(line, "upload", 7) catch _ { expect uploads == Uploads() }
 }

@@ -1,9 +1,11 @@
-// What the diary says about a date besides its sleeps: time that wasn't counted, and changes of
-// the clock. These are the usual causes of a night that seems to have vanished or doubled.
+// What the diary says about a date besides its sleeps: time that was marked or wasn't counted, and
+// changes of the clock. These are the usual causes of a night that seems to have vanished or
+// doubled.
 import time { Date }
 import ./dating { Dated }
 import ./diary { Diary }
-import ./spans { Instant }
+import ./records { Mark }
+import ./spans { Instant, Span }
 import ./timeline { Overruled }
 import ./wearer_clock { Change, WearerClock }
 import ./wording { length }
@@ -19,14 +21,27 @@ pub spec fn are_by_date(all: [Remark]) -> Bool {
 // Returns the remarks in order of date. One that touches a sleep goes on that sleep's date.
 pub fn of(diary: Diary) -> List<Remark> {
   claim are_by_date(result)
-  claim result.size == diary.timeline.overruled.size + diary.clock.changes.size
+  claim result.size
+    == diary.timeline.marks.asleep.spans.size
+      + diary.timeline.marks.awake.spans.size
+      + diary.timeline.overruled.size
+      + diary.clock.changes.size
 
   sleeps = diary.days.flat_map(day => day.sleeps).sorted_by(dated => dated.sleep.start())
   var remarks = List<Remark>()
+
+  // These go in first, so that they stay first among remarks with the same start.
+  for span in diary.timeline.marks.asleep.spans {
+    remarks.push(about(span, describe_mark(span, :asleep, diary.clock), sleeps, diary.clock))
+  }
+
+  for span in diary.timeline.marks.awake.spans {
+    remarks.push(about(span, describe_mark(span, :awake, diary.clock), sleeps, diary.clock))
+  }
+
   for overruled in diary.timeline.overruled {
-    span = overruled.span
-    date = date_of_sleep(sleeps, span.start, span.end) else diary.clock.date_at(span.end - 1)
-    remarks.push(Remark { date, at: span.start, text: describe_overruled(overruled, diary.clock) })
+    text = describe_overruled(overruled, diary.clock)
+    remarks.push(about(overruled.span, text, sleeps, diary.clock))
   }
 
   for change in diary.clock.changes {
@@ -37,10 +52,20 @@ pub fn of(diary: Diary) -> List<Remark> {
   remarks.sorted_by(remark => (remark.date, remark.at))
 }
 
+fn about(span: Span, take text: Text, sleeps: [Dated], clock: WearerClock) -> Remark {
+  date = date_of_sleep(sleeps, span.start, span.end) else clock.date_at(span.end - 1)
+  Remark { date, at: span.start, text }
+}
+
 // Returns the date of the first sleep that touches this time. The sleeps must be in order.
 fn date_of_sleep(sleeps: [Dated], start: Instant, end: Instant) -> Date? {
   next = try sleeps.get(sleeps.partition_point(dated => dated.sleep.end() < start))
   if next.sleep.start() <= end { next.date } else { none }
+}
+
+fn describe_mark(span: Span, mark: Mark, clock: WearerClock) -> Text {
+  period = wording.period(span, clock, with_offsets: true)
+  "Corrected: {length(span.seconds())}, {period}, marked {mark.name}."
 }
 
 fn describe_overruled(overruled: Overruled, clock: WearerClock) -> Text {

@@ -308,3 +308,36 @@ test "a sleep is said to cross midnight just if its first and last seconds have 
   crosses = start < 0 < end or start < next < end
   expect report.contains("whole across midnight") == crosses
 }
+
+test "a mark isn't a repeat, and is shown even if it changes nothing" {
+  mark = march("fix asleep", "01T23:00", "02T07:00")
+  night = [utc + "", march("asleep", "01T23:00", "02T07:00")]
+  expect report_of(night + [mark, mark]) == report_of(night).replace(
+    "\n\nTotal",
+    "\n  Corrected: 8h, Mon 23:00 to Tue 07:00 (UTC+00:00), marked asleep.\n\nTotal",
+  )
+}
+
+test "time off the finger stays so when it's marked awake" {
+  expect report_of([
+    utc,
+    march("asleep", "02T01:00", "02T07:00"),
+    march("off", "02T01:00", "02T02:00"),
+    march("fix awake", "02T01:00", "02T07:00"),
+  ])
+    .starts_with("""
+      Tue 2027-03-02: 0m asleep
+        No main sleep: 5h awake, 1h off the finger, 18h with no records.
+        Corrected: 6h, Tue 01:00 to Tue 07:00 (UTC+00:00), marked awake.
+        Not counted: 1h, Tue 01:00 to Tue 02:00 (UTC+00:00), recorded as both asleep and off the finger.
+
+      """)
+}
+
+test "the clock follows its zone as far as the last marked time" {
+  expect report_of([
+    "zone 2027-01-01T00:00Z Europe/Berlin",
+    march("asleep", "01T01:00", "01T07:00"),
+    march("fix asleep", "30T01:00", "30T07:00"),
+  ]).contains("Corrected: 6h, Tue 03:00 to Tue 09:00 (UTC+02:00), marked asleep.")
+}

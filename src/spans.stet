@@ -116,6 +116,16 @@ pub fn SpanSet.of_overlaps(spans: [Span]) -> SpanSet {
   SpanSet.of(overlaps)
 }
 
+pub fn SpanSet.overlaps(self, span: Span) -> Bool {
+  claim result == any instant: Int { span.covers(instant) and @covers(instant) }
+
+  next = @spans.get(@spans.partition_point(each => each.end <= span.start)) else return false
+  next.start < span.end
+}
+
+// Returns the time that's in either set.
+pub fn SpanSet.union(self, other: SpanSet) -> SpanSet { SpanSet.of(@spans + other.spans) }
+
 // Returns the time that's in both sets.
 pub fn SpanSet.within(self, other: SpanSet) -> SpanSet { @without(@without(other)) }
 

@@ -1,4 +1,6 @@
-// Settles what the wearer was doing at each instant, from records that may repeat or disagree.
+// Settles what the wearer was doing at each instant, from records that may repeat or disagree,
+// and from the time that support has marked.
+import ./corrections { Marks }
 import ./records { Record, State }
 import ./spans { Span, SpanSet }
 
@@ -7,13 +9,13 @@ pub spec fn is_reported(records: [Record], state: State, instant: Int) -> Bool {
 }
 
 // This is what counts as sleep.
-pub spec fn was_asleep(records: [Record], instant: Int) -> Bool {
-  is_reported(records, :asleep, instant)
-    and not is_reported(records, :awake, instant)
-    and not is_reported(records, :off, instant)
+pub spec fn was_asleep(records: [Record], marks: Marks, instant: Int) -> Bool {
+  if is_reported(records, :off, instant) or marks.awake.covers(instant) { return false }
+  marks.asleep.covers(instant)
+    or (is_reported(records, :asleep, instant) and not is_reported(records, :awake, instant))
 }
 
-// Time that a record calls sleep, but that doesn't count because another gives it this state.
+// Time that's called sleep, but that doesn't count because a record gives it this state.
 pub data Overruled { span: Span, state: State }
 
 pub data Timeline {
@@ -22,11 +24,13 @@ pub data Timeline {
   off: SpanSet,
   repeated: SpanSet,           // The time that two or more records call sleep.
   overruled: List<Overruled>,  // These are in order.
+  marks: Marks,
 }
 
-pub fn Timeline.of(records: [Record]) -> Timeline {
+pub fn Timeline.of(records: [Record], marks: Marks) -> Timeline {
+  claim result.marks == marks
   claim every instant: Int {
-    result.asleep.covers(instant) == was_asleep(records, instant)
+    result.asleep.covers(instant) == was_asleep(records, marks, instant)
   }
 
   claim every instant: Int {
@@ -35,7 +39,9 @@ pub fn Timeline.of(records: [Record]) -> Timeline {
 
   claim every instant: Int {
     result.awake.covers(instant)
-      == (is_reported(records, :awake, instant) and not is_reported(records, :off, instant))
+      == ((is_reported(records, :awake, instant) or marks.awake.covers(instant))
+        and not marks.asleep.covers(instant)
+        and not is_reported(records, :off, instant))
   }
 
   claim every instant: Int {
@@ -43,19 +49,25 @@ pub fn Timeline.of(records: [Record]) -> Timeline {
       == (records.count(record => record.state == :asleep and record.span.covers(instant)) >= 2)
   }
 
-  // Whatever a record calls sleep is either counted or listed as overruled.
+  // Whatever is called sleep is either counted, listed as overruled or made awake by a mark.
   claim every instant: Int {
     (any each in result.overruled { each.span.covers(instant) })
-      == (is_reported(records, :asleep, instant) and not was_asleep(records, instant))
+      == ((is_reported(records, :asleep, instant) or marks.asleep.covers(instant))
+        and not was_asleep(records, marks, instant)
+        and (is_reported(records, :off, instant) or not marks.awake.covers(instant)))
   }
 
   sleep_records = spans_with(records, :asleep)
-  called_sleep = SpanSet.of(sleep_records)
+  called_sleep = SpanSet.of(sleep_records).union(marks.asleep)
   off = SpanSet.of(spans_with(records, :off))
-  awake = SpanSet.of(spans_with(records, :awake)).without(off)
+  called_awake = SpanSet.of(spans_with(records, :awake)).union(marks.awake)
+  awake = called_awake.without(marks.asleep).without(off)
 
   var overruled = called_sleep.within(off).spans.map(span => Overruled { span, state: :off })
-  for span in called_sleep.within(awake).spans { overruled.push(Overruled { span, state: :awake }) }
+  for span in called_sleep.within(awake).without(marks.awake).spans {
+    overruled.push(Overruled { span, state: :awake })
+  }
+
   overruled.sort_by(each => each.span.start)
 
   Timeline {
@@ -64,14 +76,15 @@ pub fn Timeline.of(records: [Record]) -> Timeline {
     off,
     repeated: SpanSet.of_overlaps(sleep_records),
     overruled,
+    marks,
   }
 }
 
-pub proof fn order_is_ignored(a: [Record], b: [Record]) {
+pub proof fn order_is_ignored(a: [Record], b: [Record], marks: Marks) {
   require every record: Record { a.has(record) == b.has(record) }
-  claim Timeline.of(a).asleep == Timeline.of(b).asleep
+  claim Timeline.of(a, marks).asleep == Timeline.of(b, marks).asleep
 
-  spans.same_cover(Timeline.of(a).asleep.spans, Timeline.of(b).asleep.spans)
+  spans.same_cover(Timeline.of(a, marks).asleep.spans, Timeline.of(b, marks).asleep.spans)
 }
 
 fn spans_with(records: [Record], state: State) -> List<Span> {

@@ -6,8 +6,10 @@ fn record(state: State, start: Instant, end: Instant) -> Record {
   Record { state, span: span(start, end) }
 }
 
+fn unmarked(records: [Record]) -> Timeline { Timeline.of(records, Marks.of([])) }
+
 test "repeated uploads count once, even if they're cut differently" {
-  timeline = Timeline.of([
+  timeline = unmarked([
     record(:asleep, 0, 10),
     record(:asleep, 10, 20),
     record(:asleep, 5, 15),
@@ -19,7 +21,7 @@ test "repeated uploads count once, even if they're cut differently" {
 }
 
 test "off the finger beats awake, which beats asleep" {
-  timeline = Timeline.of([record(:off, 6, 12), record(:asleep, 0, 10), record(:awake, 4, 8)])
+  timeline = unmarked([record(:off, 6, 12), record(:asleep, 0, 10), record(:awake, 4, 8)])
   expect timeline.breakdown([span(0, 15)])
     == Breakdown { asleep: 4, awake: 2, off: 6, unrecorded: 3 }
   expect timeline.overruled
@@ -31,7 +33,7 @@ type Small = Int where 0 <= it < 12
 
 test "agrees with a model that looks at each second" (drawn: List<(State, Small, Small)>) {
   records = drawn.map(((state, start, extra)) => record(state, start, start + extra / 2 + 1))
-  timeline = Timeline.of(records)
+  timeline = unmarked(records)
   for second in 0..20 {
     states = records.filter(one => one.span.start <= second < one.span.end).map(one => one.state)
     winner = [State.off, State.awake, State.asleep].first_where(state => states.has(state))

@@ -31,10 +31,12 @@ spec fn latest_offset(first: Int, changes: [Change], instant: Int) -> Int {
 
 pub type ZoneProblem = missing(at: Instant) | conflicting(at: Instant, first: Text, second: Text)
 
-// Every record has a zone setting at or before its start.
+// Every record, and all marked time, has a zone setting at or before its start.
 pub spec fn has_zone_in_time(uploads: Uploads) -> Bool {
-  every record in uploads.records {
-    any setting in uploads.settings { setting.at <= record.span.start }
+  every span: Span {
+    if uploads.describes(span) {
+      any setting in uploads.settings { setting.at <= span.start }
+    }
   }
 }
 
@@ -55,12 +57,12 @@ spec fn zone_has(name: Str, instant: Instant, offset: Int) -> Bool {
     and rules.offset_at(Moment.from_seconds(instant)).seconds == offset
 }
 
-// Until four days after the last record, the clock has the offset of the zone that's in force.
+// Until four days after the last record or mark, the clock has the offset of the zone in force.
 pub spec fn WearerClock.follows(self, uploads: Uploads) -> Bool {
   every instant: Instant {
     every setting in uploads.settings {
       if is_in_force(setting, uploads.settings, instant)
-          and any record in uploads.records { instant < record.span.end + 4 * day } {
+          and any span: Span { uploads.describes(span) and instant < span.end + 4 * day } {
         zone_has(setting.name, instant, @offset(instant))
       }
     }
@@ -73,15 +75,14 @@ pub fn WearerClock.of(uploads: Uploads) -> WearerClock {
   claim never panics
 
   settings = distinct_settings(uploads.settings)
-  first = uploads.records.min_by(record => record.span.start)
+  described = uploads.spans()
+  first = described.min_by(span => span.start)
     else return WearerClock { first_offset: 0, changes: [] }
 
-  if settings.is_empty() or first.span.start < settings[0].at {
-    fail ZoneProblem.missing(first.span.start)
-  }
+  if settings.is_empty() or first.start < settings[0].at { fail ZoneProblem.missing(first.start) }
 
   // The diary reads the clock until the end of its last date, which may be after the last record.
-  last = uploads.records.max_by(record => record.span.end) else panic("there is a record")
+  last = described.max_by(span => span.end) else panic("there is a span")
   prove every instant: Instant {
     every setting in uploads.settings {
       if is_in_force(setting, uploads.settings, instant) {
@@ -90,7 +91,7 @@ pub fn WearerClock.of(uploads: Uploads) -> WearerClock {
     }
   }
 
-  WearerClock.following(settings, last.span.end + 4 * day)
+  WearerClock.following(settings, last.end + 4 * day)
 }
 
 pub proof fn order_is_ignored(a: Uploads, b: Uploads) {
