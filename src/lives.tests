@@ -19,7 +19,10 @@ pub data Place { name: Text, before: Int, changes_at: Int, after: Int }
 // The wearer is in this place from `at` until the next stay.
 pub data Stay { at: Int, place: Place }
 
-pub data Life { uploads: List<Upload>, stays: List<Stay>, max_gap: Int? }
+// A correction. `kind` is the word after "fix".
+pub data Fix { kind: Text, start: Int, end: Int }
+
+pub data Life { uploads: List<Upload>, stays: List<Stay>, max_gap: Int?, fixes: List<Fix> = [] }
 
 // The offsets are in minutes. The change is at an hour in UTC, on a day that counts from 1 March.
 fn named(name: Str, before: Int, day_of_march: Int, at_hour: Int, after: Int) -> Place {
@@ -111,9 +114,29 @@ pub fn random_life(edit rng: random.Rng) -> Life {
   Life { uploads, stays, max_gap: limits[rng.below(limits.size)] }
 }
 
-// Each time is written with a random offset, which mustn't matter.
+// The corrections are near the ends of records and of each other, and many will be refused.
+pub fn random_corrected_life(edit rng: random.Rng) -> Life {
+  var life = random_life(edit rng)
+  var edges = life.uploads.flat_map(upload => [upload.start, upload.end])
+  for _ in 0..1 + rng.below(12) {
+    near = pick(edit rng, edges) + pick(edit rng, [0, 0, 0, -1, 1, -hour, hour, 9 * hour])
+    start = max(near, life.stays[0].at)
+    end = start + pick(edit rng, [1, 30 * minute, 2 * hour, 8 * hour])
+    kind = ["asleep", "awake"][rng.below(2)]
+    for _ in 0..pick(edit rng, [1, 1, 1, 2]) { life.fixes.push(Fix { kind, start, end }) }
+    edges.extend([start, end])
+  }
+
+  life
+}
+
+// Each time is written with a random offset, which mustn't matter. The corrections come first.
 pub fn lines_of(life: Life, edit rng: random.Rng) -> List<Text> {
   var lines = List<Text>()
+  for fix in life.fixes {
+    lines.push("fix {fix.kind} {written(fix.start, edit rng)} {written(fix.end, edit rng)}")
+  }
+
   for upload in life.uploads {
     lines.push("{upload.state} {written(upload.start, edit rng)} {written(upload.end, edit rng)}")
   }

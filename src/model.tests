@@ -2,9 +2,10 @@
 // NOTES.md. The model cuts time into pieces in which nothing changes, and calls none of the
 // program's code.
 import random
+import ./corrections { Refusal }
 import ./diary { Diary }
 import ./helpers { uploads_of }
-import ./lives { Life, day, format_offset, format_time, hour, lines_of, minute, random_life }
+import ./lives { Fix, Life, day, format_offset, format_time, hour, lines_of, minute, random_life }
 import ./report
 
 fn offset_at(life: Life, instant: Int) -> Int {
@@ -17,10 +18,29 @@ fn offset_at(life: Life, instant: Int) -> Int {
 fn reading_at(life: Life, instant: Int) -> Int { instant + offset_at(life, instant) }
 
 // `state` is the one that counts, and `sleep_reports` is how many records call the piece sleep.
-data Piece { start: Int, end: Int, offset: Int, date: Int, state: Text, sleep_reports: Int }
+// `mark` is what a correction calls it, or else empty.
+data Piece {
+  start: Int,
+  end: Int,
+  offset: Int,
+  date: Int,
+  state: Text,
+  sleep_reports: Int,
+  mark: Text,
+}
+
+// Returns the state that a "Not counted" line gives for this piece, or else an empty text.
+fn Piece.overruled_by(self) -> Str {
+  if @state == "off" and (@sleep_reports > 0 or @mark == "asleep") { return "off the finger" }
+  if @state == "awake" and @sleep_reports > 0 and @mark == "" { "awake" } else { "" }
+}
+
+fn Fix.is_mark(self) -> Bool { @kind == "asleep" or @kind == "awake" }
 
 fn pieces_of(life: Life) -> List<Piece> {
-  edges = life.uploads.flat_map(upload => [upload.start, upload.end]).sorted()
+  marks = life.fixes.filter(fix => fix.is_mark())
+  recorded = life.uploads.flat_map(upload => [upload.start, upload.end])
+  edges = (recorded + marks.flat_map(fix => [fix.start, fix.end])).sorted()
   first = edges[0] - 10 * day
   last = edges[edges.size - 1] + 10 * day
   changes = life.stays.flat_map(stay => [stay.at, stay.place.changes_at])
@@ -33,10 +53,12 @@ fn pieces_of(life: Life) -> List<Piece> {
       date = (start + offset) / day
       end = min(cut, (date + 1) * day - offset)
       states = life.uploads.filter(one => one.start <= start < one.end).map(one => one.state)
-      state =
+      winner =
         ["off", "awake", "asleep"].first_where(name => states.any(one => one == name)) else "none"
+      mark = marks.first_where(fix => fix.start <= start < fix.end)?.kind else ""
+      state = if mark == "" or winner == "off" { winner } else { mark[..] }
       sleep_reports = states.count(one => one == "asleep")
-      pieces.push(Piece { start, end, offset, date, state, sleep_reports })
+      pieces.push(Piece { start, end, offset, date, state, sleep_reports, mark })
       start = end
     }
   }
@@ -302,23 +324,34 @@ fn Model.date_touching(self, start: Int, end: Int) -> Int? {
   @sleeps.first_where(slept => slept.start <= end and start <= slept.end)?.date
 }
 
-// Returns each line about overruled time or a clock change with its date, in order of time.
+// Returns the last piece of the run that begins at this one and has the same label. Returns none if
+// no run begins here, or the label is empty.
+fn Model.run_from(self, at: Int, label: fn(Piece) -> Text) -> Piece? {
+  own = label(@pieces[at])
+  if own == "" or own == label(@pieces[at - 1]) { return none }
+  more = @pieces[at..].find_where(next => label(next) != own)
+  @pieces[at + (more else panic("the last piece has no records")) - 1]
+}
+
+fn Model.stretch(self, first: Piece, last: Piece) -> Text {
+  "{format_length(last.end - first.start)}, {format_period(@life, first.start, last.end, true)}"
+}
+
+// Returns each line about marked time, overruled time or a clock change with its date, in order of
+// time.
 fn Model.remarks(self) -> List<(Int, Text)> {
-  var remarks = List<(Int, Text)>(), listed_until = 0
+  var remarks = List<(Int, Text)>()
   for i in 1..@pieces.size {
     (before, piece) = (@pieces[i - 1], @pieces[i])
-    if piece.sleep_reports > 0 and piece.state != "asleep" and piece.start >= listed_until {
-      more = @pieces[i..].find_where(next => next.sleep_reports == 0 or next.state != piece.state)
-      last = @pieces[i + (more else panic("the last piece has no records")) - 1]
-      listed_until = last.end
-      remarks.push(
-        (
-          @date_touching(piece.start, last.end) else last.date,
-          "Not counted: {format_length(last.end - piece.start)}, "
-            + "{format_period(@life, piece.start, last.end, true)}, recorded as both asleep and "
-            + if piece.state == "off" { "off the finger.\n" } else { "awake.\n" },
-        )
-      )
+    if @run_from(i, each => each.mark) is some(last) {
+      date = @date_touching(piece.start, last.end) else last.date
+      remarks.push((date, "Corrected: {@stretch(piece, last)}, marked {piece.mark}.\n"))
+    }
+
+    if @run_from(i, each => each.overruled_by()) is some(last) {
+      date = @date_touching(piece.start, last.end) else last.date
+      reason = "recorded as both asleep and {piece.overruled_by()}"
+      remarks.push((date, "Not counted: {@stretch(piece, last)}, {reason}.\n"))
     }
 
     jump = piece.offset - before.offset
@@ -379,6 +412,14 @@ fn model_diary(life: Life) -> Text {
   out + "Total: {asleep} asleep, in {plural(mains.size, "main sleep")}, {extras} and {naps}.\n"
 }
 
+// Returns the corrections that a refusal may name.
+fn at_fault(life: Life) -> List<Fix> {
+  marks = life.fixes.filter(fix => fix.is_mark())
+  marks.filter(fix => {
+    marks.any(other => other.kind != fix.kind and other.start < fix.end and fix.start < other.end)
+  })
+}
+
 fn printed(lines: [Text], max_gap: Int?) -> Text {
   report.text(Diary.of(uploads_of(lines.map(line => line[..])), max_gap))
 }
@@ -421,6 +462,43 @@ test "the model agrees on a set of lives that has every kind of line" {
   ]
 
   expect phrases.filter(phrase => not all.contains(phrase)) == []
+}
+
+// Takes out each correction that's refused, as support would, until there's a diary. Returns the
+// life that's left, and all that was said, once it's been found to agree.
+fn compare_corrected(seed: u64) -> (Life, Text) {
+  var rng = random.new(seed), said = ""
+  var life = lives.random_corrected_life(edit rng)
+  loop {
+    actual = printed(lines_of(life, edit rng), life.max_gap) catch Refusal { source, fault } {
+      expect at_fault(life).has(life.fixes[source.line_number - 1])
+      _ = life.fixes.remove(source.line_number - 1)
+      said.add("{fault.name}\n")
+      continue
+    }
+
+    expect at_fault(life) == []
+    expect actual == model_diary(life)
+    return (life, said + actual)
+  }
+}
+
+test "corrections are carried out or refused as the model says, in any order" (seed: u64) {
+  var rng = random.new(seed)
+  (life, said) = compare_corrected(seed)
+  var lines = lines_of(life, edit rng)
+  rng.shuffle(edit lines)
+  expect said.ends_with(printed(lines, life.max_gap))
+}
+
+test "the model agrees on a set of lives that has every kind of correction and refusal" {
+  set_time_limit(120s)
+
+  var all = ""
+  for seed in 0..500 { all.add(compare_corrected(u64(seed)).1) }
+  phrases = ["marked asleep.", "marked awake."]
+  expect phrases.filter(phrase => not all.contains(phrase)) == []
+  expect corrections.Fault.all.filter(fault => not all.contains(fault.name)) == []
 }
 
 test "the order of the lines, and the offsets they're written with, change nothing" (seed: u64) {
