@@ -1,10 +1,11 @@
 // Works out what support's corrections apply to, and refuses any that can't be carried out. Each
 // kind is checked against the diary as the kinds before it left it.
-import ./records { Correction, Source, is_marked }
-import ./spans { SpanSet }
+import ./records { Correction, Source, has_fix, is_marked }
+import ./spans { Instant, Span, SpanSet }
 
 pub table Fault    | message: Str {
   marked_both_ways | "some of this time is marked both asleep and awake"
+  no_long_gap      | "a split must be in a gap between fragments of sleep that's longer than a brief waking"
 }
 
 pub data Refusal { source: Source, fault: Fault }
@@ -45,4 +46,33 @@ fn time_marked(corrections: [Correction], mark: records.Mark) -> SpanSet {
   SpanSet.of(corrections.filter_map(correction => {
     if correction.fix is :mark(kind, span) and kind == mark { span } else { none }
   }))
+}
+
+pub spec fn can_split(asleep: SpanSet, brief_gap: Int, at: Int) -> Bool {
+  any gap: Span {
+    asleep.has_gap(gap) and gap.covers(at) and gap.end - gap.start > brief_gap
+  }
+}
+
+// Returns the seconds at which there's a split.
+pub fn splits(corrections: [Correction], asleep: SpanSet, brief_gap: Int) -> SpanSet {
+  claim succeeds == every at: Instant {
+    if has_fix(corrections, :split(at)) { can_split(asleep, brief_gap, at) }
+  }
+
+  claim if succeeds {
+    every at: Instant { result.covers(at) == has_fix(corrections, :split(at)) }
+  }
+
+  var seconds = List<Span>()
+  for correction in corrections {
+    :split(at) = correction.fix else continue
+    if asleep.gap_at(at) is some(gap) and gap.seconds() > brief_gap {
+      seconds.push(Span { start: at, end: at + 1 })
+    } else {
+      fail Refusal { source: correction.source, fault: :no_long_gap }
+    }
+  }
+
+  SpanSet.of(seconds)
 }

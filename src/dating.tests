@@ -6,7 +6,7 @@ import ./timeline { Timeline }
 fn days_for(times: [(Str, Str)], zone: Str = "UTC") -> List<Int> {
   lines = times.map(((start, end)) => march("asleep", start, end))
   uploads = uploads_of(lines.map(line => line[..]) + ["zone 2027-01-01T00:00Z {zone}"[..]])
-  all = sleeps.of(Timeline.of(uploads.records, Marks.of([])).asleep, none)
+  all = sleeps.of(Timeline.of(uploads.records, Marks.of([])).asleep, none, spans.SpanSet.of([]))
   assign_dates(all, WearerClock.of(uploads)).map(dated => Int(dated.date.day))
 }
 

@@ -4,8 +4,8 @@ import ./corrections { Marks }
 import ./dating { Dated }
 import ./habits { Habit, Score }
 import ./records { Uploads }
-import ./sleeps
-import ./spans { hour, minute }
+import ./sleeps { Sleep }
+import ./spans { SpanSet, hour, minute }
 import ./timeline { Timeline, was_asleep }
 import ./wearer_clock { WearerClock, has_conflict, has_zone_in_time }
 
@@ -20,6 +20,7 @@ pub type Diary {
   pub readonly timeline: Timeline,
   pub readonly clock: WearerClock,
   pub readonly max_gap: Int?,
+  pub readonly splits: SpanSet,
 }
   claim are_in_order(@days)
   claim every day in @days { day.has_fit_main() }
@@ -32,7 +33,7 @@ pub fn Diary.of(uploads: Uploads, max_gap: Int?) -> Diary {
   claim succeeds
     == (has_zone_in_time(uploads)
       and not has_conflict(uploads.settings)
-      and Marks.of(uploads.corrections) succeeds)
+      and accepts_corrections(uploads, max_gap))
   claim if succeeds { result.clock.follows(uploads) }
   claim if succeeds {
     result.timeline == Timeline.of(uploads.records, Marks.of(uploads.corrections))
@@ -50,7 +51,7 @@ pub fn Diary.of(uploads: Uploads, max_gap: Int?) -> Diary {
   // Every sleep in the diary is whole, just as it was joined.
   claim if succeeds {
     every day in result.days {
-      every dated in day.sleeps { sleeps.of(result.timeline.asleep, max_gap).has(dated.sleep) }
+      every dated in day.sleeps { result.joined().has(dated.sleep) }
     }
   }
 
@@ -65,17 +66,17 @@ pub fn Diary.of(uploads: Uploads, max_gap: Int?) -> Diary {
   claim if succeeds {
     every day in result.days {
       every dated in day.sleeps {
-        dating.assign_dates(sleeps.of(result.timeline.asleep, max_gap), result.clock).has(dated)
+        dating.assign_dates(result.joined(), result.clock).has(dated)
           and dated.date == day.date
           and dating.is_near_waking(dated, result.clock)
-          and dating.crowds_no_date(dated, sleeps.of(result.timeline.asleep, max_gap), result.clock)
+          and dating.crowds_no_date(dated, result.joined(), result.clock)
       }
     }
   }
 
   // If I wake from four hours of sleep, that date has a main sleep, even if this one has moved.
   claim if succeeds {
-    every sleep in sleeps.of(result.timeline.asleep, max_gap) {
+    every sleep in result.joined() {
       if dating.lasts_four_hours(sleep) {
         has_main_on(result.days, dating.waking_date(sleep, result.clock))
       }
@@ -84,13 +85,24 @@ pub fn Diary.of(uploads: Uploads, max_gap: Int?) -> Diary {
 
   clock = WearerClock.of(uploads)
   timeline = Timeline.of(uploads.records, Marks.of(uploads.corrections))
-  all = sleeps.of(timeline.asleep, max_gap)
+  splits = corrections.splits(uploads.corrections, timeline.asleep, sleeps.brief_gap(max_gap))
+  all = sleeps.of(timeline.asleep, max_gap, splits)
   prove every sleep in all { records.is_allowed(sleep.end()) } by {
     prove timeline.asleep.covers(sleep.end() - 1)
   }
 
   dated = dating.assign_dates(all, clock)
-  Diary { days: days_of(dated), timeline, clock, max_gap }
+  Diary { days: days_of(dated), timeline, clock, max_gap, splits }
+}
+
+spec fn Diary.joined(self) -> [Sleep] { sleeps.of(@timeline.asleep, @max_gap, @splits) }
+
+// Each step accepts its corrections. The steps' own claims say just when they do.
+spec fn accepts_corrections(uploads: Uploads, max_gap: Int?) -> Bool {
+  fixes = uploads.corrections
+  marks = Marks.of(fixes) catch _ { return false }
+  asleep = Timeline.of(uploads.records, marks).asleep
+  corrections.splits(fixes, asleep, max_gap else 3600) succeeds
 }
 
 // The order of my uploads, and how often each is sent, don't change my days or their sleeps.

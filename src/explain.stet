@@ -141,7 +141,12 @@ fn reasons(diary: Diary, day: Day, position: Size) -> List<Text> {
 fn not_joined_line(diary: Diary, sleep: Sleep) -> Text? {
   claim if result is some(line) { topic_of(line) == :other }
 
-  gap = try gap_before(diary, sleep)
+  // This is the time since the previous sleep, whatever date that has.
+  gap = try diary.timeline.asleep.gap_at(sleep.start() - 1)
+  if diary.splits.overlaps(gap) {
+    return "  Not joined: {describe_gap(diary, gap, false)}, by a correction."
+  }
+
   limit = sleeps.brief_gap(diary.max_gap)
   if gap.seconds() > limit + near_miss { return none }
   "  Not joined: {describe_gap(diary, gap, false)}, over the {length(limit)} limit."
@@ -182,13 +187,6 @@ fn kind_line(day: Day, position: Size) -> Text {
   claim topic_of(result) == :other
 
   "  Kind: {kind_reason(day, position)}"
-}
-
-// Returns the time since the previous sleep, whatever date that has.
-fn gap_before(diary: Diary, sleep: Sleep) -> Span? {
-  fragments = diary.timeline.asleep.spans
-  previous = try fragments.get(fragments.partition_point(each => each.end <= sleep.start()) - 1)
-  Span { start: previous.end, end: sleep.start() }
 }
 
 fn describe_gap(diary: Diary, gap: Span, with_offsets: Bool) -> Text {

@@ -19,8 +19,10 @@ pub data Place { name: Text, before: Int, changes_at: Int, after: Int }
 // The wearer is in this place from `at` until the next stay.
 pub data Stay { at: Int, place: Place }
 
-// A correction. `kind` is the word after "fix".
+// A correction. `kind` is the word after "fix". One that has a single time has it in `start`.
 pub data Fix { kind: Text, start: Int, end: Int }
+
+pub fn Fix.is_mark(self) -> Bool { @kind == "asleep" or @kind == "awake" }
 
 pub data Life { uploads: List<Upload>, stays: List<Stay>, max_gap: Int?, fixes: List<Fix> = [] }
 
@@ -118,11 +120,11 @@ pub fn random_life(edit rng: random.Rng) -> Life {
 pub fn random_corrected_life(edit rng: random.Rng) -> Life {
   var life = random_life(edit rng)
   var edges = life.uploads.flat_map(upload => [upload.start, upload.end])
-  for _ in 0..1 + rng.below(12) {
+  for _ in 0..1 + rng.below(20) {
     near = pick(edit rng, edges) + pick(edit rng, [0, 0, 0, -1, 1, -hour, hour, 9 * hour])
     start = max(near, life.stays[0].at)
     end = start + pick(edit rng, [1, 30 * minute, 2 * hour, 8 * hour])
-    kind = ["asleep", "awake"][rng.below(2)]
+    kind = ["asleep", "awake", "split", "split"][rng.below(4)]
     for _ in 0..pick(edit rng, [1, 1, 1, 2]) { life.fixes.push(Fix { kind, start, end }) }
     edges.extend([start, end])
   }
@@ -134,7 +136,8 @@ pub fn random_corrected_life(edit rng: random.Rng) -> Life {
 pub fn lines_of(life: Life, edit rng: random.Rng) -> List<Text> {
   var lines = List<Text>()
   for fix in life.fixes {
-    lines.push("fix {fix.kind} {written(fix.start, edit rng)} {written(fix.end, edit rng)}")
+    rest = if fix.is_mark() { written(fix.end, edit rng) } else { "" }
+    lines.push("fix {fix.kind} {written(fix.start, edit rng)} {rest}")
   }
 
   for upload in life.uploads {

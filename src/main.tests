@@ -618,3 +618,62 @@ test "marked time needs a zone" with scenarios {
       + "add a line such as: zone 2027-04-30T23:59:00Z Europe/Berlin",
   )
 }
+
+test "a split is shown, however long its gap, and frees the next join" with scenarios {
+  input = """
+    zone 2027-05-01T00:00Z +00:00
+    asleep 2027-05-03T17:00Z 2027-05-03T19:00Z
+    awake 2027-05-03T19:00Z 2027-05-03T21:00Z
+    asleep 2027-05-03T21:00Z 2027-05-04T01:00Z
+    asleep 2027-05-04T02:30Z 2027-05-04T07:00Z
+    fix split 2027-05-03T19:00Z
+    asleep 2027-05-04T14:00Z 2027-05-04T14:30Z
+    fix split 2027-05-04T12:00Z
+    """
+
+  expect_diary("", input, """
+    Mon 2027-05-03: 2h asleep
+      No main sleep: 2h awake, 17h with no records.
+      Habit: none, with fewer than 3 main sleeps in the last 14 days.
+      Nap: 2h asleep, Mon 17:00 to Mon 19:00 (UTC+00:00)
+        Date: it ended on this date by the wearer's clock.
+        Kind: it scores 120, and a main sleep needs 180.
+
+    Tue 2027-05-04: 9h asleep
+      Habit: none, with fewer than 3 main sleeps in the last 14 days.
+      Main sleep: 8h 30m asleep, Mon 21:00 to Tue 07:00 (UTC+00:00)
+        Not joined: Mon 19:00 to Mon 21:00, 2h awake, by a correction.
+        Joined: Tue 01:00 to Tue 02:30, 1h 30m with no records, within the 2h limit for a broken night.
+        Date: it ended on this date by the wearer's clock, and stays whole across midnight.
+        Kind: it scores 510, the day's best, and a main sleep needs 180.
+      Nap: 30m asleep, Tue 14:00 to Tue 14:30 (UTC+00:00)
+        Not joined: Tue 07:00 to Tue 14:00, 7h with no records, by a correction.
+        Date: it ended on this date by the wearer's clock.
+        Kind: it scores 30, and the day's main sleep scores 510.
+
+    Total: 11h asleep, in 1 main sleep, 0 extra sleeps and 2 naps.
+
+    """)
+}
+
+const no_long_gap =
+  "a split must be in a gap between fragments of sleep that's longer than a brief waking"
+
+// These are in a brief gap, at either end of a long one, and outside all of the sleep.
+test "a split outside a long gap is refused" with scenarios {
+  time = each("04T02:30", "03T06:59:59", "03T23:00", "02T22:00", "04T07:00")
+  expect_refused(
+    ["fix split 2027-05-03T07:00Z", "fix split 2027-05-{time}Z"],
+    "fixes.txt:2: {no_long_gap}",
+  )
+}
+
+test "a split's gap must be longer than --max-gap" with scenarios {
+  input = "fix split 2027-03-02T04:00+01:00"
+  with_tool(() => {
+    expect run_command("--max-gap 90m evening morning -", input: input)
+      == refusal(1, "-:1: {no_long_gap}")
+    expect run_command("--max-gap 89m evening morning -", input: input).stdout
+      .contains("Not joined: Tue 03:00 to Tue 04:30, 1h 30m with no records, by a correction.")
+  })
+}

@@ -35,7 +35,10 @@ fn Piece.overruled_by(self) -> Str {
   if @state == "awake" and @sleep_reports > 0 and @mark == "" { "awake" } else { "" }
 }
 
-fn Fix.is_mark(self) -> Bool { @kind == "asleep" or @kind == "awake" }
+// Returns the first correction of this kind whose time is from `start` up to `end`.
+fn fix_in(life: Life, kind: Str, start: Int, end: Int) -> Fix? {
+  life.fixes.first_where(fix => fix.kind == kind and start <= fix.start < end)
+}
 
 fn pieces_of(life: Life) -> List<Piece> {
   marks = life.fixes.filter(fix => fix.is_mark())
@@ -87,8 +90,10 @@ fn model_runs(life: Life, all: [Piece]) -> List<List<Piece>> {
   var i = 1
   while life.max_gap is none and i < runs.size {
     both = runs[i - 1] + runs[i]
+    (woke, dozed) = (runs[i - 1][runs[i - 1].size - 1].end, runs[i][0].start)
     if min(seconds_of(runs[i - 1]), seconds_of(runs[i])) >= 2 * hour
-        and runs[i][0].start - runs[i - 1][runs[i - 1].size - 1].end <= 2 * hour
+        and dozed - woke <= 2 * hour
+        and fix_in(life, "split", woke, dozed) is none
         and both[both.size - 1].end - both[0].start <= 12 * hour {
       runs[i - 1] = both
       _ = runs.remove(i)
@@ -230,9 +235,13 @@ fn Model.reasons(self, slept: Slept) -> Text {
   var out = ""
   max_gap = @life.max_gap else hour
   limit = format_length(max_gap)
-  if @sleeps.last_where(other => other.end < slept.start) is some(previous)
-      and slept.start - previous.end <= max_gap + 2 * hour {
-    out.add("    Not joined: {@gap(previous.end, slept.start, false)}, over the {limit} limit.\n")
+  if @sleeps.last_where(other => other.end < slept.start) is some(previous) {
+    gap = @gap(previous.end, slept.start, false)
+    if fix_in(@life, "split", previous.end, slept.start) is not none {
+      out.add("    Not joined: {gap}, by a correction.\n")
+    } else if slept.start - previous.end <= max_gap + 2 * hour {
+      out.add("    Not joined: {gap}, over the {limit} limit.\n")
+    }
   }
 
   has_change = @pieces.any(piece => {
@@ -412,12 +421,24 @@ fn model_diary(life: Life) -> Text {
   out + "Total: {asleep} asleep, in {plural(mains.size, "main sleep")}, {extras} and {naps}.\n"
 }
 
-// Returns the corrections that a refusal may name.
+fn is_bad_split(fix: Fix, life: Life, pieces: [Piece]) -> Bool {
+  asleep = pieces.filter(piece => piece.state == "asleep")
+  before = asleep.last_where(piece => piece.start <= fix.start) else return true
+  after = asleep.first_where(piece => fix.start < piece.start) else return true
+  fix.start < before.end or after.start - before.end <= (life.max_gap else hour)
+}
+
+// Returns the corrections that a refusal may name, which are of the first kind that has a fault.
 fn at_fault(life: Life) -> List<Fix> {
   marks = life.fixes.filter(fix => fix.is_mark())
-  marks.filter(fix => {
+  bad_marks = marks.filter(fix => {
     marks.any(other => other.kind != fix.kind and other.start < fix.end and fix.start < other.end)
   })
+
+  if not bad_marks.is_empty() { return bad_marks }
+
+  pieces = pieces_of(life)
+  life.fixes.filter(fix => fix.kind == "split" and is_bad_split(fix, life, pieces))
 }
 
 fn printed(lines: [Text], max_gap: Int?) -> Text {
@@ -496,7 +517,7 @@ test "the model agrees on a set of lives that has every kind of correction and r
 
   var all = ""
   for seed in 0..500 { all.add(compare_corrected(u64(seed)).1) }
-  phrases = ["marked asleep.", "marked awake."]
+  phrases = ["marked asleep.", "marked awake.", "by a correction."]
   expect phrases.filter(phrase => not all.contains(phrase)) == []
   expect corrections.Fault.all.filter(fault => not all.contains(fault.name)) == []
 }

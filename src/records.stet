@@ -16,7 +16,7 @@ pub data Record { state: State, span: Span }
 pub data ZoneSetting { at: Instant, name: Text }
 
 pub type Mark = asleep | awake
-pub type Fix = mark(Mark, Span)
+pub type Fix = mark(Mark, Span) | split(Instant)
 
 // A correction may be refused once everything has been read, so it remembers where it came from.
 pub data Correction { fix: Fix, source: Source }
@@ -83,8 +83,9 @@ pub table Problem | message: Str {
   not_utf8        | "the line isn't UTF-8"
   lone_cr         | "a line must end with LF or CR LF, and not with CR alone"
   unknown_kind    | "expected a line that begins with asleep, awake, off, zone or fix"
-  unknown_fix     | "expected asleep or awake after fix"
+  unknown_fix     | "expected asleep, awake or split after fix"
   bad_record      | "expected a start and an end, and nothing else"
+  bad_fix_time    | "expected a time, and nothing else"
   bad_setting     | "expected a time and a zone, and nothing else"
   bad_time        | "expected a time such as 2027-03-01T23:10+01:00"
   no_offset       | "a time needs its offset from UTC, such as +01:00 or Z"
@@ -126,6 +127,7 @@ spec fn fix_in(words: [Str]) -> Fix? {
   match words {
     ["fix", "asleep", from, until] => :mark(:asleep, try span_in(from, until))
     ["fix", "awake", from, until] => :mark(:awake, try span_in(from, until))
+    ["fix", "split", time] if parse_instant(time) returns at => :split(at)
     else => none
   }
 }
@@ -194,8 +196,14 @@ fn parse_fix(words: [Str]) -> Fix {
   match kind {
     "asleep" => :mark(:asleep, parse_span(rest))
     "awake" => :mark(:awake, parse_span(rest))
+    "split" => :split(parse_only_instant(rest))
     else => fail Problem.unknown_fix
   }
+}
+
+fn parse_only_instant(words: [Str]) -> Instant {
+  [text] = words else fail Problem.bad_fix_time
+  parse_instant(text)
 }
 
 fn parse_span(words: [Str]) -> Span {

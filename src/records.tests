@@ -58,6 +58,9 @@ test "a malformed correction is refused with its reason" {
   expect read("fix off 2027-03-01T01:00Z 2027-03-01T02:00Z") fails :unknown_fix
   expect read("fix asleep 2027-03-01T01:00Z") fails :bad_record
   expect read("fix awake 2027-03-01T01:00Z 2027-03-01T02:00Z x") fails :bad_record
+  expect read("fix split") fails :bad_fix_time
+  expect read("fix split 2027-03-01T01:00Z 2027-03-01T02:00Z") fails :bad_fix_time
+  expect read("fix split 2027-03-01") fails _
   expect read("fix asleep 2027-03-01T01:00 2027-03-01T02:00Z") fails :no_offset
   expect read("fix awake 2027-03-01T01:00Z 2027-03-01T01:00Z") fails :not_after_start
 }

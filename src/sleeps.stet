@@ -58,8 +58,9 @@ pub spec fn times_counted(sleeps: [Sleep], instant: Int) -> Int {
 // Returns the longest gap that's joined whatever lies around it. `max_gap` is the user's, if any.
 pub fn brief_gap(max_gap: Int?) -> Int { max_gap else hour }
 
-// Returns the sleeps in order. If the user gives a `max_gap`, it's the only limit.
-pub fn of(asleep: SpanSet, max_gap: Int?) -> List<Sleep> {
+// Returns the sleeps in order. If the user gives a `max_gap`, it's the only limit. A gap with
+// one of the `splits` in it isn't joined as a broken night.
+pub fn of(asleep: SpanSet, max_gap: Int?, splits: SpanSet) -> List<Sleep> {
   claim every instant: Int {
     times_counted(result, instant) == if asleep.covers(instant) { 1 } else { 0 }
   }
@@ -76,11 +77,11 @@ pub fn of(asleep: SpanSet, max_gap: Int?) -> List<Sleep> {
   claim if max_gap is some(limit) {
     result == join(asleep, limit)
   } else {
-    result == join_broken_nights(join(asleep, 3600))
+    result == join_broken_nights(join(asleep, 3600), splits)
   }
 
   parts = join(asleep, brief_gap(max_gap))
-  if max_gap is none { join_broken_nights(parts) } else { parts }
+  if max_gap is none { join_broken_nights(parts, splits) } else { parts }
 }
 
 // Returns the sleeps in order. Fragments are joined if they're at most `max_gap` seconds apart.
@@ -119,7 +120,7 @@ fn join(asleep: SpanSet, max_gap: Int) -> List<Sleep> {
 }
 
 // Joins each sleep to the one before it, as that now stands, if they make a broken night.
-fn join_broken_nights(parts: [Sleep]) -> List<Sleep> {
+fn join_broken_nights(parts: [Sleep], splits: SpanSet) -> List<Sleep> {
   proved require are_apart_by(parts, 3600) and every part in parts { has_gaps_within(part, 3600) }
 
   // Joining never changes my total time asleep, or which time that is.
@@ -141,7 +142,7 @@ fn join_broken_nights(parts: [Sleep]) -> List<Sleep> {
   claim every sleep in result { parts.has(sleep) or is_broken_night(sleep, parts) }
   claim every i in 1..result.size {
     any part in parts {
-      part.start() == result[i].start() and not can_join(result[i - 1], part)
+      part.start() == result[i].start() and not can_join(result[i - 1], part, splits)
     }
   }
 
@@ -165,11 +166,11 @@ fn join_broken_nights(parts: [Sleep]) -> List<Sleep> {
     invariant every sleep in sleeps { parts.has(sleep) or is_broken_night(sleep, parts) }
     invariant every i in 1..sleeps.size {
       any each in parts {
-        each.start() == sleeps[i].start() and not can_join(sleeps[i - 1], each)
+        each.start() == sleeps[i].start() and not can_join(sleeps[i - 1], each, splits)
       }
     }
 
-    if sleeps.last() is some(last) and make_broken_night(last, part) {
+    if sleeps.last() is some(last) and make_broken_night(last, part, splits) {
       sleeps[sleeps.size - 1].append(part)
     } else {
       sleeps.push(part)
@@ -182,10 +183,11 @@ fn join_broken_nights(parts: [Sleep]) -> List<Sleep> {
 // These state the rule in README.md's numbers, apart from the code's constants and helpers.
 spec fn seconds_in(sleep: Sleep) -> Int { sleep.fragments.sum(each => each.end - each.start) }
 
-spec fn can_join(earlier: Sleep, later: Sleep) -> Bool {
+spec fn can_join(earlier: Sleep, later: Sleep, splits: SpanSet) -> Bool {
   min(seconds_in(earlier), seconds_in(later)) >= 2 * 3600
     and later.start() <= earlier.end() + 2 * 3600
     and later.end() <= earlier.start() + 12 * 3600
+    and not any instant in earlier.end()..later.start() { splits.covers(instant) }
 }
 
 spec fn is_broken_night(sleep: Sleep, parts: [Sleep]) -> Bool {
@@ -196,13 +198,15 @@ spec fn is_broken_night(sleep: Sleep, parts: [Sleep]) -> Bool {
   }
 }
 
-fn make_broken_night(earlier: Sleep, later: Sleep) -> Bool {
-  claim result == can_join(earlier, later)
+fn make_broken_night(earlier: Sleep, later: Sleep, splits: SpanSet) -> Bool {
+  require earlier.end() < later.start()
+  claim result == can_join(earlier, later, splits)
 
   earlier.seconds_asleep() >= shortest_part
     and later.seconds_asleep() >= shortest_part
     and later.start() - earlier.end() <= broken_night_gap
     and later.end() - earlier.start() <= longest_night
+    and not splits.overlaps(Span { start: earlier.end(), end: later.start() })
 }
 
 fn Sleep.append(edit self, later: Sleep) {

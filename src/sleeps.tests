@@ -14,14 +14,15 @@ test "a joined gap doesn't count as sleep" {
 expect join(SpanSet.of([]), 60).is_empty()
 
 // Takes the lengths of fragments and gaps by turns, and returns how many fragments each sleep has.
-fn grouped(lengths: [Int], max_gap: Int? = none) -> List<Int> {
+fn grouped(lengths: [Int], max_gap: Int? = none, splits: [Instant] = []) -> List<Int> {
   var fragments = List<Span>(), at = 0
   for i, length in lengths {
     if i % 2 == 0 { fragments.push(span(at, at + length)) }
     at += length
   }
 
-  of(SpanSet.of(fragments), max_gap).map(sleep => sleep.fragments.size)
+  seconds = SpanSet.of(splits.map(split => span(split, split + 1)))
+  of(SpanSet.of(fragments), max_gap, seconds).map(sleep => sleep.fragments.size)
 }
 
 test "a broken night is joined at each of its limits, and not a second past any" {
@@ -47,4 +48,11 @@ test "parts are joined from the earliest, until the night is full" {
 test "a limit that's given is the only one" {
   expect grouped([3 * hour, hour + 1, 3 * hour], hour) == [1, 1]
   expect grouped([9 * hour, 3 * hour, hour], 3 * hour) == [2]
+}
+
+test "a split keeps its gap from being joined, and the sleep after it may join the next" {
+  night = List.filled(5, 2 * hour)
+  expect grouped(night, splits: [each(2 * hour, 4 * hour - 1)]) == [1, 2]
+  expect grouped(night, splits: [6 * hour]) == [2, 1]
+  expect grouped(night, splits: [3 * hour, 7 * hour]) == [1, 1, 1]
 }

@@ -44,6 +44,12 @@ pub type SpanSet { pub readonly spans: List<Span> }
 
 pub spec fn SpanSet.covers(self, instant: Int) -> Bool { any_covers(@spans, instant) }
 
+pub spec fn SpanSet.has_gap(self, gap: Span) -> Bool {
+  any i in 1..@spans.size {
+    @spans[i - 1].end == gap.start and @spans[i].start == gap.end
+  }
+}
+
 // There's only one way to write a set of instants.
 pub proof fn same_cover(a: [Span], b: [Span]) {
   require are_apart(a) and are_apart(b)
@@ -121,6 +127,19 @@ pub fn SpanSet.overlaps(self, span: Span) -> Bool {
 
   next = @spans.get(@spans.partition_point(each => each.end <= span.start)) else return false
   next.start < span.end
+}
+
+// Returns the gap between two of the spans that holds this instant, if one does.
+pub fn SpanSet.gap_at(self, instant: Int) -> Span? {
+  claim if result is some(gap) { @has_gap(gap) and gap.covers(instant) }
+  claim every gap: Span {
+    if @has_gap(gap) and gap.covers(instant) { result == gap }
+  }
+
+  position = @spans.partition_point(each => each.end <= instant)
+  before = try @spans.get(position - 1)
+  after = try @spans.get(position)
+  if instant < after.start { Span { start: before.end, end: after.start } } else { none }
 }
 
 // Returns the time that's in either set.
