@@ -1,11 +1,18 @@
 // Works out what support's corrections apply to, and refuses any that can't be carried out. Each
 // kind is checked against the diary as the kinds before it left it.
+import time { Date, epoch_day }
+import ./dating { waking_date }
 import ./records { Correction, Source, has_fix, is_marked }
+import ./sleeps { Sleep }
 import ./spans { Instant, Span, SpanSet }
+import ./wearer_clock { WearerClock }
 
 pub table Fault    | message: Str {
   marked_both_ways | "some of this time is marked both asleep and awake"
   no_long_gap      | "a split must be in a gap between fragments of sleep that's longer than a brief waking"
+  no_sleep         | "no sleep holds this time"
+  far_date         | "the date is over one day from the date on which the sleep ended"
+  two_dates        | "this sleep is given two different dates"
 }
 
 pub data Refusal { source: Source, fault: Fault }
@@ -75,4 +82,57 @@ pub fn splits(corrections: [Correction], asleep: SpanSet, brief_gap: Int) -> Spa
   }
 
   SpanSet.of(seconds)
+}
+
+// A correction gives this sleep this date.
+pub spec fn gives_date(corrections: [Correction], sleep: Sleep, date: Date) -> Bool {
+  any correction in corrections {
+    correction.fix is :date(at, given) and given == date and sleep.holds(at)
+  }
+}
+
+pub spec fn can_date(
+  corrections: [Correction],
+  all: [Sleep],
+  clock: WearerClock,
+  at: Int,
+  date: Date,
+) -> Bool {
+  any sleep in all {
+    sleep.holds(at)
+      and -1 <= epoch_day(date) - waking_date(sleep, clock) <= 1
+      and every other: Date {
+        if gives_date(corrections, sleep, other) { other == date }
+      }
+  }
+}
+
+// Returns the date that's given to each sleep, if one is.
+pub fn dates(corrections: [Correction], all: [Sleep], clock: WearerClock) -> List<Date?> {
+  proved require sleeps.are_in_order(all)
+  claim succeeds == every correction in corrections {
+    if correction.fix is :date(at, date) { can_date(corrections, all, clock, at, date) }
+  }
+
+  claim if succeeds {
+    result.size == all.size and every i in 0..all.size {
+      every date: Date { (result[i] == date) == gives_date(corrections, all[i], date) }
+    }
+  }
+
+  var given = List<Date?>.filled(all.size, none)
+  for correction in corrections {
+    :date(at, date) = correction.fix else continue
+    source = correction.source
+    position = sleeps.find_holding(all, at) else fail Refusal { source, fault: :no_sleep }
+    ended = clock.date_at(all[position].end())
+    if time.days_between(ended, date).abs() > 1 { fail Refusal { source, fault: :far_date } }
+    if given[position] is some(other) and other != date {
+      fail Refusal { source, fault: :two_dates }
+    }
+
+    given[position] = date
+  }
+
+  given
 }

@@ -15,7 +15,8 @@ pub const evening = 20 * hour
 // Someone who wakes from a full sleep before this time of day wakes near midnight.
 const small_hours_end = 4 * hour
 
-pub type Reason = ended_on_date | moved_from_evening
+// `corrected` holds the date that the rules give.
+pub type Reason = ended_on_date | moved_from_evening | corrected(Date)
 
 // `offset` is the clock's offset from UTC when the sleep ended.
 pub data Dated { sleep: Sleep, date: Date, reason: Reason, offset: OffsetSeconds }
@@ -64,78 +65,114 @@ spec fn has_early_waking(all: [Sleep], clock: WearerClock, date: Int) -> Bool {
   }
 }
 
-// A full sleep of this date ended on it before 04:00, or was moved there.
+// A full sleep of this date ended on it before 04:00, or was moved there from the day before.
 spec fn has_midnight_sleep(assigned: [Dated], clock: WearerClock, date: Int) -> Bool {
   any dated in assigned {
+    own = waking_date(dated.sleep, clock)
     lasts_four_hours(dated.sleep)
       and epoch_day(dated.date) == date
-      and (wakes_before_four(dated.sleep, clock) or dated.reason == :moved_from_evening)
+      and ((own == date and wakes_before_four(dated.sleep, clock)) or own + 1 == date)
   }
+}
+
+spec fn moves_by_rule(sleep: Sleep, earlier: [Dated], all: [Sleep], clock: WearerClock) -> Bool {
+  own = waking_date(sleep, clock)
+  has_room = not has_waking(all, clock, own + 1)
+    or (not has_early_waking(all, clock, own + 1) and has_midnight_sleep(earlier, clock, own))
+  lasts_four_hours(sleep) and wakes_late(sleep, clock) and has_full_sleep(earlier, own) and has_room
 }
 
 spec fn follows_rule(dated: Dated, earlier: [Dated], all: [Sleep], clock: WearerClock) -> Bool {
   own = waking_date(dated.sleep, clock)
-  has_room = not has_waking(all, clock, own + 1)
-    or (not has_early_waking(all, clock, own + 1) and has_midnight_sleep(earlier, clock, own))
-  if lasts_four_hours(dated.sleep)
-      and wakes_late(dated.sleep, clock)
-      and has_full_sleep(earlier, own)
-      and has_room {
-    epoch_day(dated.date) == own + 1 and dated.reason == :moved_from_evening
-  } else {
-    epoch_day(dated.date) == own and dated.reason == :ended_on_date
+  moves = moves_by_rule(dated.sleep, earlier, all, clock)
+  match dated.reason {
+    :ended_on_date => not moves and epoch_day(dated.date) == own
+    :moved_from_evening => moves and epoch_day(dated.date) == own + 1
+    :corrected(by_rule) => epoch_day(by_rule) == if moves { own + 1 } else { own }
   }
 }
 
-// A sleep is on the date of its waking. Only a full one that ended late can be on the next.
+// The date that a correction set, if one did.
+pub spec fn Dated.date_given(self) -> Date? {
+  if @reason is :corrected(_) { @date } else { none }
+}
+
+// A sleep is on the date of its waking. Only a full one that ended late can be on the next, unless
+// a correction puts it a day either way.
 pub spec fn is_near_waking(dated: Dated, clock: WearerClock) -> Bool {
   days_later = epoch_day(dated.date) - waking_date(dated.sleep, clock)
   match dated.reason {
     :ended_on_date => days_later == 0
     :moved_from_evening =>
       days_later == 1 and lasts_four_hours(dated.sleep) and wakes_late(dated.sleep, clock)
+    :corrected(_) => -1 <= days_later <= 1
   }
 }
 
-// I woke from a full sleep before 04:00 on this date. Or I did on an earlier one, and have woken
-// from one on every date since, but never before 20:00.
-pub spec fn wakes_near_midnight(all: [Sleep], clock: WearerClock, date: Int) -> Bool {
-  any sleep in all {
-    lasts_four_hours(sleep)
-      and wakes_before_four(sleep, clock)
-      and waking_date(sleep, clock) <= date
-      and every since in waking_date(sleep, clock) + 1..=date {
-        has_waking(all, clock, since) and not has_early_waking(all, clock, since)
-      }
+pub spec fn are_near_wakings(given: [Date?], all: [Sleep], clock: WearerClock) -> Bool {
+  given.size == all.size and every i in 0..all.size {
+    if given[i] is some(date) { -1 <= epoch_day(date) - waking_date(all[i], clock) <= 1 }
   }
 }
 
-// A sleep never moves onto a date on which I woke from a full sleep, unless I wake near midnight.
-pub spec fn crowds_no_date(dated: Dated, all: [Sleep], clock: WearerClock) -> Bool {
+// I've woken from a full sleep on every date after the first, up to the last, but never before
+// 20:00.
+spec fn wakes_late_since(all: [Sleep], clock: WearerClock, first: Int, last: Int) -> Bool {
+  first <= last and every since in first + 1..=last {
+    has_waking(all, clock, since) and not has_early_waking(all, clock, since)
+  }
+}
+
+// On this date I woke from a full sleep before 04:00, or a correction moved one here from the day
+// before. Or that happened on an earlier date, and I've woken late ever since.
+pub spec fn wakes_near_midnight(
+  all: [Sleep],
+  given: [Date?],
+  clock: WearerClock,
+  date: Int,
+) -> Bool {
+  any i in 0..min(all.size, given.size) {
+    own = waking_date(all[i], clock)
+    is_moved = given[i] is some(set) and epoch_day(set) == own + 1
+    lasts_four_hours(all[i])
+      and (is_moved or wakes_before_four(all[i], clock))
+      and wakes_late_since(all, clock, if is_moved { own + 1 } else { own }, date)
+  }
+}
+
+// The rules never move a sleep onto a date on which I woke from a full sleep, unless I wake near
+// midnight.
+pub spec fn crowds_no_date(dated: Dated, all: [Sleep], given: [Date?], clock: WearerClock) -> Bool {
   own = waking_date(dated.sleep, clock)
-  epoch_day(dated.date) == own
+  dated.reason is :corrected(_)
+    or epoch_day(dated.date) == own
     or not has_waking(all, clock, epoch_day(dated.date))
-    or wakes_near_midnight(all, clock, own)
+    or wakes_near_midnight(all, given, clock, own)
 }
 
 // A sleep belongs to the date on which it ended. That alone would fail someone who wakes near
 // midnight, with two sleeps on some dates and none on others. So a date's second full sleep moves
 // to the next date, if it ended in the evening and that date has room. The sleeps must be in order.
-pub fn assign_dates(all: [Sleep], clock: WearerClock) -> List<Dated> {
+// `given` has the date that a correction gives to each, if one does.
+pub fn assign_dates(all: [Sleep], given: [Date?], clock: WearerClock) -> List<Dated> {
   proved require every sleep in all { records.is_allowed(sleep.end()) }
+  proved require are_near_wakings(given, all, clock)
   claim never panics
 
   // Every sleep is dated once, and none is cut.
   claim result.map(dated => dated.sleep) == all
+  claim every i in 0..result.size { result[i].date_given() == given[i] }
   claim every i in 0..result.size { follows_rule(result[i], result[..i], all, clock) }
   claim every dated in result { dated.offset == clock.offset(dated.sleep.end()) }
 
   // No sleep is filed far from its waking, and no move crowds a date or leaves it without a full
   // sleep.
   claim every dated in result { is_near_waking(dated, clock) }
-  claim every dated in result { crowds_no_date(dated, all, clock) }
-  claim every sleep in all {
-    if lasts_four_hours(sleep) { has_full_sleep(result, waking_date(sleep, clock)) }
+  claim every dated in result { crowds_no_date(dated, all, given, clock) }
+  claim every i in 0..all.size {
+    if lasts_four_hours(all[i]) and given[i] is none {
+      has_full_sleep(result, waking_date(all[i], clock))
+    }
   }
 
   var with_waking = Set<Date>(), with_early_waking = Set<Date>()
@@ -167,14 +204,16 @@ pub fn assign_dates(all: [Sleep], clock: WearerClock) -> List<Dated> {
 
     invariant every date: Date {
       if with_midnight_sleep.has(date) and with_waking.has(date) {
-        wakes_near_midnight(all, clock, epoch_day(date))
+        wakes_near_midnight(all, given, clock, epoch_day(date))
       }
     }
 
-    invariant every dated in assigned { crowds_no_date(dated, all, clock) }
+    invariant every dated in assigned { crowds_no_date(dated, all, given, clock) }
     invariant every i in 0..at { follows_rule(assigned[i], assigned[..i], all, clock) }
     invariant every i in 0..at {
-      if lasts_four_hours(all[i]) { has_full_sleep(assigned, waking_date(all[i], clock)) }
+      if lasts_four_hours(all[i]) and given[i] is none {
+        has_full_sleep(assigned, waking_date(all[i], clock))
+      }
     }
 
     own = clock.date_at(sleep.end())
@@ -186,11 +225,21 @@ pub fn assign_dates(all: [Sleep], clock: WearerClock) -> List<Dated> {
     moves =
       is_full(sleep) and ends_in_evening(sleep, clock) and with_full_sleep.has(own) and has_room
 
-    date = if moves { next } else { own }
-    reason: Reason = if moves { :moved_from_evening } else { :ended_on_date }
+    by_rule = if moves { next } else { own }
+    date = given[at] else by_rule
+    reason: Reason = if given[at] is not none {
+      :corrected(by_rule)
+    } else if moves {
+      :moved_from_evening
+    } else {
+      :ended_on_date
+    }
+
     if is_full(sleep) {
       with_full_sleep.add(date)
-      if moves or ends_in_small_hours(sleep, clock) { with_midnight_sleep.add(date) }
+      if date == next or (date == own and ends_in_small_hours(sleep, clock)) {
+        with_midnight_sleep.add(date)
+      }
     }
 
     assigned.push(Dated { sleep, date, reason, offset: clock.offset_at(sleep.end()) })

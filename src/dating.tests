@@ -2,12 +2,15 @@ import ./corrections { Marks }
 import ./helpers { march, uploads_of }
 import ./timeline { Timeline }
 
-// Returns the day of the month that each sleep is given.
-fn days_for(times: [(Str, Str)], zone: Str = "UTC") -> List<Int> {
+// Returns the day of the month that each sleep is given. A fix is a time and a day of March.
+fn days_for(times: [(Str, Str)], zone: Str = "UTC", fixes: [(Str, Str)] = []) -> List<Int> {
   lines = times.map(((start, end)) => march("asleep", start, end))
+    + fixes.map(((at, date)) => "fix date 2027-03-{at}Z 2027-03-{date}")
   uploads = uploads_of(lines.map(line => line[..]) + ["zone 2027-01-01T00:00Z {zone}"[..]])
   all = sleeps.of(Timeline.of(uploads.records, Marks.of([])).asleep, none, spans.SpanSet.of([]))
-  assign_dates(all, WearerClock.of(uploads)).map(dated => Int(dated.date.day))
+  clock = WearerClock.of(uploads)
+  given = corrections.dates(uploads.corrections, all, clock)
+  assign_dates(all, given, clock).map(dated => Int(dated.date.day))
 }
 
 test "nights, day sleeps and naps have the date on which they end" {
@@ -72,4 +75,22 @@ test "someone who wakes near midnight doesn't crowd a date with an earlier wakin
     ("03T06:00", "03T12:00"),
     ("03T17:00", "03T23:00"),
   ]) == [2, 2, 3, 4]
+}
+
+const two_evenings: List<(Str, Str)> = [("03T16:00", "03T23:00"), ("04T16:00", "04T23:00")]
+
+test "a sleep that's put on the day after it ended counts as moved there" {
+  sleeps = [("02T06:00"[..], "02T12:00"[..])] + two_evenings
+  expect days_for(sleeps) == [2, 3, 4]
+  expect days_for(sleeps, fixes: [("02T06:00", "03")]) == [3, 4, 5]
+}
+
+test "a waking before 04:00 counts only if its sleep stays on that date" {
+  sleeps = [("02T20:00"[..], "03T02:00"[..]), ("03T05:00"[..], "03T10:00"[..])] + two_evenings
+  expect days_for(sleeps, fixes: [("02T20:00", "03")]) == [3, 3, 4, 5]
+  expect days_for(sleeps, fixes: [("02T20:00", "02")]) == [2, 3, 3, 4]
+}
+
+test "a sleep that's put on an earlier date doesn't change the sleeps before it" {
+  expect days_for(two_evenings, fixes: [("04T16:00", "03")]) == [3, 3]
 }

@@ -62,23 +62,27 @@ pub fn Diary.of(uploads: Uploads, max_gap: Int?) -> Diary {
     }
   }
 
-  // Each sleep is filed under the date that the rule gave it, which is never far from its waking.
+  // Each sleep is filed under the date that the rule or a correction gave it, which is never far
+  // from its waking.
   claim if succeeds {
+    given = corrections.dates(uploads.corrections, result.joined(), result.clock)
     every day in result.days {
       every dated in day.sleeps {
-        dating.assign_dates(result.joined(), result.clock).has(dated)
+        dating.assign_dates(result.joined(), given, result.clock).has(dated)
           and dated.date == day.date
           and dating.is_near_waking(dated, result.clock)
-          and dating.crowds_no_date(dated, result.joined(), result.clock)
+          and dating.crowds_no_date(dated, result.joined(), given, result.clock)
       }
     }
   }
 
   // If I wake from four hours of sleep, that date has a main sleep, even if this one has moved.
+  // Only a correction of this sleep's date can change that.
   claim if succeeds {
     every sleep in result.joined() {
       if dating.lasts_four_hours(sleep) {
         has_main_on(result.days, dating.waking_date(sleep, result.clock))
+          or any date: Date { corrections.gives_date(uploads.corrections, sleep, date) }
       }
     }
   }
@@ -91,7 +95,7 @@ pub fn Diary.of(uploads: Uploads, max_gap: Int?) -> Diary {
     prove timeline.asleep.covers(sleep.end() - 1)
   }
 
-  dated = dating.assign_dates(all, clock)
+  dated = dating.assign_dates(all, corrections.dates(uploads.corrections, all, clock), clock)
   Diary { days: days_of(dated), timeline, clock, max_gap, splits }
 }
 
@@ -100,9 +104,11 @@ spec fn Diary.joined(self) -> [Sleep] { sleeps.of(@timeline.asleep, @max_gap, @s
 // Each step accepts its corrections. The steps' own claims say just when they do.
 spec fn accepts_corrections(uploads: Uploads, max_gap: Int?) -> Bool {
   fixes = uploads.corrections
+  clock = WearerClock.of(uploads) catch _ { return false }
   marks = Marks.of(fixes) catch _ { return false }
   asleep = Timeline.of(uploads.records, marks).asleep
-  corrections.splits(fixes, asleep, max_gap else 3600) succeeds
+  splits = corrections.splits(fixes, asleep, max_gap else 3600) catch _ { return false }
+  corrections.dates(fixes, sleeps.of(asleep, max_gap, splits), clock) succeeds
 }
 
 // The order of my uploads, and how often each is sent, don't change my days or their sleeps.

@@ -201,6 +201,7 @@ fn date_reason(diary: Diary, dated: Dated) -> Text {
   // A sleep that ends just as a date begins has no time on that date.
   last_asleep = diary.clock.date_at(dated.sleep.end() - 1)
   match dated.reason {
+    :corrected(by_rule) => "set by a correction, where the rules give {wording.date(by_rule)}."
     :moved_from_evening => "it ended late on {wording.weekday(ended)}, which already had a full "
       + "sleep, so it counts toward the next day."
     :ended_on_date if began < ended and began < last_asleep =>

@@ -20,7 +20,8 @@ pub data Place { name: Text, before: Int, changes_at: Int, after: Int }
 pub data Stay { at: Int, place: Place }
 
 // A correction. `kind` is the word after "fix". One that has a single time has it in `start`.
-pub data Fix { kind: Text, start: Int, end: Int }
+// `date` is in days since 1970, and only a "date" uses it.
+pub data Fix { kind: Text, start: Int, end: Int, date: Int }
 
 pub fn Fix.is_mark(self) -> Bool { @kind == "asleep" or @kind == "awake" }
 
@@ -124,8 +125,9 @@ pub fn random_corrected_life(edit rng: random.Rng) -> Life {
     near = pick(edit rng, edges) + pick(edit rng, [0, 0, 0, -1, 1, -hour, hour, 9 * hour])
     start = max(near, life.stays[0].at)
     end = start + pick(edit rng, [1, 30 * minute, 2 * hour, 8 * hour])
-    kind = ["asleep", "awake", "split", "split"][rng.below(4)]
-    for _ in 0..pick(edit rng, [1, 1, 1, 2]) { life.fixes.push(Fix { kind, start, end }) }
+    kind = ["asleep", "awake", "split", "split", "date", "date", "date"][rng.below(7)]
+    date = start / day + rng.below(4) - 1
+    for _ in 0..pick(edit rng, [1, 1, 1, 2]) { life.fixes.push(Fix { kind, start, end, date }) }
     edges.extend([start, end])
   }
 
@@ -136,7 +138,14 @@ pub fn random_corrected_life(edit rng: random.Rng) -> Life {
 pub fn lines_of(life: Life, edit rng: random.Rng) -> List<Text> {
   var lines = List<Text>()
   for fix in life.fixes {
-    rest = if fix.is_mark() { written(fix.end, edit rng) } else { "" }
+    rest = if fix.is_mark() {
+      written(fix.end, edit rng)
+    } else if fix.kind == "date" {
+      format_time("%F", fix.date * day)
+    } else {
+      ""
+    }
+
     lines.push("fix {fix.kind} {written(fix.start, edit rng)} {rest}")
   }
 

@@ -677,3 +677,79 @@ test "a split's gap must be longer than --max-gap" with scenarios {
       .contains("Not joined: Tue 03:00 to Tue 04:30, 1h 30m with no records, by a correction.")
   })
 }
+
+test "a corrected date is shown beside the rules' date, and later sleeps follow it" with scenarios {
+  input = """
+    zone 2027-05-01T00:00Z +00:00
+    asleep 2027-05-02T22:00Z 2027-05-03T03:30Z
+    asleep 2027-05-03T14:00Z 2027-05-03T21:00Z
+    asleep 2027-05-04T14:00Z 2027-05-04T21:00Z
+    asleep 2027-05-05T14:00Z 2027-05-05T21:00Z
+    asleep 2027-05-06T08:00Z 2027-05-06T14:00Z
+    asleep 2027-05-07T16:00Z 2027-05-08T00:20Z
+    fix date 2027-05-03T14:00Z 2027-05-03
+    fix date 2027-05-06T09:00Z 2027-05-06
+    fix date 2027-05-08T00:00Z 2027-05-07
+    """
+
+  expect_diary("", input, """
+    Mon 2027-05-03: 12h 30m asleep
+      Habit: none, with fewer than 3 main sleeps in the last 14 days.
+      Extra sleep: 5h 30m asleep, Sun 22:00 to Mon 03:30 (UTC+00:00)
+        Date: it ended on this date by the wearer's clock, and stays whole across midnight.
+        Kind: it scores 330, and the day's main sleep scores 420.
+      Main sleep: 7h asleep, Mon 14:00 to Mon 21:00 (UTC+00:00)
+        Date: set by a correction, where the rules give Tue 2027-05-04.
+        Kind: it scores 420, the day's best, and a main sleep needs 180.
+
+    Tue 2027-05-04: 7h asleep
+      Habit: none, with fewer than 3 main sleeps in the last 14 days.
+      Main sleep: 7h asleep, Tue 14:00 to Tue 21:00 (UTC+00:00)
+        Date: it ended on this date by the wearer's clock.
+        Kind: it scores 420, the day's best, and a main sleep needs 180.
+
+    Wed 2027-05-05: 7h asleep
+      Habit: none, with fewer than 3 main sleeps in the last 14 days.
+      Main sleep: 7h asleep, Wed 14:00 to Wed 21:00 (UTC+00:00)
+        Date: it ended on this date by the wearer's clock.
+        Kind: it scores 420, the day's best, and a main sleep needs 180.
+
+    Thu 2027-05-06: 6h asleep
+      Habit: usually 14:00 to 21:00 with 7h asleep, from 3 recent main sleeps.
+      Main sleep: 6h asleep, Thu 08:00 to Thu 14:00 (UTC+00:00)
+        Date: set by a correction, where the rules give Thu 2027-05-06.
+        Kind: it scores 360 (0m in the usual hours), the day's best, and a main sleep needs 210.
+
+    Fri 2027-05-07: 8h 20m asleep
+      Habit: usually 14:00 to 21:00 with 7h asleep, from 4 recent main sleeps.
+      Main sleep: 8h 20m asleep, Fri 16:00 to Sat 00:20 (UTC+00:00)
+        Date: set by a correction, where the rules give Sat 2027-05-08.
+        Kind: it scores 800 (5h in the usual hours), the day's best, and a main sleep needs 210.
+
+    Total: 40h 50m asleep, in 5 main sleeps, 1 extra sleep and 0 naps.
+
+    """)
+}
+
+test "a date is refused if its sleep has just ended" with scenarios {
+  expect_refused(["fix date 2027-05-03T07:00Z 2027-05-03"], "fixes.txt:1: no sleep holds this time")
+}
+
+test "a date over a day from the sleep's end is refused" with scenarios {
+  date = each("2027-05-01", "2027-05-05", "0000-01-01", "9999-12-31")
+  expect_refused(
+    ["fix date 2027-05-02T23:00Z {date}"],
+    "fixes.txt:1: the date is over one day from the date on which the sleep ended",
+  )
+}
+
+test "a sleep can be given one date twice, but not two dates" with scenarios {
+  expect_refused(
+    [
+      "fix date 2027-05-03T23:00Z 2027-05-05",
+      "fix date 2027-05-04T02:30Z 2027-05-05",
+      "fix date 2027-05-04T06:00Z 2027-05-04",
+    ],
+    "fixes.txt:3: this sleep is given two different dates",
+  )
+}

@@ -71,9 +71,11 @@ fn pieces_of(life: Life) -> List<Piece> {
 
 fn seconds_of(pieces: [Piece]) -> Int { pieces.sum(piece => piece.end - piece.start) }
 
-// `pieces` are the ones asleep, and `offset` is the clock's at waking.
-data Slept { pieces: List<Piece>, start: Int, end: Int, offset: Int, date: Int }
+// `pieces` are the ones asleep, and `offset` is the clock's at waking. `by_rule` is the date that
+// it would have if no correction gave it one.
+data Slept { pieces: List<Piece>, start: Int, end: Int, offset: Int, date: Int, by_rule: Int }
 
+fn Slept.holds(self, fix: Fix) -> Bool { @start <= fix.start < @end }
 fn Slept.is_full(self) -> Bool { seconds_of(@pieces) >= 4 * hour }
 fn Slept.wakes_late(self) -> Bool { (@end + @offset) % day >= 20 * hour }
 fn Slept.waking_from(self, begins: Int) -> Int { begins + (@end + @offset - begins) % day }
@@ -109,7 +111,8 @@ fn model_sleeps(life: Life, all: [Piece]) -> List<Slept> {
   by_waking = model_runs(life, all).map(pieces => {
     end = pieces[pieces.size - 1].end
     offset = offset_at(life, end)
-    Slept { pieces, start: pieces[0].start, end, offset, date: (end + offset) / day }
+    date = (end + offset) / day
+    Slept { pieces, start: pieces[0].start, end, offset, date, by_rule: date }
   })
 
   var dated = List<Slept>()
@@ -127,7 +130,9 @@ fn model_sleeps(life: Life, all: [Piece]) -> List<Slept> {
     has_room =
       tomorrow.is_empty() or (tomorrow.all(other => other.wakes_late()) and is_near_midnight)
     moves = slept.is_full() and slept.wakes_late() and is_second and has_room
-    dated.push(Slept { ..slept, date: slept.date + if moves { 1 } else { 0 } })
+    by_rule = slept.date + if moves { 1 } else { 0 }
+    date = fix_in(life, "date", slept.start, slept.end)?.date else by_rule
+    dated.push(Slept { ..slept, date, by_rule })
   }
 
   dated
@@ -261,6 +266,11 @@ fn Model.reasons(self, slept: Slept) -> Text {
     out.add(
       "    Repeats: {format_length(repeated)} was uploaded more than once, and counts once.\n"
     )
+  }
+
+  if fix_in(@life, "date", slept.start, slept.end) is not none {
+    return out
+      + "    Date: set by a correction, where the rules give {format_date(slept.by_rule)}.\n"
   }
 
   waking = slept.end + slept.offset
@@ -428,6 +438,14 @@ fn is_bad_split(fix: Fix, life: Life, pieces: [Piece]) -> Bool {
   fix.start < before.end or after.start - before.end <= (life.max_gap else hour)
 }
 
+fn is_bad_date(fix: Fix, life: Life, sleeps: [Slept]) -> Bool {
+  slept = sleeps.first_where(each => each.holds(fix)) else return true
+  (fix.date - (slept.end + slept.offset) / day).abs() > 1
+    or life.fixes.any(
+      other => other.kind == "date" and slept.holds(other) and other.date != fix.date
+    )
+}
+
 // Returns the corrections that a refusal may name, which are of the first kind that has a fault.
 fn at_fault(life: Life) -> List<Fix> {
   marks = life.fixes.filter(fix => fix.is_mark())
@@ -438,7 +456,11 @@ fn at_fault(life: Life) -> List<Fix> {
   if not bad_marks.is_empty() { return bad_marks }
 
   pieces = pieces_of(life)
-  life.fixes.filter(fix => fix.kind == "split" and is_bad_split(fix, life, pieces))
+  bad_splits = life.fixes.filter(fix => fix.kind == "split" and is_bad_split(fix, life, pieces))
+  if not bad_splits.is_empty() { return bad_splits }
+
+  sleeps = model_sleeps(life, pieces)
+  life.fixes.filter(fix => fix.kind == "date" and is_bad_date(fix, life, sleeps))
 }
 
 fn printed(lines: [Text], max_gap: Int?) -> Text {
@@ -517,7 +539,7 @@ test "the model agrees on a set of lives that has every kind of correction and r
 
   var all = ""
   for seed in 0..500 { all.add(compare_corrected(u64(seed)).1) }
-  phrases = ["marked asleep.", "marked awake.", "by a correction."]
+  phrases = ["marked asleep.", "marked awake.", "by a correction.", "set by a correction"]
   expect phrases.filter(phrase => not all.contains(phrase)) == []
   expect corrections.Fault.all.filter(fault => not all.contains(fault.name)) == []
 }

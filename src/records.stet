@@ -4,7 +4,7 @@
 //   zone   2027-03-01T00:00+01:00 Europe/Berlin
 //   asleep 2027-03-01T23:10+01:00 2027-03-01T23:40+01:00
 //   fix awake 2027-03-01T23:10+01:00 2027-03-01T23:20+01:00
-import time
+import time { Date }
 import tzdata
 import zone
 import ./spans { Instant, Span }
@@ -16,7 +16,7 @@ pub data Record { state: State, span: Span }
 pub data ZoneSetting { at: Instant, name: Text }
 
 pub type Mark = asleep | awake
-pub type Fix = mark(Mark, Span) | split(Instant)
+pub type Fix = mark(Mark, Span) | split(Instant) | date(Instant, Date)
 
 // A correction may be refused once everything has been read, so it remembers where it came from.
 pub data Correction { fix: Fix, source: Source }
@@ -83,9 +83,10 @@ pub table Problem | message: Str {
   not_utf8        | "the line isn't UTF-8"
   lone_cr         | "a line must end with LF or CR LF, and not with CR alone"
   unknown_kind    | "expected a line that begins with asleep, awake, off, zone or fix"
-  unknown_fix     | "expected asleep, awake or split after fix"
+  unknown_fix     | "expected asleep, awake, split or date after fix"
   bad_record      | "expected a start and an end, and nothing else"
   bad_fix_time    | "expected a time, and nothing else"
+  bad_fix_date    | "expected a time and a date such as 2027-03-02, and nothing else"
   bad_setting     | "expected a time and a zone, and nothing else"
   bad_time        | "expected a time such as 2027-03-01T23:10+01:00"
   no_offset       | "a time needs its offset from UTC, such as +01:00 or Z"
@@ -128,6 +129,7 @@ spec fn fix_in(words: [Str]) -> Fix? {
     ["fix", "asleep", from, until] => :mark(:asleep, try span_in(from, until))
     ["fix", "awake", from, until] => :mark(:awake, try span_in(from, until))
     ["fix", "split", time] if parse_instant(time) returns at => :split(at)
+    ["fix", "date", time, date] if parse_instant(time) returns at => :date(at, try Date.parse(date))
     else => none
   }
 }
@@ -197,6 +199,10 @@ fn parse_fix(words: [Str]) -> Fix {
     "asleep" => :mark(:asleep, parse_span(rest))
     "awake" => :mark(:awake, parse_span(rest))
     "split" => :split(parse_only_instant(rest))
+    "date" => {
+      [at, date] = rest else fail Problem.bad_fix_date
+      :date(parse_instant(at), Date.parse(date) else fail Problem.bad_fix_date)
+    }
     else => fail Problem.unknown_fix
   }
 }

@@ -61,6 +61,10 @@ test "a malformed correction is refused with its reason" {
   expect read("fix split") fails :bad_fix_time
   expect read("fix split 2027-03-01T01:00Z 2027-03-01T02:00Z") fails :bad_fix_time
   expect read("fix split 2027-03-01") fails _
+  expect read("fix split noon") fails :bad_time
+  expect read(
+    "fix date 2027-03-01T01:00Z {each("", "2027-02-29", "2027-3-1", "2027-03-01 x")}"
+  ) fails :bad_fix_date
   expect read("fix asleep 2027-03-01T01:00 2027-03-01T02:00Z") fails :no_offset
   expect read("fix awake 2027-03-01T01:00Z 2027-03-01T01:00Z") fails :not_after_start
 }

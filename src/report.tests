@@ -341,3 +341,17 @@ test "the clock follows its zone as far as the last marked time" {
     march("fix asleep", "30T01:00", "30T07:00"),
   ]).contains("Corrected: 6h, Tue 03:00 to Tue 09:00 (UTC+02:00), marked asleep.")
 }
+
+test "the first and last sleeps that are allowed can be put a day further out" {
+  report = report_of([
+    "zone 0001-01-01T00:00Z -23:59",
+    "asleep 0001-01-01T00:00Z 0001-01-01T08:00Z",
+    "fix date 0001-01-01T00:00Z 0000-12-30",
+    "zone 9998-12-31T00:00Z +23:59",
+    "asleep 9998-12-31T23:00Z 9998-12-31T23:59:59Z",
+    "fix date 9998-12-31T23:00Z 9999-01-02",
+  ])
+
+  expect report.starts_with("Sat 0000-12-30: 8h asleep\n")
+  expect report.contains("\nSat 9999-01-02: 59m 59s asleep\n")
+}

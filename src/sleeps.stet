@@ -30,6 +30,26 @@ pub fn Sleep.end(self) -> Instant {
 
 pub fn Sleep.extent(self) -> Span { Span { start: @start(), end: @end() } }
 
+// A sleep holds its joined gaps too, but not its end.
+pub spec fn Sleep.holds(self, instant: Int) -> Bool { @start() <= instant < @end() }
+
+pub spec fn are_in_order(sleeps: [Sleep]) -> Bool {
+  every j in 0..sleeps.size {
+    every i in 0..j { sleeps[i].end() < sleeps[j].start() }
+  }
+}
+
+// Returns the position of the sleep that holds this instant, if one does.
+pub fn find_holding(sleeps: [Sleep], instant: Int) -> Size? {
+  proved require are_in_order(sleeps)
+  claim if result is some(found) { found < sleeps.size }
+  claim every i in 0..sleeps.size { sleeps[i].holds(instant) == (result == i) }
+
+  position = sleeps.partition_point(sleep => sleep.end() <= instant)
+  next = try sleeps.get(position)
+  if next.start() <= instant { position } else { none }
+}
+
 pub fn Sleep.seconds_asleep(self) -> Int {
   claim result == @fragments.sum(fragment => fragment.end - fragment.start)
   claim 0 < result <= @end() - @start()
@@ -61,6 +81,7 @@ pub fn brief_gap(max_gap: Int?) -> Int { max_gap else hour }
 // Returns the sleeps in order. If the user gives a `max_gap`, it's the only limit. A gap with
 // one of the `splits` in it isn't joined as a broken night.
 pub fn of(asleep: SpanSet, max_gap: Int?, splits: SpanSet) -> List<Sleep> {
+  claim are_in_order(result)
   claim every instant: Int {
     times_counted(result, instant) == if asleep.covers(instant) { 1 } else { 0 }
   }
