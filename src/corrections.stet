@@ -1,11 +1,13 @@
 // Works out what support's corrections apply to, and refuses any that can't be carried out. Each
 // kind is checked against the diary as the kinds before it left it.
 import time { Date, epoch_day }
-import ./dating { waking_date }
+import ./dating { Dated, waking_date }
 import ./records { Correction, Source, has_fix, is_marked }
 import ./sleeps { Sleep }
-import ./spans { Instant, Span, SpanSet }
+import ./spans { Instant, Span, SpanSet, minute }
 import ./wearer_clock { WearerClock }
+
+const shortest_main = 90 * minute
 
 pub table Fault    | message: Str {
   marked_both_ways | "some of this time is marked both asleep and awake"
@@ -13,6 +15,8 @@ pub table Fault    | message: Str {
   no_sleep         | "no sleep holds this time"
   far_date         | "the date is over one day from the date on which the sleep ended"
   two_dates        | "this sleep is given two different dates"
+  two_mains        | "this sleep's date is given two different main sleeps"
+  short_main       | "a main sleep needs at least 90 minutes asleep"
 }
 
 pub data Refusal { source: Source, fault: Fault }
@@ -135,4 +139,48 @@ pub fn dates(corrections: [Correction], all: [Sleep], clock: WearerClock) -> Lis
   }
 
   given
+}
+
+spec fn is_chosen(corrections: [Correction], sleep: Sleep) -> Bool {
+  any correction in corrections { correction.fix is :main(at) and sleep.holds(at) }
+}
+
+pub spec fn can_be_main(corrections: [Correction], dated: [Dated], at: Int) -> Bool {
+  any one in dated {
+    one.sleep.holds(at)
+      and one.sleep.fragments.sum(part => part.end - part.start) >= 90 * 60
+      and every other in dated {
+        if other.date == one.date and is_chosen(corrections, other.sleep) { other == one }
+      }
+  }
+}
+
+// Returns the seconds that name a main sleep. `dated` has the same sleeps as `all`.
+pub fn mains(corrections: [Correction], all: [Sleep], dated: [Dated]) -> SpanSet {
+  proved require sleeps.are_in_order(all) and dated.map(each => each.sleep) == all
+  claim succeeds == every at: Instant {
+    if has_fix(corrections, :main(at)) { can_be_main(corrections, dated, at) }
+  }
+
+  claim if succeeds {
+    every at: Instant { result.covers(at) == has_fix(corrections, :main(at)) }
+  }
+
+  var seconds = List<Span>(), chosen = Map<Date, Size>()
+  for correction in corrections {
+    :main(at) = correction.fix else continue
+    source = correction.source
+    position = sleeps.find_holding(all, at) else fail Refusal { source, fault: :no_sleep }
+    date = dated[position].date
+    if chosen.get(date) is some(other) {
+      if other != position { fail Refusal { source, fault: :two_mains } }
+    } else if all[position].seconds_asleep() < shortest_main {
+      fail Refusal { source, fault: :short_main }
+    }
+
+    chosen[date] = position
+    seconds.push(Span { start: at, end: at + 1 })
+  }
+
+  SpanSet.of(seconds)
 }

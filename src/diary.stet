@@ -13,7 +13,14 @@ import ./wearer_clock { WearerClock, has_conflict, has_zone_in_time }
 pub type Kind = main | extra | nap
 
 // A date that has some sleep. `main` is a position in `sleeps`, so there can't be two.
-pub data Day { date: Date, sleeps: List<Dated>, habit: Habit?, main: Size? }
+// `is_main_corrected` says that a correction chose it, and not the scores.
+pub data Day {
+  date: Date,
+  sleeps: List<Dated>,
+  habit: Habit?,
+  main: Size?,
+  is_main_corrected: Bool,
+}
 
 pub type Diary {
   pub readonly days: List<Day>,
@@ -96,7 +103,8 @@ pub fn Diary.of(uploads: Uploads, max_gap: Int?) -> Diary {
   }
 
   dated = dating.assign_dates(all, corrections.dates(uploads.corrections, all, clock), clock)
-  Diary { days: days_of(dated), timeline, clock, max_gap, splits }
+  mains = corrections.mains(uploads.corrections, all, dated)
+  Diary { days: days_of(dated, mains), timeline, clock, max_gap, splits }
 }
 
 spec fn Diary.joined(self) -> [Sleep] { sleeps.of(@timeline.asleep, @max_gap, @splits) }
@@ -108,7 +116,9 @@ spec fn accepts_corrections(uploads: Uploads, max_gap: Int?) -> Bool {
   marks = Marks.of(fixes) catch _ { return false }
   asleep = Timeline.of(uploads.records, marks).asleep
   splits = corrections.splits(fixes, asleep, max_gap else 3600) catch _ { return false }
-  corrections.dates(fixes, sleeps.of(asleep, max_gap, splits), clock) succeeds
+  all = sleeps.of(asleep, max_gap, splits)
+  given = corrections.dates(fixes, all, clock) catch _ { return false }
+  corrections.mains(fixes, all, dating.assign_dates(all, given, clock)) succeeds
 }
 
 // The order of my uploads, and how often each is sent, don't change my days or their sleeps.
@@ -124,7 +134,12 @@ pub proof fn order_is_ignored(a: Uploads, b: Uploads, max_gap: Int?) {
 }
 
 // After a flight over the date line a later sleep can have an earlier date, so this has to sort.
-fn days_of(all: [Dated]) -> List<Day> {
+// `mains` has the seconds at which a correction names a main sleep.
+fn days_of(all: [Dated], mains: SpanSet) -> List<Day> {
+  proved require every dated in all {
+    if is_named(dated, mains) { length_of(dated) >= 90 * minute }
+  }
+
   claim every instant: Int {
     times_counted(result, instant) == all.sum(dated => dated.sleep.times_counted(instant))
   }
@@ -149,7 +164,7 @@ fn days_of(all: [Dated]) -> List<Day> {
       days[i].date == groups[i].key and days[i].sleeps == groups[i].value
     }
 
-    day = Day.of(group.key, group.value, Habit.on(group.key, main_sleeps))
+    day = Day.of(group.key, group.value, Habit.on(group.key, main_sleeps), mains)
     if day.main is some(main) { main_sleeps.push(day.sleeps[main]) }
     days.push(day)
   }
@@ -168,12 +183,21 @@ fn days_of(all: [Dated]) -> List<Day> {
   days
 }
 
-fn Day.of(date: Date, all: [Dated], habit: Habit?) -> Day {
+fn Day.of(date: Date, all: [Dated], habit: Habit?, mains: SpanSet) -> Day {
+  proved require every dated in all {
+    if is_named(dated, mains) { length_of(dated) >= 90 * minute }
+  }
+
   claim result.date == date and result.sleeps == all
   claim result.has_fit_main()
 
-  scores = all.map(dated => Score.of(dated, habit))
-  Day { date, sleeps: copy all, habit, main: habits.choose_main(scores, habit) }
+  named = all.find_where(dated => mains.overlaps(dated.sleep.extent()))
+  main = named else habits.choose_main(all.map(dated => Score.of(dated, habit)), habit)
+  Day { date, sleeps: copy all, habit, main, is_main_corrected: named is not none }
+}
+
+spec fn is_named(dated: Dated, mains: SpanSet) -> Bool {
+  any instant: Int { dated.sleep.holds(instant) and mains.covers(instant) }
 }
 
 pub fn Day.kind(self, position: Size) -> Kind {

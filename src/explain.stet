@@ -217,6 +217,11 @@ fn kind_reason(day: Day, position: Size) -> Text {
   needed = habits.bar(day.habit)
 
   main = day.main else return "{scored}, and a main sleep needs {needed}."
+  if day.is_main_corrected {
+    choice = if main == position { "makes it the main sleep" } else { "chose another main sleep" }
+    return "{scored}, and a correction {choice}."
+  }
+
   if main == position {
     return "{scored}, the day's best, and a main sleep needs {needed}."
   }

@@ -121,11 +121,11 @@ pub fn random_life(edit rng: random.Rng) -> Life {
 pub fn random_corrected_life(edit rng: random.Rng) -> Life {
   var life = random_life(edit rng)
   var edges = life.uploads.flat_map(upload => [upload.start, upload.end])
-  for _ in 0..1 + rng.below(20) {
+  for _ in 0..1 + rng.below(24) {
     near = pick(edit rng, edges) + pick(edit rng, [0, 0, 0, -1, 1, -hour, hour, 9 * hour])
     start = max(near, life.stays[0].at)
     end = start + pick(edit rng, [1, 30 * minute, 2 * hour, 8 * hour])
-    kind = ["asleep", "awake", "split", "split", "date", "date", "date"][rng.below(7)]
+    kind = ["asleep", "awake", "split", "split", "date", "date", "main", "main"][rng.below(8)]
     date = start / day + rng.below(4) - 1
     for _ in 0..pick(edit rng, [1, 1, 1, 2]) { life.fixes.push(Fix { kind, start, end, date }) }
     edges.extend([start, end])

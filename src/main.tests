@@ -753,3 +753,97 @@ test "a sleep can be given one date twice, but not two dates" with scenarios {
     "fixes.txt:3: this sleep is given two different dates",
   )
 }
+
+test "a corrected main sleep is shown, and counts toward later habits" with scenarios {
+  input = """
+    zone 2027-05-01T00:00Z +00:00
+    asleep 2027-05-02T23:00Z 2027-05-03T02:00Z
+    asleep 2027-05-03T02:10Z 2027-05-03T04:00Z
+    asleep 2027-05-03T11:00Z 2027-05-03T17:00Z
+    fix main 2027-05-03T02:05Z
+    asleep 2027-05-04T01:00Z 2027-05-04T02:30Z
+    fix main 2027-05-04T01:00Z
+    fix main 2027-05-04T02:00Z
+    asleep 2027-05-04T23:00Z 2027-05-05T07:00Z
+    asleep 2027-05-05T23:00Z 2027-05-06T07:00Z
+    """
+
+  expect_diary("", input, """
+    Mon 2027-05-03: 10h 50m asleep
+      Habit: none, with fewer than 3 main sleeps in the last 14 days.
+      Main sleep: 4h 50m asleep, Sun 23:00 to Mon 04:00 (UTC+00:00)
+        Joined: Mon 02:00 to Mon 02:10, 10m with no records, within the 1h limit.
+        Date: it ended on this date by the wearer's clock, and stays whole across midnight.
+        Kind: it scores 290, and a correction makes it the main sleep.
+      Extra sleep: 6h asleep, Mon 11:00 to Mon 17:00 (UTC+00:00)
+        Date: it ended on this date by the wearer's clock.
+        Kind: it scores 360, and a correction chose another main sleep.
+
+    Tue 2027-05-04: 1h 30m asleep
+      Habit: none, with fewer than 3 main sleeps in the last 14 days.
+      Main sleep: 1h 30m asleep, Tue 01:00 to Tue 02:30 (UTC+00:00)
+        Date: it ended on this date by the wearer's clock.
+        Kind: it scores 90, and a correction makes it the main sleep.
+
+    Wed 2027-05-05: 8h asleep
+      Habit: none, with fewer than 3 main sleeps in the last 14 days.
+      Main sleep: 8h asleep, Tue 23:00 to Wed 07:00 (UTC+00:00)
+        Date: it ended on this date by the wearer's clock, and stays whole across midnight.
+        Kind: it scores 480, the day's best, and a main sleep needs 180.
+
+    Thu 2027-05-06: 8h asleep
+      Habit: usually 23:00 to 04:00 with 4h 50m asleep, from 3 recent main sleeps.
+      Main sleep: 8h asleep, Wed 23:00 to Thu 07:00 (UTC+00:00)
+        Date: it ended on this date by the wearer's clock, and stays whole across midnight.
+        Kind: it scores 780 (5h in the usual hours), the day's best, and a main sleep needs 180.
+
+    Total: 28h 20m asleep, in 4 main sleeps, 1 extra sleep and 0 naps.
+
+    """)
+}
+
+test "a date can't have two main sleeps, even once a correction puts both on it" with scenarios {
+  expect_refused(
+    [
+      "fix main 2027-05-03T01:00Z",
+      "fix main 2027-05-04T01:00Z",
+      "fix date 2027-05-04T01:00Z 2027-05-03",
+    ],
+    "fixes.txt:2: this sleep's date is given two different main sleeps",
+  )
+}
+
+test "the refusal names the correction at fault, and not a good one before it" with scenarios {
+  expect_refused(
+    ["fix main 2027-05-03T01:00Z", "fix split 2027-05-04T02:30Z"],
+    "fixes.txt:2: {no_long_gap}",
+  )
+
+  expect_refused(
+    [
+      "# the sleep has just ended",
+      "fix main 2027-05-03T06:59Z",
+      "fix date 2027-05-03T07:00Z 2027-05-03",
+    ],
+    "fixes.txt:3: no sleep holds this time",
+  )
+}
+
+test "a main sleep is judged by what the marks leave of it" with scenarios {
+  expect_refused(
+    ["fix main 2027-05-03T06:00Z", "fix awake 2027-05-02T23:00Z 2027-05-03T05:30:01Z"],
+    "fixes.txt:1: a main sleep needs at least 90 minutes asleep",
+  )
+
+  expect_refused(
+    ["fix main 2027-05-03T01:00Z", "fix awake 2027-05-02T23:00Z 2027-05-03T05:00Z"],
+    "fixes.txt:1: no sleep holds this time",
+  )
+}
+
+test "a correction is refused if there are no records at all" with scenarios {
+  with_tool(() => {
+    expect run_command("", input: "fix main 2027-05-03T01:00Z")
+      == refusal(1, "-:1: no sleep holds this time")
+  })
+}

@@ -293,7 +293,8 @@ fn Model.day_lines(self, date: Int, edit mains: List<Slept>) -> Text {
   needed = min(max(((habit?.asleep else 0) / 2 + 59) / minute, 180), 240)
   scores = today.map(slept => (seconds_of(slept.pieces) + seconds_in_usual(slept, habit)) / minute)
   best = scores.max() else panic("the date has a sleep")
-  main = if best >= needed { scores.find(best) } else { none }
+  chosen = today.find_where(slept => fix_in(@life, "main", slept.start, slept.end) is not none)
+  main = chosen else if best >= needed { scores.find(best) } else { none }
 
   var out =
     "{format_date(date)}: {format_length(today.sum(one => seconds_of(one.pieces)))} asleep\n"
@@ -315,12 +316,16 @@ fn Model.day_lines(self, date: Int, edit mains: List<Slept>) -> Text {
   for position, slept in today {
     (kind, verdict) = if main is none {
       ("Nap", "and a main sleep needs {needed}")
+    } else if chosen == position {
+      ("Main sleep", "and a correction makes it the main sleep")
     } else if main == position {
       ("Main sleep", "the day's best, and a main sleep needs {needed}")
     } else {
       (
         if slept.is_full() { "Extra sleep" } else { "Nap" },
-        if scores[position] == best {
+        if chosen is not none {
+          "and a correction chose another main sleep"
+        } else if scores[position] == best {
           "a tie that the earlier sleep wins"
         } else {
           "and the day's main sleep scores {best}"
@@ -446,6 +451,12 @@ fn is_bad_date(fix: Fix, life: Life, sleeps: [Slept]) -> Bool {
     )
 }
 
+fn is_bad_main(fix: Fix, life: Life, sleeps: [Slept]) -> Bool {
+  slept = sleeps.first_where(each => each.holds(fix)) else return true
+  chosen = sleeps.filter(each => fix_in(life, "main", each.start, each.end) is not none)
+  seconds_of(slept.pieces) < 90 * minute or chosen.count(each => each.date == slept.date) > 1
+}
+
 // Returns the corrections that a refusal may name, which are of the first kind that has a fault.
 fn at_fault(life: Life) -> List<Fix> {
   marks = life.fixes.filter(fix => fix.is_mark())
@@ -460,7 +471,10 @@ fn at_fault(life: Life) -> List<Fix> {
   if not bad_splits.is_empty() { return bad_splits }
 
   sleeps = model_sleeps(life, pieces)
-  life.fixes.filter(fix => fix.kind == "date" and is_bad_date(fix, life, sleeps))
+  bad_dates = life.fixes.filter(fix => fix.kind == "date" and is_bad_date(fix, life, sleeps))
+  if not bad_dates.is_empty() { return bad_dates }
+
+  life.fixes.filter(fix => fix.kind == "main" and is_bad_main(fix, life, sleeps))
 }
 
 fn printed(lines: [Text], max_gap: Int?) -> Text {
@@ -539,7 +553,14 @@ test "the model agrees on a set of lives that has every kind of correction and r
 
   var all = ""
   for seed in 0..500 { all.add(compare_corrected(u64(seed)).1) }
-  phrases = ["marked asleep.", "marked awake.", "by a correction.", "set by a correction"]
+  phrases = [
+    "marked asleep.",
+    "marked awake.",
+    "by a correction.",
+    "set by a correction",
+    "makes it the main sleep",
+    "chose another main sleep",
+  ]
   expect phrases.filter(phrase => not all.contains(phrase)) == []
   expect corrections.Fault.all.filter(fault => not all.contains(fault.name)) == []
 }

@@ -16,7 +16,7 @@ pub data Record { state: State, span: Span }
 pub data ZoneSetting { at: Instant, name: Text }
 
 pub type Mark = asleep | awake
-pub type Fix = mark(Mark, Span) | split(Instant) | date(Instant, Date)
+pub type Fix = mark(Mark, Span) | split(Instant) | date(Instant, Date) | main(Instant)
 
 // A correction may be refused once everything has been read, so it remembers where it came from.
 pub data Correction { fix: Fix, source: Source }
@@ -83,7 +83,7 @@ pub table Problem | message: Str {
   not_utf8        | "the line isn't UTF-8"
   lone_cr         | "a line must end with LF or CR LF, and not with CR alone"
   unknown_kind    | "expected a line that begins with asleep, awake, off, zone or fix"
-  unknown_fix     | "expected asleep, awake, split or date after fix"
+  unknown_fix     | "expected asleep, awake, split, date or main after fix"
   bad_record      | "expected a start and an end, and nothing else"
   bad_fix_time    | "expected a time, and nothing else"
   bad_fix_date    | "expected a time and a date such as 2027-03-02, and nothing else"
@@ -130,6 +130,7 @@ spec fn fix_in(words: [Str]) -> Fix? {
     ["fix", "awake", from, until] => :mark(:awake, try span_in(from, until))
     ["fix", "split", time] if parse_instant(time) returns at => :split(at)
     ["fix", "date", time, date] if parse_instant(time) returns at => :date(at, try Date.parse(date))
+    ["fix", "main", time] if parse_instant(time) returns at => :main(at)
     else => none
   }
 }
@@ -203,6 +204,7 @@ fn parse_fix(words: [Str]) -> Fix {
       [at, date] = rest else fail Problem.bad_fix_date
       :date(parse_instant(at), Date.parse(date) else fail Problem.bad_fix_date)
     }
+    "main" => :main(parse_only_instant(rest))
     else => fail Problem.unknown_fix
   }
 }

@@ -58,7 +58,7 @@ test "a malformed correction is refused with its reason" {
   expect read("fix off 2027-03-01T01:00Z 2027-03-01T02:00Z") fails :unknown_fix
   expect read("fix asleep 2027-03-01T01:00Z") fails :bad_record
   expect read("fix awake 2027-03-01T01:00Z 2027-03-01T02:00Z x") fails :bad_record
-  expect read("fix split") fails :bad_fix_time
+  expect read("fix {each("split", "main")}") fails :bad_fix_time
   expect read("fix split 2027-03-01T01:00Z 2027-03-01T02:00Z") fails :bad_fix_time
   expect read("fix split 2027-03-01") fails _
   expect read("fix split noon") fails :bad_time
