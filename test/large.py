@@ -1,5 +1,6 @@
 #!/usr/bin/env python3
-# Runs the built program on ten years of five-minute records, each uploaded twice and out of order.
+# Runs the built program on ten years of five-minute records, each uploaded twice and out of order,
+# and then again with corrections to every night.
 import os
 import random
 import subprocess
@@ -39,3 +40,33 @@ assert diary.count("Joined: ") == 2 * NIGHTS
 assert diary.count("Repeats: 7h 30m ") == NIGHTS
 assert diary.count("Clock: ") == 20
 assert diary.endswith("Total: 27375h asleep, in 3,650 main sleeps, 0 extra sleeps and 0 naps.\n")
+
+# Every night is corrected in all five ways, and each correction is sent ten times.
+fixes = []
+for night in range(NIGHTS):
+    evening = datetime(2020, 1, 1, 22) + timedelta(days=night)
+
+    def at(step):
+        return f"{(evening + step * STEP).isoformat()}Z"
+
+    fixes.append(f"fix asleep {at(20)} {at(24)}\n")
+    fixes.append(f"fix awake {at(30)} {at(48)}\n")
+    fixes.append(f"fix split {at(40)}\n")
+    fixes.append(f"fix date {at(60)} {evening.date() + timedelta(days=1)}\n")
+    fixes.append(f"fix main {at(0)}\n")
+
+fixes *= 10
+random.Random(2).shuffle(fixes)
+with open("fixes", "w") as file:
+    file.writelines(fixes)
+
+command.append("fixes")
+diary = subprocess.run(command, check=True, capture_output=True, text=True, timeout=120).stdout
+
+assert diary.count("Corrected: 20m, ") == NIGHTS
+assert diary.count("Corrected: 1h 30m, ") == NIGHTS
+assert diary.count("1h 30m awake, by a correction.") == NIGHTS
+assert diary.count("Date: set by a correction") == NIGHTS
+assert diary.count("Main sleep: 2h 30m asleep") == NIGHTS
+assert diary.count("a correction chose another main sleep.") == NIGHTS
+assert diary.endswith("in 3,650 main sleeps, 0 extra sleeps and 3,650 naps.\n")
