@@ -2,7 +2,7 @@
 // kind is checked against the diary as the kinds before it left it.
 import time { Date, epoch_day }
 import ./dating { Dated, waking_date }
-import ./records { Correction, Source, has_fix, is_marked }
+import ./records { Correction, Source, has_fix, have_same_fixes, is_marked }
 import ./sleeps { Sleep }
 import ./spans { Instant, Span, SpanSet, minute }
 import ./wearer_clock { WearerClock }
@@ -76,7 +76,15 @@ pub fn splits(corrections: [Correction], asleep: SpanSet, brief_gap: Int) -> Spa
   }
 
   var seconds = List<Span>()
-  for correction in corrections {
+  for done, correction in corrections {
+    invariant every time: Instant {
+      spans.any_covers(seconds, time) == has_fix(corrections[..done], :split(time))
+    }
+
+    invariant every time: Instant {
+      if has_fix(corrections[..done], :split(time)) { can_split(asleep, brief_gap, time) }
+    }
+
     :split(at) = correction.fix else continue
     if asleep.gap_at(at) is some(gap) and gap.seconds() > brief_gap {
       seconds.push(Span { start: at, end: at + 1 })
@@ -95,6 +103,10 @@ pub spec fn gives_date(corrections: [Correction], sleep: Sleep, date: Date) -> B
   }
 }
 
+spec fn is_within_a_day(date: Date, sleep: Sleep, clock: WearerClock) -> Bool {
+  -1 <= epoch_day(date) - waking_date(sleep, clock) <= 1
+}
+
 pub spec fn can_date(
   corrections: [Correction],
   all: [Sleep],
@@ -103,17 +115,16 @@ pub spec fn can_date(
   date: Date,
 ) -> Bool {
   any sleep in all {
-    sleep.holds(at)
-      and -1 <= epoch_day(date) - waking_date(sleep, clock) <= 1
-      and every other: Date {
-        if gives_date(corrections, sleep, other) { other == date }
-      }
+    sleep.holds(at) and is_within_a_day(date, sleep, clock) and every other: Date {
+      if gives_date(corrections, sleep, other) { other == date }
+    }
   }
 }
 
 // Returns the date that's given to each sleep, if one is.
 pub fn dates(corrections: [Correction], all: [Sleep], clock: WearerClock) -> List<Date?> {
-  proved require sleeps.are_in_order(all)
+  proved require sleeps.are_in_order(all) and dating.have_allowed_ends(all)
+  claim never panics
   claim succeeds == every correction in corrections {
     if correction.fix is :date(at, date) { can_date(corrections, all, clock, at, date) }
   }
@@ -125,7 +136,20 @@ pub fn dates(corrections: [Correction], all: [Sleep], clock: WearerClock) -> Lis
   }
 
   var given = List<Date?>.filled(all.size, none)
-  for correction in corrections {
+  for done, correction in corrections {
+    invariant given.size == all.size
+    invariant every i in 0..all.size {
+      every date: Date {
+        (given[i] == date) == gives_date(corrections[..done], all[i], date)
+      }
+    }
+
+    invariant every earlier in corrections[..done] {
+      if earlier.fix is :date(time, date) {
+        any sleep in all { sleep.holds(time) and is_within_a_day(date, sleep, clock) }
+      }
+    }
+
     :date(at, date) = correction.fix else continue
     source = correction.source
     position = sleeps.find_holding(all, at) else fail Refusal { source, fault: :no_sleep }
@@ -145,13 +169,15 @@ spec fn is_chosen(corrections: [Correction], sleep: Sleep) -> Bool {
   any correction in corrections { correction.fix is :main(at) and sleep.holds(at) }
 }
 
+spec fn is_long_enough(sleep: Sleep) -> Bool {
+  sleep.fragments.sum(part => part.end - part.start) >= 90 * 60
+}
+
 pub spec fn can_be_main(corrections: [Correction], dated: [Dated], at: Int) -> Bool {
   any one in dated {
-    one.sleep.holds(at)
-      and one.sleep.fragments.sum(part => part.end - part.start) >= 90 * 60
-      and every other in dated {
-        if other.date == one.date and is_chosen(corrections, other.sleep) { other == one }
-      }
+    one.sleep.holds(at) and is_long_enough(one.sleep) and every other in dated {
+      if other.date == one.date and is_chosen(corrections, other.sleep) { other == one }
+    }
   }
 }
 
@@ -166,8 +192,41 @@ pub fn mains(corrections: [Correction], all: [Sleep], dated: [Dated]) -> SpanSet
     every at: Instant { result.covers(at) == has_fix(corrections, :main(at)) }
   }
 
+  // No doze is named, and no date has two sleeps that are.
+  claim if succeeds {
+    every one in dated {
+      if one.sleep.holds_any(result) {
+        is_long_enough(one.sleep) and every other in dated {
+          if other.date == one.date and other.sleep.holds_any(result) { other == one }
+        }
+      }
+    }
+  }
+
   var seconds = List<Span>(), chosen = Map<Date, Size>()
-  for correction in corrections {
+  for done, correction in corrections {
+    invariant every time: Instant {
+      spans.any_covers(seconds, time) == has_fix(corrections[..done], :main(time))
+    }
+
+    invariant every earlier in corrections[..done] {
+      if earlier.fix is :main(time) {
+        any sleep in all { sleep.holds(time) }
+      }
+    }
+
+    // `chosen` has just the sleeps that have been named, each under its date.
+    invariant every i in 0..all.size {
+      if is_chosen(corrections[..done], all[i]) { chosen.get(dated[i].date) == i }
+    }
+
+    invariant every date, i in chosen {
+      i < all.size
+        and dated[i].date == date
+        and is_chosen(corrections[..done], all[i])
+        and is_long_enough(all[i])
+    }
+
     :main(at) = correction.fix else continue
     source = correction.source
     position = sleeps.find_holding(all, at) else fail Refusal { source, fault: :no_sleep }
@@ -183,4 +242,82 @@ pub fn mains(corrections: [Correction], all: [Sleep], dated: [Dated]) -> SpanSet
   }
 
   SpanSet.of(seconds)
+}
+
+// No step depends on the order of the corrections, their repeats or the files that they're in.
+pub proof fn marks_ignore_order(a: [Correction], b: [Correction]) {
+  require have_same_fixes(a, b)
+  claim if Marks.of(a) returns marks { Marks.of(b) == marks }
+
+  prove every correction in a { has_fix(b, correction.fix) }
+  prove every correction in b { has_fix(a, correction.fix) }
+
+  if Marks.of(a) returns first and Marks.of(b) returns second {
+    spans.same_cover(first.asleep.spans, second.asleep.spans)
+    spans.same_cover(first.awake.spans, second.awake.spans)
+  }
+}
+
+pub proof fn splits_ignore_order(
+  a: [Correction],
+  b: [Correction],
+  asleep: SpanSet,
+  brief_gap: Int,
+) {
+  require have_same_fixes(a, b)
+  claim if splits(a, asleep, brief_gap) returns found { splits(b, asleep, brief_gap) == found }
+
+  if splits(a, asleep, brief_gap) returns first and splits(b, asleep, brief_gap) returns second {
+    spans.same_cover(first.spans, second.spans)
+  }
+}
+
+pub proof fn dates_ignore_order(
+  a: [Correction],
+  b: [Correction],
+  all: [Sleep],
+  clock: WearerClock,
+) {
+  require have_same_fixes(a, b) and sleeps.are_in_order(all) and dating.have_allowed_ends(all)
+  claim if dates(a, all, clock) returns given { dates(b, all, clock) == given }
+
+  prove every correction in a { has_fix(b, correction.fix) }
+  prove every correction in b { has_fix(a, correction.fix) }
+  prove every sleep in all {
+    every date: Date { gives_date(a, sleep, date) == gives_date(b, sleep, date) }
+  }
+
+  if dates(a, all, clock) returns first {
+    prove every correction in b {
+      if correction.fix is :date(at, date) { can_date(a, all, clock, at, date) }
+    }
+
+    prove every correction in b {
+      if correction.fix is :date(at, date) { can_date(b, all, clock, at, date) }
+    }
+
+    prove dates(b, all, clock) succeeds
+    if dates(b, all, clock) returns second {
+      prove every i in 0..all.size { first[i] == second[i] } by {
+        prove if first[i] is some(date) { gives_date(b, all[i], date) }
+        prove if second[i] is some(date) { gives_date(a, all[i], date) }
+      }
+
+      prove first == second
+    }
+  }
+}
+
+pub proof fn mains_ignore_order(a: [Correction], b: [Correction], all: [Sleep], dated: [Dated]) {
+  require have_same_fixes(a, b)
+  require sleeps.are_in_order(all) and dated.map(each => each.sleep) == all
+  claim if mains(a, all, dated) returns found { mains(b, all, dated) == found }
+
+  prove every correction in a { has_fix(b, correction.fix) }
+  prove every correction in b { has_fix(a, correction.fix) }
+  prove every one in dated { is_chosen(a, one.sleep) == is_chosen(b, one.sleep) }
+
+  if mains(a, all, dated) returns first and mains(b, all, dated) returns second {
+    spans.same_cover(first.spans, second.spans)
+  }
 }

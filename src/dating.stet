@@ -109,6 +109,10 @@ pub spec fn is_near_waking(dated: Dated, clock: WearerClock) -> Bool {
   }
 }
 
+pub spec fn have_allowed_ends(all: [Sleep]) -> Bool {
+  every sleep in all { records.is_allowed(sleep.end()) }
+}
+
 pub spec fn are_near_wakings(given: [Date?], all: [Sleep], clock: WearerClock) -> Bool {
   given.size == all.size and every i in 0..all.size {
     if given[i] is some(date) { -1 <= epoch_day(date) - waking_date(all[i], clock) <= 1 }
@@ -155,8 +159,7 @@ pub spec fn crowds_no_date(dated: Dated, all: [Sleep], given: [Date?], clock: We
 // to the next date, if it ended in the evening and that date has room. The sleeps must be in order.
 // `given` has the date that a correction gives to each, if one does.
 pub fn assign_dates(all: [Sleep], given: [Date?], clock: WearerClock) -> List<Dated> {
-  proved require every sleep in all { records.is_allowed(sleep.end()) }
-  proved require are_near_wakings(given, all, clock)
+  proved require have_allowed_ends(all) and are_near_wakings(given, all, clock)
   claim never panics
 
   // Every sleep is dated once, and none is cut.

@@ -3,7 +3,7 @@ import time { Date, epoch_day }
 import ./corrections { Marks }
 import ./dating { Dated }
 import ./habits { Habit, Score }
-import ./records { Uploads }
+import ./records { Correction, Uploads }
 import ./sleeps { Sleep }
 import ./spans { SpanSet, hour, minute }
 import ./timeline { Timeline, was_asleep }
@@ -45,6 +45,15 @@ pub fn Diary.of(uploads: Uploads, max_gap: Int?) -> Diary {
   claim if succeeds {
     result.timeline == Timeline.of(uploads.records, Marks.of(uploads.corrections))
       and result.max_gap == max_gap
+  }
+
+  // Each step is given what the one before it returned.
+  claim if succeeds {
+    result.clock == WearerClock.of(uploads)
+      and result.splits
+        == corrections.splits(uploads.corrections, result.timeline.asleep, max_gap else 3600)
+      and dating.have_allowed_ends(result.joined())
+      and result.days == dated_days(uploads.corrections, result.joined(), result.clock)
   }
 
   // Each second of sleep is counted exactly once, and no other time is counted at all.
@@ -102,9 +111,14 @@ pub fn Diary.of(uploads: Uploads, max_gap: Int?) -> Diary {
     prove timeline.asleep.covers(sleep.end() - 1)
   }
 
-  dated = dating.assign_dates(all, corrections.dates(uploads.corrections, all, clock), clock)
-  mains = corrections.mains(uploads.corrections, all, dated)
-  Diary { days: days_of(dated, mains), timeline, clock, max_gap, splits }
+  Diary { days: dated_days(uploads.corrections, all, clock), timeline, clock, max_gap, splits }
+}
+
+fn dated_days(fixes: [Correction], all: [Sleep], clock: WearerClock) -> List<Day> {
+  proved require sleeps.are_in_order(all) and dating.have_allowed_ends(all)
+
+  dated = dating.assign_dates(all, corrections.dates(fixes, all, clock), clock)
+  days_of(dated, corrections.mains(fixes, all, dated))
 }
 
 spec fn Diary.joined(self) -> [Sleep] { sleeps.of(@timeline.asleep, @max_gap, @splits) }
@@ -126,18 +140,40 @@ pub proof fn order_is_ignored(a: Uploads, b: Uploads, max_gap: Int?) {
   require a.has_same_lines(b)
   claim if Diary.of(a, max_gap) returns diary { Diary.of(b, max_gap).days == diary.days }
 
-  if Marks.of(a.corrections) returns marks {
-    timeline.order_is_ignored(a.records, b.records, marks)
-  }
-
   wearer_clock.order_is_ignored(a, b)
+  corrections.marks_ignore_order(a.corrections, b.corrections)
+  if Diary.of(a, max_gap) returns first {
+    asleep = first.timeline.asleep
+    timeline.order_is_ignored(a.records, b.records, first.timeline.marks)
+    corrections.splits_ignore_order(a.corrections, b.corrections, asleep, max_gap else 3600)
+    days_ignore_order(
+      a.corrections,
+      b.corrections,
+      sleeps.of(asleep, max_gap, first.splits),
+      first.clock,
+    )
+    prove WearerClock.of(b) == first.clock and Marks.of(b.corrections) == first.timeline.marks
+    prove Timeline.of(b.records, first.timeline.marks).asleep == asleep
+    prove accepts_corrections(b, max_gap)
+  }
+}
+
+proof fn days_ignore_order(a: [Correction], b: [Correction], all: [Sleep], clock: WearerClock) {
+  require records.have_same_fixes(a, b)
+  require sleeps.are_in_order(all) and dating.have_allowed_ends(all)
+  claim if dated_days(a, all, clock) returns days { dated_days(b, all, clock) == days }
+
+  corrections.dates_ignore_order(a, b, all, clock)
+  if corrections.dates(a, all, clock) returns given {
+    corrections.mains_ignore_order(a, b, all, dating.assign_dates(all, given, clock))
+  }
 }
 
 // After a flight over the date line a later sleep can have an earlier date, so this has to sort.
 // `mains` has the seconds at which a correction names a main sleep.
 fn days_of(all: [Dated], mains: SpanSet) -> List<Day> {
   proved require every dated in all {
-    if is_named(dated, mains) { length_of(dated) >= 90 * minute }
+    if dated.sleep.holds_any(mains) { length_of(dated) >= 90 * minute }
   }
 
   claim every instant: Int {
@@ -185,7 +221,7 @@ fn days_of(all: [Dated], mains: SpanSet) -> List<Day> {
 
 fn Day.of(date: Date, all: [Dated], habit: Habit?, mains: SpanSet) -> Day {
   proved require every dated in all {
-    if is_named(dated, mains) { length_of(dated) >= 90 * minute }
+    if dated.sleep.holds_any(mains) { length_of(dated) >= 90 * minute }
   }
 
   claim result.date == date and result.sleeps == all
@@ -194,10 +230,6 @@ fn Day.of(date: Date, all: [Dated], habit: Habit?, mains: SpanSet) -> Day {
   named = all.find_where(dated => mains.overlaps(dated.sleep.extent()))
   main = named else habits.choose_main(all.map(dated => Score.of(dated, habit)), habit)
   Day { date, sleeps: copy all, habit, main, is_main_corrected: named is not none }
-}
-
-spec fn is_named(dated: Dated, mains: SpanSet) -> Bool {
-  any instant: Int { dated.sleep.holds(instant) and mains.covers(instant) }
 }
 
 pub fn Day.kind(self, position: Size) -> Kind {

@@ -32,6 +32,11 @@ pub spec fn has_fix(corrections: [Correction], fix: Fix) -> Bool {
   any correction in corrections { correction.fix == fix }
 }
 
+// They say the same, wherever they came from and with any repeats.
+pub spec fn have_same_fixes(a: [Correction], b: [Correction]) -> Bool {
+  every fix: Fix { has_fix(a, fix) == has_fix(b, fix) }
+}
+
 // All that has been read. The rest of the program relies on its having been checked.
 pub type Uploads {
   pub readonly records: List<Record>,
@@ -71,9 +76,7 @@ pub fn Uploads.spans(self) -> List<Span> {
 pub spec fn Uploads.has_same_lines(self, other: Uploads) -> Bool {
   (every record: Record { @records.has(record) == other.records.has(record) })
     and (every setting: ZoneSetting { @settings.has(setting) == other.settings.has(setting) })
-    and every fix: Fix {
-      has_fix(@corrections, fix) == has_fix(other.corrections, fix)
-    }
+    and have_same_fixes(@corrections, other.corrections)
 }
 
 // The time is in the years 1 to 9998.

@@ -33,6 +33,10 @@ pub fn Sleep.extent(self) -> Span { Span { start: @start(), end: @end() } }
 // A sleep holds its joined gaps too, but not its end.
 pub spec fn Sleep.holds(self, instant: Int) -> Bool { @start() <= instant < @end() }
 
+pub spec fn Sleep.holds_any(self, times: SpanSet) -> Bool {
+  any instant: Int { @holds(instant) and times.covers(instant) }
+}
+
 pub spec fn are_in_order(sleeps: [Sleep]) -> Bool {
   every j in 0..sleeps.size {
     every i in 0..j { sleeps[i].end() < sleeps[j].start() }

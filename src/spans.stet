@@ -126,6 +126,7 @@ pub fn SpanSet.overlaps(self, span: Span) -> Bool {
   claim result == any instant: Int { span.covers(instant) and @covers(instant) }
 
   next = @spans.get(@spans.partition_point(each => each.end <= span.start)) else return false
+  prove if next.start < span.end { @covers(max(next.start, span.start)) }
   next.start < span.end
 }
 

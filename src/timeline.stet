@@ -63,12 +63,9 @@ pub fn Timeline.of(records: [Record], marks: Marks) -> Timeline {
   called_awake = SpanSet.of(spans_with(records, :awake)).union(marks.awake)
   awake = called_awake.without(marks.asleep).without(off)
 
-  var overruled = called_sleep.within(off).spans.map(span => Overruled { span, state: :off })
-  for span in called_sleep.within(awake).without(marks.awake).spans {
-    overruled.push(Overruled { span, state: :awake })
-  }
-
-  overruled.sort_by(each => each.span.start)
+  while_off = called_sleep.within(off)
+  while_awake = called_sleep.within(awake).without(marks.awake)
+  overruled = list_overruled(while_off, while_awake)
 
   Timeline {
     asleep: called_sleep.without(off).without(awake),
@@ -78,6 +75,18 @@ pub fn Timeline.of(records: [Record], marks: Marks) -> Timeline {
     overruled,
     marks,
   }
+}
+
+fn list_overruled(off: SpanSet, awake: SpanSet) -> List<Overruled> {
+  claim every instant: Int {
+    (any each in result { each.span.covers(instant) })
+      == (off.covers(instant) or awake.covers(instant))
+  }
+
+  var overruled = off.spans.map(span => Overruled { span, state: :off })
+  for span in awake.spans { overruled.push(Overruled { span, state: :awake }) }
+  overruled.sort_by(each => each.span.start)
+  overruled
 }
 
 pub proof fn order_is_ignored(a: [Record], b: [Record], marks: Marks) {
