@@ -59,16 +59,10 @@ fn time_marked(corrections: [Correction], mark: records.Mark) -> SpanSet {
   }))
 }
 
-pub spec fn can_split(asleep: SpanSet, brief_gap: Int, at: Int) -> Bool {
-  any gap: Span {
-    asleep.has_gap(gap) and gap.covers(at) and gap.end - gap.start > brief_gap
-  }
-}
-
 // Returns the seconds at which there's a split.
 pub fn splits(corrections: [Correction], asleep: SpanSet, brief_gap: Int) -> SpanSet {
   claim succeeds == every at: Instant {
-    if has_fix(corrections, :split(at)) { can_split(asleep, brief_gap, at) }
+    if has_fix(corrections, :split(at)) { asleep.is_in_gap_over(brief_gap, at) }
   }
 
   claim if succeeds {
@@ -82,7 +76,7 @@ pub fn splits(corrections: [Correction], asleep: SpanSet, brief_gap: Int) -> Spa
     }
 
     invariant every time: Instant {
-      if has_fix(corrections[..done], :split(time)) { can_split(asleep, brief_gap, time) }
+      if has_fix(corrections[..done], :split(time)) { asleep.is_in_gap_over(brief_gap, time) }
     }
 
     :split(at) = correction.fix else continue
@@ -134,6 +128,8 @@ pub fn dates(corrections: [Correction], all: [Sleep], clock: WearerClock) -> Lis
       every date: Date { (result[i] == date) == gives_date(corrections, all[i], date) }
     }
   }
+
+  claim if succeeds { dating.are_near_wakings(result, all, clock) }
 
   var given = List<Date?>.filled(all.size, none)
   for done, correction in corrections {

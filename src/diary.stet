@@ -3,10 +3,10 @@ import time { Date, epoch_day }
 import ./corrections { Marks }
 import ./dating { Dated }
 import ./habits { Habit, Score }
-import ./records { Correction, Uploads }
+import ./records { Correction, Fix, Uploads }
 import ./sleeps { Sleep }
 import ./spans { SpanSet, hour, minute }
-import ./timeline { Timeline, was_asleep }
+import ./timeline { Timeline, is_reported, was_asleep }
 import ./wearer_clock { WearerClock, has_conflict, has_zone_in_time }
 
 // An extra sleep is a full one on a date that has another main sleep.
@@ -64,6 +64,18 @@ pub fn Diary.of(uploads: Uploads, max_gap: Int?) -> Diary {
     }
   }
 
+  // Whatever the corrections say, time off my finger is never sleep.
+  claim if succeeds {
+    every instant: Int {
+      if is_reported(uploads.records, :off, instant) { times_counted(result.days, instant) == 0 }
+    }
+  }
+
+  // If there's a diary, every correction was carried out.
+  claim if succeeds {
+    every correction in uploads.corrections { is_carried_out(correction.fix, result.days, uploads) }
+  }
+
   // Every sleep in the diary is whole, just as it was joined.
   claim if succeeds {
     every day in result.days {
@@ -78,29 +90,12 @@ pub fn Diary.of(uploads: Uploads, max_gap: Int?) -> Diary {
     }
   }
 
-  // Each sleep is filed under the date that the rule or a correction gave it, which is never far
-  // from its waking.
   claim if succeeds {
-    given = corrections.dates(uploads.corrections, result.joined(), result.clock)
-    every day in result.days {
-      every dated in day.sleeps {
-        dating.assign_dates(result.joined(), given, result.clock).has(dated)
-          and dated.date == day.date
-          and dating.is_near_waking(dated, result.clock)
-          and dating.crowds_no_date(dated, result.joined(), given, result.clock)
-      }
-    }
+    are_well_dated(result.days, uploads.corrections, result.joined(), result.clock)
   }
 
-  // If I wake from four hours of sleep, that date has a main sleep, even if this one has moved.
-  // Only a correction of this sleep's date can change that.
   claim if succeeds {
-    every sleep in result.joined() {
-      if dating.lasts_four_hours(sleep) {
-        has_main_on(result.days, dating.waking_date(sleep, result.clock))
-          or any date: Date { corrections.gives_date(uploads.corrections, sleep, date) }
-      }
-    }
+    leave_no_date_bare(result.days, uploads.corrections, result.joined(), result.clock)
   }
 
   clock = WearerClock.of(uploads)
@@ -116,9 +111,113 @@ pub fn Diary.of(uploads: Uploads, max_gap: Int?) -> Diary {
 
 fn dated_days(fixes: [Correction], all: [Sleep], clock: WearerClock) -> List<Day> {
   proved require sleeps.are_in_order(all) and dating.have_allowed_ends(all)
+  claim if succeeds {
+    every instant: Int {
+      times_counted(result, instant) == sleeps.times_counted(all, instant)
+    }
+  }
+
+  claim if succeeds {
+    every day in result {
+      every dated in day.sleeps { all.has(dated.sleep) }
+    }
+  }
+
+  claim if succeeds {
+    are_in_order(result) and every day in result { day.has_fit_main() }
+  }
+
+  claim if succeeds { are_well_dated(result, fixes, all, clock) }
+  claim if succeeds { leave_no_date_bare(result, fixes, all, clock) }
+  claim if succeeds {
+    every correction in fixes {
+      if correction.fix is :date(at, date) { is_on_date(result, at, date) }
+    }
+  }
+
+  claim if succeeds {
+    every correction in fixes {
+      if correction.fix is :main(at) { is_made_main(result, at) }
+    }
+  }
 
   dated = dating.assign_dates(all, corrections.dates(fixes, all, clock), clock)
   days_of(dated, corrections.mains(fixes, all, dated))
+}
+
+// Each sleep is filed under the date that the rule or a correction gave it, which is never far from
+// its waking.
+spec fn are_well_dated(days: [Day], fixes: [Correction], all: [Sleep], clock: WearerClock) -> Bool {
+  if not (sleeps.are_in_order(all) and dating.have_allowed_ends(all)) { return false }
+  given = corrections.dates(fixes, all, clock) catch _ { return false }
+  every day in days {
+    every dated in day.sleeps {
+      dating.assign_dates(all, given, clock).has(dated)
+        and dated.date == day.date
+        and dating.is_near_waking(dated, clock)
+        and dating.crowds_no_date(dated, all, given, clock)
+    }
+  }
+}
+
+// If I wake from four hours of sleep, that date has a main sleep, even if this one has moved. Only
+// a correction of this sleep's date can change that.
+spec fn leave_no_date_bare(
+  days: [Day],
+  fixes: [Correction],
+  all: [Sleep],
+  clock: WearerClock,
+) -> Bool {
+  every sleep in all {
+    if dating.lasts_four_hours(sleep) {
+      has_main_on(days, dating.waking_date(sleep, clock))
+        or any date: Date { corrections.gives_date(fixes, sleep, date) }
+    }
+  }
+}
+
+spec fn is_carried_out(fix: Fix, days: [Day], uploads: Uploads) -> Bool {
+  match fix {
+    :mark(mark, span) => every instant in span.start..span.end {
+      counts = mark == :asleep and not is_reported(uploads.records, :off, instant)
+      times_counted(days, instant) == if counts { 1 } else { 0 }
+    }
+    :split(at) => every day in days {
+      every dated in day.sleeps { not dated.sleep.holds(at) }
+    }
+    :date(at, date) => is_on_date(days, at, date)
+    :main(at) => is_made_main(days, at)
+  }
+}
+
+spec fn is_on_date(days: [Day], at: Int, date: Date) -> Bool {
+  any day in days {
+    day.date == date
+      and any dated in day.sleeps { dated.sleep.holds(at) and dated.date_given() == date }
+  }
+}
+
+spec fn is_made_main(days: [Day], at: Int) -> Bool {
+  any day in days {
+    day.corrected_main() is some(dated) and dated.sleep.holds(at)
+  }
+}
+
+spec fn Day.corrected_main(self) -> Dated? {
+  if @is_main_corrected and @main is some(main) and main < @sleeps.size {
+    @sleeps[main]
+  } else {
+    none
+  }
+}
+
+// A correction chooses the main sleep just if one names a sleep of this day.
+spec fn Day.follows(self, mains: SpanSet) -> Bool {
+  if @is_main_corrected {
+    @corrected_main() is some(dated) and dated.sleep.holds_any(mains)
+  } else {
+    every dated in @sleeps { not dated.sleep.holds_any(mains) }
+  }
 }
 
 spec fn Diary.joined(self) -> [Sleep] { sleeps.of(@timeline.asleep, @max_gap, @splits) }
@@ -131,8 +230,7 @@ spec fn accepts_corrections(uploads: Uploads, max_gap: Int?) -> Bool {
   asleep = Timeline.of(uploads.records, marks).asleep
   splits = corrections.splits(fixes, asleep, max_gap else 3600) catch _ { return false }
   all = sleeps.of(asleep, max_gap, splits)
-  given = corrections.dates(fixes, all, clock) catch _ { return false }
-  corrections.mains(fixes, all, dating.assign_dates(all, given, clock)) succeeds
+  dated_days(fixes, all, clock) succeeds
 }
 
 // The order of my uploads, and how often each is sent, don't change my days or their sleeps.
@@ -188,6 +286,11 @@ fn days_of(all: [Dated], mains: SpanSet) -> List<Day> {
     if dating.lasts_four_hours(dated.sleep) { has_main_on(result, epoch_day(dated.date)) }
   }
 
+  claim every dated in all {
+    any day in result { day.sleeps.has(dated) }
+  }
+
+  claim every day in result { day.follows(mains) }
   claim are_in_order(result)
   claim every day in result { day.has_fit_main() }
 
@@ -225,7 +328,7 @@ fn Day.of(date: Date, all: [Dated], habit: Habit?, mains: SpanSet) -> Day {
   }
 
   claim result.date == date and result.sleeps == all
-  claim result.has_fit_main()
+  claim result.has_fit_main() and result.follows(mains)
 
   named = all.find_where(dated => mains.overlaps(dated.sleep.extent()))
   main = named else habits.choose_main(all.map(dated => Score.of(dated, habit)), habit)

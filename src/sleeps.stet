@@ -98,6 +98,13 @@ pub fn of(asleep: SpanSet, max_gap: Int?, splits: SpanSet) -> List<Sleep> {
   claim every sleep in result { has_gaps_within(sleep, max_gap else (2 * 3600)) }
   claim are_apart_by(result, max_gap else 3600)
 
+  // A split in a long gap is never inside a sleep.
+  claim every sleep in result {
+    every at: Int {
+      if splits.covers(at) and asleep.is_in_gap_over(max_gap else 3600, at) { not sleep.holds(at) }
+    }
+  }
+
   // Broken nights are joined just if I give no limit.
   claim if max_gap is some(limit) {
     result == join(asleep, limit)
@@ -122,12 +129,17 @@ fn join(asleep: SpanSet, max_gap: Int) -> List<Sleep> {
   // A long gap is never joined, and a brief one never splits a sleep.
   claim every sleep in result { has_gaps_within(sleep, max_gap) }
   claim are_apart_by(result, max_gap)
+  claim every sleep in result { crosses_no_gap_over(max_gap, sleep, asleep) }
 
   var sleeps = List<Sleep>()
   for at, fragment in asleep.spans {
     invariant every instant: Int {
       times_counted(sleeps, instant) == asleep.spans[..at].count(each => each.covers(instant))
     }
+
+    invariant (at == 0) == sleeps.is_empty()
+    invariant if at > 0 { sleeps[sleeps.size - 1].end() == asleep.spans[at - 1].end }
+    invariant every sleep in sleeps { crosses_no_gap_over(max_gap, sleep, asleep) }
 
     if sleeps.last() is some(last) and fragment.start - last.end() <= max_gap {
       sleeps[sleeps.size - 1].extend(fragment)
@@ -163,6 +175,9 @@ fn join_broken_nights(parts: [Sleep], splits: SpanSet) -> List<Sleep> {
   claim every sleep in result { has_gaps_within(sleep, 2 * 3600) }
   claim are_apart_by(result, 3600)
 
+  // No join crosses a split.
+  claim every sleep in result { crosses_no_split(sleep, parts, splits) }
+
   // Whatever is joined is within the limits, and each sleep begins with a part that couldn't join.
   claim every sleep in result { parts.has(sleep) or is_broken_night(sleep, parts) }
   claim every i in 1..result.size {
@@ -188,6 +203,7 @@ fn join_broken_nights(parts: [Sleep], splits: SpanSet) -> List<Sleep> {
     invariant if at > 0 { sleeps[sleeps.size - 1].end() == parts[at - 1].end() }
     invariant every sleep in sleeps { has_gaps_within(sleep, 2 * 3600) }
     invariant are_apart_by(sleeps, 3600)
+    invariant every sleep in sleeps { crosses_no_split(sleep, parts, splits) }
     invariant every sleep in sleeps { parts.has(sleep) or is_broken_night(sleep, parts) }
     invariant every i in 1..sleeps.size {
       any each in parts {
@@ -255,5 +271,20 @@ spec fn are_apart_by(sleeps: [Sleep], max_gap: Int) -> Bool {
 pub spec fn has_gaps_within(sleep: Sleep, max_gap: Int) -> Bool {
   every i in 1..sleep.fragments.size {
     sleep.fragments[i].start - sleep.fragments[i - 1].end <= max_gap
+  }
+}
+
+spec fn crosses_no_gap_over(max_gap: Int, sleep: Sleep, asleep: SpanSet) -> Bool {
+  every i in 1..asleep.spans.size {
+    (start, end) = (asleep.spans[i - 1].end, asleep.spans[i].start)
+    end - start <= max_gap or sleep.end() <= start or end <= sleep.start()
+  }
+}
+
+spec fn crosses_no_split(sleep: Sleep, parts: [Sleep], splits: SpanSet) -> Bool {
+  every at: Int {
+    if sleep.holds(at) and splits.covers(at) {
+      any part in parts { part.holds(at) }
+    }
   }
 }

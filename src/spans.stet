@@ -50,6 +50,12 @@ pub spec fn SpanSet.has_gap(self, gap: Span) -> Bool {
   }
 }
 
+pub spec fn SpanSet.is_in_gap_over(self, seconds: Int, instant: Int) -> Bool {
+  any gap: Span {
+    @has_gap(gap) and gap.covers(instant) and gap.end - gap.start > seconds
+  }
+}
+
 // There's only one way to write a set of instants.
 pub proof fn same_cover(a: [Span], b: [Span]) {
   require are_apart(a) and are_apart(b)
