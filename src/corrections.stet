@@ -1,5 +1,6 @@
 // Works out what support's corrections apply to, and refuses any that can't be carried out. Each
-// kind is checked against the diary as the kinds before it left it.
+// kind is checked against the diary as the kinds before it left it, and each step claims that a
+// refusal names a correction at fault.
 import time { Date, epoch_day }
 import ./dating { Dated, waking_date }
 import ./records { Correction, Source, has_fix, have_same_fixes, is_marked }
@@ -38,6 +39,16 @@ pub fn Marks.of(corrections: [Correction]) -> Marks {
     }
   }
 
+  claim if fails refusal {
+    any correction in corrections {
+      correction.source == refusal.source
+        and correction.fix is :mark(_, span)
+        and any instant: Int {
+          span.covers(instant) and is_marked_both_ways(corrections, instant)
+        }
+    }
+  }
+
   asleep = time_marked(corrections, :asleep)
   awake = time_marked(corrections, :awake)
   for correction in corrections {
@@ -67,6 +78,14 @@ pub fn splits(corrections: [Correction], asleep: SpanSet, brief_gap: Int) -> Spa
 
   claim if succeeds {
     every at: Instant { result.covers(at) == has_fix(corrections, :split(at)) }
+  }
+
+  claim if fails refusal {
+    any correction in corrections {
+      correction.source == refusal.source
+        and correction.fix is :split(at)
+        and not asleep.is_in_gap_over(brief_gap, at)
+    }
   }
 
   var seconds = List<Span>()
@@ -130,6 +149,14 @@ pub fn dates(corrections: [Correction], all: [Sleep], clock: WearerClock) -> Lis
   }
 
   claim if succeeds { dating.are_near_wakings(result, all, clock) }
+
+  claim if fails refusal {
+    any correction in corrections {
+      correction.source == refusal.source
+        and correction.fix is :date(at, date)
+        and not can_date(corrections, all, clock, at, date)
+    }
+  }
 
   var given = List<Date?>.filled(all.size, none)
   for done, correction in corrections {
@@ -196,6 +223,14 @@ pub fn mains(corrections: [Correction], all: [Sleep], dated: [Dated]) -> SpanSet
           if other.date == one.date and other.sleep.holds_any(result) { other == one }
         }
       }
+    }
+  }
+
+  claim if fails refusal {
+    any correction in corrections {
+      correction.source == refusal.source
+        and correction.fix is :main(at)
+        and not can_be_main(corrections, dated, at)
     }
   }
 
