@@ -521,6 +521,27 @@ test "the model agrees on a set of lives that has every kind of line" {
   expect phrases.filter(phrase => not all.contains(phrase)) == []
 }
 
+// This doesn't use the model's layout, which could lose a line just as the program's does, such as
+// one that's dated outside the diary.
+fn expect_all_shown(life: Life, diary: Str) {
+  for kind in ["asleep", "awake"] {
+    marks = life.fixes.filter(fix => fix.kind == kind)
+    firsts = marks.filter(fix => not marks.any(other => other.start < fix.start <= other.end))
+    expect diary.count(", marked {kind}.") == Set.of(firsts.map(fix => fix.start)).size
+  }
+
+  sleeps = model_sleeps(life, pieces_of(life))
+  for (kind, phrase) in [
+    ("split", ", by a correction."),
+    ("date", "Date: set by a correction"),
+    ("main", "a correction makes it the main sleep."),
+  ] {
+    fixes = life.fixes.filter(fix => fix.kind == kind)
+    corrected = fixes.map(fix => sleeps.count(slept => slept.end <= fix.start))
+    expect diary.count(phrase) == Set.of(corrected).size
+  }
+}
+
 // Takes out each correction that's refused, as support would, until there's a diary. Returns the
 // life that's left, and all that was said, once it's been found to agree.
 fn compare_corrected(seed: u64) -> (Life, Text) {
@@ -536,6 +557,7 @@ fn compare_corrected(seed: u64) -> (Life, Text) {
 
     expect at_fault(life) == []
     expect actual == model_diary(life)
+    expect_all_shown(life, actual)
     return (life, said + actual)
   }
 }
@@ -546,6 +568,13 @@ test "corrections are carried out or refused as the model says, in any order" (s
   var lines = lines_of(life, edit rng)
   rng.shuffle(edit lines)
   expect said.ends_with(printed(lines, life.max_gap))
+}
+
+test "sending every correction again changes nothing" (seed: u64) {
+  var rng = random.new(seed)
+  (life, said) = compare_corrected(seed)
+  twice = Life { ..life, fixes: life.fixes + life.fixes }
+  expect said.ends_with(printed(lines_of(twice, edit rng), life.max_gap))
 }
 
 test "the model agrees on a set of lives that has every kind of correction and refusal" {
