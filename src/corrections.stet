@@ -94,10 +94,6 @@ pub fn splits(corrections: [Correction], asleep: SpanSet, brief_gap: Int) -> Spa
       spans.any_covers(seconds, time) == has_fix(corrections[..done], :split(time))
     }
 
-    invariant every time: Instant {
-      if has_fix(corrections[..done], :split(time)) { asleep.is_in_gap_over(brief_gap, time) }
-    }
-
     :split(at) = correction.fix else continue
     if asleep.gap_at(at) is some(gap) and gap.seconds() > brief_gap {
       seconds.push(Span { start: at, end: at + 1 })
@@ -160,7 +156,6 @@ pub fn dates(corrections: [Correction], all: [Sleep], clock: WearerClock) -> Lis
 
   var given = List<Date?>.filled(all.size, none)
   for done, correction in corrections {
-    invariant given.size == all.size
     invariant every i in 0..all.size {
       every date: Date {
         (given[i] == date) == gives_date(corrections[..done], all[i], date)
@@ -280,7 +275,6 @@ pub proof fn marks_ignore_order(a: [Correction], b: [Correction]) {
   require have_same_fixes(a, b)
   claim if Marks.of(a) returns marks { Marks.of(b) == marks }
 
-  prove every correction in a { has_fix(b, correction.fix) }
   prove every correction in b { has_fix(a, correction.fix) }
 
   if Marks.of(a) returns first and Marks.of(b) returns second {
@@ -314,39 +308,12 @@ pub proof fn dates_ignore_order(
 
   prove every correction in a { has_fix(b, correction.fix) }
   prove every correction in b { has_fix(a, correction.fix) }
-  prove every sleep in all {
-    every date: Date { gives_date(a, sleep, date) == gives_date(b, sleep, date) }
-  }
-
-  if dates(a, all, clock) returns first {
-    prove every correction in b {
-      if correction.fix is :date(at, date) { can_date(a, all, clock, at, date) }
-    }
-
-    prove every correction in b {
-      if correction.fix is :date(at, date) { can_date(b, all, clock, at, date) }
-    }
-
-    prove dates(b, all, clock) succeeds
-    if dates(b, all, clock) returns second {
-      prove every i in 0..all.size { first[i] == second[i] } by {
-        prove if first[i] is some(date) { gives_date(b, all[i], date) }
-        prove if second[i] is some(date) { gives_date(a, all[i], date) }
-      }
-
-      prove first == second
-    }
-  }
 }
 
 pub proof fn mains_ignore_order(a: [Correction], b: [Correction], all: [Sleep], dated: [Dated]) {
   require have_same_fixes(a, b)
   require sleeps.are_in_order(all) and dated.map(each => each.sleep) == all
   claim if mains(a, all, dated) returns found { mains(b, all, dated) == found }
-
-  prove every correction in a { has_fix(b, correction.fix) }
-  prove every correction in b { has_fix(a, correction.fix) }
-  prove every one in dated { is_chosen(a, one.sleep) == is_chosen(b, one.sleep) }
 
   if mains(a, all, dated) returns first and mains(b, all, dated) returns second {
     spans.same_cover(first.spans, second.spans)

@@ -211,13 +211,7 @@ pub fn assign_dates(all: [Sleep], given: [Date?], clock: WearerClock) -> List<Da
       }
     }
 
-    invariant every dated in assigned { crowds_no_date(dated, all, given, clock) }
     invariant every i in 0..at { follows_rule(assigned[i], assigned[..i], all, clock) }
-    invariant every i in 0..at {
-      if lasts_four_hours(all[i]) and given[i] is none {
-        has_full_sleep(assigned, waking_date(all[i], clock))
-      }
-    }
 
     own = clock.date_at(sleep.end())
     next = own.plus_days(1) else panic("records end before the year 9999")

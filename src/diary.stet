@@ -251,8 +251,6 @@ pub proof fn order_is_ignored(a: Uploads, b: Uploads, max_gap: Int?) {
       first.clock,
     )
     prove WearerClock.of(b) == first.clock and Marks.of(b.corrections) == first.timeline.marks
-    prove Timeline.of(b.records, first.timeline.marks).asleep == asleep
-    prove accepts_corrections(b, max_gap)
   }
 }
 

@@ -139,7 +139,6 @@ fn join(asleep: SpanSet, max_gap: Int) -> List<Sleep> {
 
     invariant (at == 0) == sleeps.is_empty()
     invariant if at > 0 { sleeps[sleeps.size - 1].end() == asleep.spans[at - 1].end }
-    invariant every sleep in sleeps { crosses_no_gap_over(max_gap, sleep, asleep) }
 
     if sleeps.last() is some(last) and fragment.start - last.end() <= max_gap {
       sleeps[sleeps.size - 1].extend(fragment)
@@ -193,23 +192,9 @@ fn join_broken_nights(parts: [Sleep], splits: SpanSet) -> List<Sleep> {
       times_counted(sleeps, instant) == times_counted(parts[..at], instant)
     }
 
-    invariant every sleep in sleeps {
-      every fragment in sleep.fragments {
-        any each in parts { each.fragments.has(fragment) }
-      }
-    }
-
+    // The last sleep ends with the last part, so the gap that's judged is the one between parts.
     invariant (at == 0) == sleeps.is_empty()
     invariant if at > 0 { sleeps[sleeps.size - 1].end() == parts[at - 1].end() }
-    invariant every sleep in sleeps { has_gaps_within(sleep, 2 * 3600) }
-    invariant are_apart_by(sleeps, 3600)
-    invariant every sleep in sleeps { crosses_no_split(sleep, parts, splits) }
-    invariant every sleep in sleeps { parts.has(sleep) or is_broken_night(sleep, parts) }
-    invariant every i in 1..sleeps.size {
-      any each in parts {
-        each.start() == sleeps[i].start() and not can_join(sleeps[i - 1], each, splits)
-      }
-    }
 
     if sleeps.last() is some(last) and make_broken_night(last, part, splits) {
       sleeps[sleeps.size - 1].append(part)

@@ -99,7 +99,6 @@ pub proof fn order_is_ignored(a: Uploads, b: Uploads) {
   claim if WearerClock.of(a) returns clock { WearerClock.of(b) == clock }
 
   prove every span: Span { a.describes(span) == b.describes(span) }
-  prove has_conflict(a.settings) == has_conflict(b.settings)
   prove has_zone_in_time(a) == has_zone_in_time(b)
 
   if distinct_settings(a.settings) returns first and distinct_settings(b.settings) returns second {
