@@ -53,13 +53,14 @@ SPEC.md is a short brief, so these were decided here. The owner may want them ot
 - A record must end after it starts. Times are whole seconds, in the years 1 to 9998.
 - Two different zones for the same instant are refused, even if their offsets agree.
 - Named zones come from the copy of the tz database that's built into the program (version 2026f),
-  and never the system's. So a country's new rules need a new build. Until then, give a fixed offset.
+  and never the system's. So a country's new rules need a new build. Until then, give a fixed
+  offset.
 - If two sleeps tie for a day's best score, the earlier is the main one. Scores are rounded down
   to whole points first.
 - Of two middle values, a median is the lower. Times of day are put in order along the shortest
   stretch of the clock that holds all the wakings, so 23:50 comes just before 00:10.
-- A sleep that ends just as a date begins, at 00:00 or as the clock jumps, has the new date. It isn't
-  said to stay "whole across midnight" unless it crossed an earlier one.
+- A sleep that ends just as a date begins, at 00:00 or as the clock jumps, has the new date. It
+  isn't said to stay "whole across midnight" unless it crossed an earlier one.
 - A sleep during which the clock changed is compared with the usual hours by the clock at waking.
 - The diary runs from the first to the last date that has a sleep, or time awake or off the finger
   outside a sleep. A run of dates with no sleep is one entry, in which any marked time, overruled

@@ -1,16 +1,17 @@
 # Nights From a Ring
 
 Turns a smart ring's fragmentary records into a sleep diary of nights and naps. The diary explains
-each join and each date, so that support can see why a night seems to have vanished or doubled.
+each join and each date, so that support can see why a night seems to have vanished or doubled, and
+can correct it.
 
     stet build
     tmp/main examples/week.txt
     tmp/main --max-gap 90m < examples/week.txt
 
 Give it any number of files for one wearer, in any order. With none, or with `-`, it reads standard
-input. It exits with 1 for bad records, 2 for a bad option or an unreadable file, and 3 if the diary
-couldn't be written (or quietly with 141, if a pipe's reader went away). Here is one day of the
-example's diary:
+input. It exits with 1 for bad records or corrections, 2 for a bad option or an unreadable file, and
+3 if the diary couldn't be written (or quietly with 141, if a pipe's reader went away). Here is one
+day of the example's diary:
 
     Tue 2027-11-02: 7h 50m asleep
       Habit: none, with fewer than 3 main sleeps in the last 14 days.
@@ -71,32 +72,82 @@ wearer's habits, so it can be wrong either way:
 - Any `--max-gap` turns it off, so `--max-gap 90m` splits a night at a 2-hour waking that the
   default would join.
 
+## Corrections
+
+Support can overrule any of that with five more kinds of line, in any file and any order. They apply
+in the order below, and a repeat counts once. Each is shown in the diary, even if it changes
+nothing.
+
+    fix asleep 2027-03-01T22:30+01:00 2027-03-01T23:10+01:00
+    fix awake  2027-03-02T02:15+01:00 2027-03-02T03:30+01:00
+    fix split  2027-03-02T03:00+01:00
+    fix date   2027-03-01T23:30+01:00 2027-03-01
+    fix main   2027-03-01T23:30+01:00
+
+A sleep or a gap *holds* the times from its start up to, but not including, its end. A sleep holds
+its joined gaps too.
+
+- **asleep, awake.** That time is asleep, or awake, whatever the `asleep` and `awake` records say,
+  or if there are none. Time off the finger stays so. Marked time needs a zone, as a record does,
+  and gets a "Corrected" line, which marks of one kind share if they overlap or touch.
+- **split.** The gap that holds the time isn't joined as a broken night, and its "Not joined" line
+  says so. The sleep after it may still join the next.
+- **date.** The sleep that holds the time goes whole on that date, and its "Date" line gives the one
+  that it would have had. Later sleeps are dated by step 3, from the dates that earlier ones now
+  have. One that's put on the day after it ended counts as moved there.
+- **main.** The sleep that holds the time is its date's main sleep, and counts toward later habits.
+  The day's "Kind" lines say so.
+
+No diary is printed, and a correction at fault is named by its file and line, if:
+
+- it's malformed;
+- some time is marked both asleep and awake;
+- a split isn't in a gap between fragments of sleep that's longer than a brief waking (1 hour, or
+  `--max-gap`);
+- no sleep holds the time of a date or a main;
+- a date is over one day from the date on which its sleep ended;
+- one sleep is given two different dates, or one date two different main sleeps;
+- a main sleep would have under 90 minutes asleep.
+
+Corrections are checked on every run. So a later upload can get an old one refused, as when it fills
+the gap that was split.
+
 ## What's proved, and what's tested
 
 These are proved of reading, if the command succeeds:
 
 - Each file that's named is read, with no limit on a line's length, and each line is passed on
   whole. The standard library is trusted to split the input into lines.
-- A line is accepted just if it's good, and then adds exactly its record or zone, however short the
-  record is. Earlier lines are kept. What counts as a time or a zone, and its value, are only tested.
+- A line is accepted just if it's good, and then adds exactly its record, zone or correction,
+  however short the record is. Earlier lines are kept. What counts as a time, a date or a zone, and
+  its value, are only tested.
 
-These are proved of the diary's days, for any records and zone settings that were read:
+These are proved of the diary's days, for any records, zone settings and corrections that were read:
 
-- The days are always assembled, without a crash, unless a record comes before every `zone` line or
-  two zones are given for one instant. Then they're always refused. Memory is assumed to suffice.
-- Each second of sleep is in the diary exactly once, however the records repeat or overlap.
-- No other time is in it, so time that any record calls off the finger or awake is never sleep.
+- The days are always assembled, without a crash, unless a record or marked time comes before every
+  `zone` line, two zones are given for one instant, or a correction has one of the faults above.
+  Then they're always refused, and a refusal for such a fault names a correction that has one.
+  Memory is assumed to suffice.
+- Every correction is carried out. Marked time is counted as it's marked, unless the ring was off.
+  No sleep holds the time of a split. The sleep that holds the time of a date is on that date, and
+  the one that holds the time of a main is its day's main sleep.
+- Each second of sleep is in the diary exactly once, however the records and marks repeat or
+  overlap.
+- No other time is in it. So time that any record calls off the finger is never sleep, and nor is
+  time that one calls awake, unless it's marked asleep.
 - Joining never leaves a brief gap between two sleeps. No gap inside a sleep is over `--max-gap`, or
   over 2 hours without it. Each sleep then goes into one day whole, so midnight can't split it.
-- Broken nights are joined just as step 2 says, and that never changes the total time asleep.
-- The clock has the offset of the latest `zone` line, until four days after the last record. Finding
-  a zone by its name or offset is only tested, and the tz database is trusted.
-- Each sleep has the date that step 3 gives it. So it's on the date of its waking, unless it's a
-  full one that ended at 20:00 or later, which may be on the next. A date on which the wearer woke
-  from a full sleep always has a main sleep.
-- A sleep never moves onto a date on which the wearer woke from a full sleep, unless they wake near
-  midnight. That is, they woke from a full sleep before 04:00 on the sleep's own date, or did on an
-  earlier one and have woken from one on every date since, never before 20:00.
+- Broken nights are joined just as step 2 says, except across a split, and that never changes the
+  total time asleep.
+- The clock has the offset of the latest `zone` line, until four days after the last record or
+  marked time. Finding a zone by its name or offset is only tested, and the tz database is trusted.
+- A sleep with no `fix date` has the date that step 3 gives it. So it's on the date of its waking,
+  unless it's a full one that ended at 20:00 or later, which may be on the next. If it's full, the
+  date of its waking has a main sleep. A corrected date is at most a day from the waking.
+- Step 3 never moves a sleep onto a date on which the wearer woke from a full sleep, unless they
+  wake near midnight. That is, on the sleep's own date they woke from a full sleep before 04:00, or
+  `fix date` put one there from the day before. Or that happened on an earlier date, and they've
+  woken from one on every date since, never before 20:00.
 - No date appears twice, and a day has at most one main sleep. A day with a sleep of four hours has
   one, and a sleep of under 90 minutes is never one.
 - The order of the lines, and how often each comes, don't change the days, their sleeps or which is
@@ -114,17 +165,19 @@ These are proved of what's printed, if the command succeeds:
 The rest is only tested:
 
 - That the command opens the right files, and hands all that it read to the diary.
-- The messages for bad input, and the exit codes.
-- The habits and scores, and so which of a day's sleeps is the main one.
+- The messages for bad input, with their files and line numbers, and the exit codes.
+- That each correction is shown in the printed diary.
+- The habits and scores, and so which of a day's sleeps is the main one without a `fix main`.
 - The weekdays and clock times that are printed, the reasons given for each sleep, and the counts of
   main sleeps, extra sleeps and naps.
 - The diary's first and last dates, if they have no sleep, and the lines below the heading of dates
   with no sleep.
-- The "Repeats", "Not counted" and "Clock" lines. Which time was repeated or overruled is proved,
-  but adding it up and listing it on the right date aren't.
+- The "Repeats", "Corrected", "Not counted" and "Clock" lines. Which time was repeated, marked or
+  overruled is proved, but adding it up and listing it on the right date aren't.
 
 Besides examples, the tests compare every byte of the printed diary with a slow model, over more
 than a thousand random lives with shifts, travel, daylight saving time and several joining limits.
-They also run ten years of five-minute records, uploaded twice, through the built program (2 million
-lines, in about half a second). In the code that reads the lines and writes the text, overflow and
-indexes are checked at run time wherever they aren't proved.
+Another 500 have random corrections, whose refusals are compared too. The tests also run ten years
+of five-minute records, uploaded twice, through the built program (2 million lines, in about half a
+second), and again with every night corrected. In the code that reads the lines and writes the text,
+overflow and indexes are checked at run time wherever they aren't proved.

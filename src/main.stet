@@ -9,7 +9,8 @@ import ./records { Uploads }
 import ./report
 import ./wearer_clock { ZoneProblem }
 
-// Prints a sleep diary from a ring's records. With no FILE, it reads standard input.
+// Prints a sleep diary from a ring's records and any corrections. With no FILE, it reads standard
+// input.
 data Options {
   files: List<cli.FileOrDash>,
   max_gap: Duration?,  // the longest break that's joined (by default 1h, or 2h in a broken night)

@@ -3,7 +3,7 @@
 //
 //   zone   2027-03-01T00:00+01:00 Europe/Berlin
 //   asleep 2027-03-01T23:10+01:00 2027-03-01T23:40+01:00
-//   fix awake 2027-03-01T23:10+01:00 2027-03-01T23:20+01:00
+//   fix    main 2027-03-01T23:10+01:00
 import time { Date }
 import tzdata
 import zone
