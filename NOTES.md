@@ -1,13 +1,12 @@
 # Notes
 
 ## Open questions about the spec
-SPEC.md is a short brief, so these were decided here. The owner may want them otherwise.
+SPEC.md is a short brief, so this was decided here. The owner may want it otherwise.
 
-- **Does `fix awake` remove the "Not counted" line for time recorded as both asleep and off the
-  finger?** It doesn't. That time stays off the finger, and the ticket only removes the line for
-  "both asleep and awake". So the diary has both the "Corrected" line and the "Not counted" line.
-- **Can time that's marked asleep be in "Repeats"?** Only if two `asleep` records cover it. The
-  correction itself is never counted as an upload, but it doesn't hide the ring's own repeats.
+- **Does `--min-nap` fold a short nap whose own lines show a correction?** It doesn't. The ticket
+  folds every short nap, but a `fix date` is shown only in its sleep's "Date" line, and a
+  `fix split` only in the "Not joined" line of the sleep after the gap. Folding those would break
+  rule 13, which the ticket doesn't lift. So such a nap is listed in full, and isn't in "Dozes".
 
 ## Rules that must always hold
 1. No minute is counted twice, however often it's uploaded, and even if my clock shows the same hour
@@ -18,7 +17,7 @@ SPEC.md is a short brief, so these were decided here. The owner may want them ot
 4. Each diary day has at most one main sleep, and a day with a full night's sleep has one.
 5. Midnight never splits my sleep, and nor does a brief waking.
 6. The order of my uploads doesn't change my diary.
-7. The diary explains each join and each date.
+7. The diary explains each join and each date, except those of a doze under `--min-nap`.
 8. My sleep is on the date when I woke, or on the next if it was a full one that ended late. A date
    on which I woke from a full sleep has a main sleep. Both give way only to `fix date`.
 9. If every line is good, I get a diary, unless my time zone is missing or given two ways at once,
@@ -32,12 +31,18 @@ SPEC.md is a short brief, so these were decided here. The owner may want them ot
     ignored.
 14. Even with corrections, no minute counts twice, time off my finger is never sleep, and no day has
     two main sleeps.
+15. `--min-nap` never changes my dates, my main sleeps or my totals.
+16. Each minute that I slept is counted just once, in a listed sleep or in its day's "Dozes" line.
 
 ## Other rules
 - The input is text, with one line for each record, for one wearer at a time.
 - Records don't say when they were uploaded, so where they disagree the cautious reading wins: off
   the finger beats awake, and awake beats asleep. Only `fix asleep` can turn a waking back into
   sleep. The diary lists all the time that was overruled.
+- Time that's recorded as both asleep and off the finger keeps its "Not counted" line when it's
+  marked awake, so the diary has that line and the "Corrected" one.
+- A mark is never a repeat, but time that two `asleep` records cover is still in "Repeats" when it's
+  marked asleep.
 - A brief waking is one of up to an hour, unless `--max-gap` says otherwise. That limit and the
   thresholds for a main sleep stand as README.md gives them.
 - A broken night's "Joined" line ends "within the 2h limit for a broken night." A "Not joined" line
@@ -70,4 +75,6 @@ SPEC.md is a short brief, so these were decided here. The owner may want them ot
   touch, or else on their own date. A clock change's own date is the one just before it, and it
   isn't listed if that's outside the diary.
 - A gap that's over the joining limit by two hours or less is explained as "Not joined", and so is
-  any gap that's split.
+  any gap that's split. That line goes below the sleep after the gap, so a doze has none.
+- A `--min-nap` with a fraction of a second is shown rounded up, so `1.5s` folds a nap of 1s as
+  "under 2s".
