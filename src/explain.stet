@@ -52,30 +52,73 @@ spec fn shows_sleep(line: Text, day: Day, position: Int) -> Bool {
   line.bytes.starts_with(kind.bytes + wording.length_text(seconds) + " asleep, ".bytes)
 }
 
-pub fn day_lines(diary: Diary, day: Day) -> List<Text> {
-  // Each sleep is listed once, in order, and nothing else looks like a sleep.
-  claim lines_on(:sleep, result).size == day.sleeps.size
-  claim every position, line in lines_on(:sleep, result) { shows_sleep(line, day, position) }
+// A doze as README.md defines it, apart from the code's own test.
+spec fn counts_as_doze(diary: Diary, day: Day, position: Int, min_nap: Int) -> Bool {
+  dated = day.sleeps.get(position) else return false
+  is_nap = day.main != position and length_of(dated) < 4 * hour
+  follows_split = diary.timeline.asleep.gap_at(dated.sleep.start() - 1) is some(gap)
+    and diary.splits.overlaps(gap)
+  is_nap and length_of(dated) < min_nap and dated.date_given() is none and not follows_split
+}
 
-  // Each join and each date has its line, and so does the lack of a main sleep.
-  claim lines_on(:join, result).size == day.sleeps.sum(dated => dated.sleep.fragments.size - 1)
-  claim lines_on(:date, result).size == day.sleeps.size
+// Returns the positions of the sleeps that have their own lines.
+spec fn listed_in(diary: Diary, day: Day, min_nap: Int) -> [Int] {
+  range_list(0, day.sleeps.size).filter(at => not counts_as_doze(diary, day, at, min_nap))
+}
+
+spec fn joins_at(day: Day, position: Int) -> Int {
+  dated = day.sleeps.get(position) else return 0
+  dated.sleep.fragments.size - 1
+}
+
+pub fn day_lines(diary: Diary, day: Day, min_nap: Int) -> List<Text> {
+  // Each sleep but a doze is listed once, in order, and nothing else looks like a sleep.
+  spec listed = listed_in(diary, day, min_nap)
+  claim lines_on(:sleep, result).size == listed.size
+  claim every i, line in lines_on(:sleep, result) { shows_sleep(line, day, listed[i]) }
+
+  // Each of their joins and dates has its line, and so does the lack of a main sleep.
+  claim lines_on(:join, result).size == listed.sum(at => joins_at(day, at))
+  claim lines_on(:date, result).size == listed.size
   claim lines_on(:no_main_sleep, result).size == if day.main is none { 1 } else { 0 }
 
-  var lines = List<Text>()
+  var lines = List<Text>(), doze_count = 0, doze_seconds = 0
   if day.main is none { lines.push(no_main_sleep(diary, day.date, day.date)) }
   lines.push(habit_line(day.habit))
   for position in 0..day.sleeps.size {
-    invariant lines_on(:sleep, lines).size == position
-    invariant lines_on(:join, lines).size
-      == day.sleeps[..position].sum(dated => dated.sleep.fragments.size - 1)
-    invariant lines_on(:date, lines).size == position
-
-    lines.push(sleep_line(diary, day, position))
-    lines.append(reasons(diary, day, position))
+    if is_doze(diary, day, position, min_nap) {
+      doze_count += 1
+      doze_seconds += day.sleeps[position].sleep.seconds_asleep()
+    } else {
+      lines.push(sleep_line(diary, day, position))
+      lines.append(reasons(diary, day, position))
+    }
   }
 
+  if doze_count > 0 { lines.push(dozes_line(doze_seconds, doze_count, min_nap)) }
   lines
+}
+
+fn is_doze(diary: Diary, day: Day, position: Size, min_nap: Int) -> Bool {
+  dated = day.sleeps[position]
+  dated.sleep.seconds_asleep() < min_nap
+    and day.kind(position) == :nap
+    and not shows_correction(diary, dated)
+}
+
+// Every correction has to be shown, and a date or a split is shown only in the lines below a sleep.
+fn shows_correction(diary: Diary, dated: Dated) -> Bool {
+  dated.reason is :corrected(_)
+    or (gap_before(diary, dated.sleep) is some(gap) and diary.splits.overlaps(gap))
+}
+
+// Returns the time since the previous sleep, whatever date that has.
+fn gap_before(diary: Diary, sleep: Sleep) -> Span? {
+  diary.timeline.asleep.gap_at(sleep.start() - 1)
+}
+
+fn dozes_line(seconds: Int, count: Int, min_nap: Int) -> Text {
+  "Dozes: {length(seconds)} asleep, in {count.with_noun("nap", "naps")} under {length(min_nap)}."
 }
 
 fn sleep_line(diary: Diary, day: Day, position: Size) -> Text {
@@ -141,8 +184,7 @@ fn reasons(diary: Diary, day: Day, position: Size) -> List<Text> {
 fn not_joined_line(diary: Diary, sleep: Sleep) -> Text? {
   claim if result is some(line) { topic_of(line) == :other }
 
-  // This is the time since the previous sleep, whatever date that has.
-  gap = try diary.timeline.asleep.gap_at(sleep.start() - 1)
+  gap = try gap_before(diary, sleep)
   if diary.splits.overlaps(gap) {
     return "  Not joined: {describe_gap(diary, gap, false)}, by a correction."
   }

@@ -14,9 +14,13 @@ import ./wearer_clock { ZoneProblem }
 data Options {
   files: List<cli.FileOrDash>,
   max_gap: Duration?,  // the longest break that's joined (by default 1h, or 2h in a broken night)
+  min_nap: Duration?,  // fold each day's naps with less than TIME asleep into one "Dozes" line
 }
 
 Options is cli.Cli { files as "FILE" }
+
+// Sleeps last whole seconds, so one is under this many just if it's under the option's time.
+fn Options.min_nap_seconds(self) -> Int { (@min_nap else 0s).micros().ceil_div(1_000_000) }
 
 // Each case holds the message for the user.
 type Failure = bad_input(Text) | read_failed(Text) | write_failed(Text)
@@ -64,7 +68,8 @@ fn run(options: Options) {
   claim before io.with_stdout(_) { read_into never failed and Diary.of returned _ }
   claim if succeeds {
     any Diary.of(_, max_gap) returned assembled {
-      max_gap == options.max_gap?.seconds() and io.printed() == report.text(assembled).bytes
+      max_gap == options.max_gap?.seconds()
+        and io.printed() == report.text(assembled, options.min_nap_seconds()).bytes
     }
   }
 
@@ -88,7 +93,7 @@ fn run(options: Options) {
     }
   }
 
-  io.with_stdout(add => add(report.text(assembled))) catch e {
+  io.with_stdout(add => add(report.text(assembled, options.min_nap_seconds()))) catch e {
     fail Failure.write_failed("the diary is incomplete: {e}")
   }
 }

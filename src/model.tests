@@ -478,7 +478,7 @@ fn at_fault(life: Life) -> List<Fix> {
 }
 
 fn printed(lines: [Text], max_gap: Int?) -> Text {
-  report.text(Diary.of(uploads_of(lines.map(line => line[..])), max_gap))
+  report.text(Diary.of(uploads_of(lines.map(line => line[..])), max_gap), 0)
 }
 
 // Returns the diary, once it's been found to agree.

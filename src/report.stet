@@ -9,14 +9,16 @@ import ./wording { length, length_text }
 // A date with some sleep, which is at `position` in the diary's days, or a run of dates with none.
 data Entry { first: Date, last: Date, position: Size? }
 
-pub fn text(diary: Diary) -> Text {
+// Naps with under `min_nap` seconds asleep are folded into a line for each day, so 0 lists them
+// all.
+pub fn text(diary: Diary, min_nap: Int) -> Text {
   claim result.bytes
-    == entries(diary).flat_map(entry => entry_block(diary, entry, remarks.of(diary)).bytes)
+    == entries(diary).flat_map(entry => entry_block(diary, entry, remarks.of(diary), min_nap).bytes)
       + total(diary).bytes
 
   all_remarks = remarks.of(diary)
   var out = ""
-  for entry in entries(diary) { out.add(entry_block(diary, entry, all_remarks)) }
+  for entry in entries(diary) { out.add(entry_block(diary, entry, all_remarks, min_nap)) }
   out + total(diary)
 }
 
@@ -106,7 +108,7 @@ spec fn has_sleepless_heading(printed: Text, first: Date, last: Date) -> Bool {
   printed.bytes.starts_with(wording.date(first).bytes + until + ": 0m asleep\n".bytes)
 }
 
-fn entry_block(diary: Diary, entry: Entry, all_remarks: [Remark]) -> Text {
+fn entry_block(diary: Diary, entry: Entry, all_remarks: [Remark], min_nap: Int) -> Text {
   proved require remarks.are_by_date(all_remarks) and entry.is_true_of(diary.days)
 
   // A day is printed under its date and its total, with all of its lines and then its remarks.
@@ -114,7 +116,7 @@ fn entry_block(diary: Diary, entry: Entry, all_remarks: [Remark]) -> Text {
     day = diary.days[position]
     result.bytes == block_text(
       "{wording.date(day.date)}: ".bytes + length_text(seconds_in(day)) + " asleep".bytes,
-      explain.day_lines(diary, day)
+      explain.day_lines(diary, day, min_nap)
         + remarks_on(all_remarks, day.date, day.date).map(remark => remark.text),
     )
   }
@@ -126,7 +128,7 @@ fn entry_block(diary: Diary, entry: Entry, all_remarks: [Remark]) -> Text {
   day = diary.days[position]
   heading = "{wording.date(day.date)}: {length(day.seconds_asleep())} asleep"
   notes = remarks_on(all_remarks, day.date, day.date).map(remark => remark.text)
-  block(heading, explain.day_lines(diary, day) + notes)
+  block(heading, explain.day_lines(diary, day, min_nap) + notes)
 }
 
 // A run of dates with no sleep is one block, however long it is. A remark only names weekdays, so

@@ -5,7 +5,7 @@ import ./spans { hour }
 const utc = "zone 2027-01-01T00:00Z UTC"
 
 fn report_of(lines: [Text]) -> Text {
-  text(Diary.of(uploads_of(lines.map(line => line[..])), none))
+  text(Diary.of(uploads_of(lines.map(line => line[..])), none), 0)
 }
 
 test "a night explains its joins, its repeats, its date and its kind" {
