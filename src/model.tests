@@ -215,7 +215,7 @@ fn format_not_asleep(pieces: [Piece]) -> Text {
   parts.join(", ")
 }
 
-data Model { life: Life, pieces: List<Piece>, sleeps: List<Slept> }
+data Model { life: Life, min_nap: Int, pieces: List<Piece>, sleeps: List<Slept> }
 
 fn Model.gap(self, start: Int, end: Int, with_offset: Bool) -> Text {
   inside = @pieces.filter(piece => start <= piece.start < end)
@@ -313,6 +313,7 @@ fn Model.day_lines(self, date: Int, edit mains: List<Slept>) -> Text {
     }
   )
 
+  var dozes = List<Slept>()
   for position, slept in today {
     (kind, verdict) = if main is none {
       ("Nap", "and a main sleep needs {needed}")
@@ -333,12 +334,26 @@ fn Model.day_lines(self, date: Int, edit mains: List<Slept>) -> Text {
       )
     }
 
+    reasons = @reasons(slept)
+    if kind == "Nap"
+        and seconds_of(slept.pieces) < @min_nap
+        and not reasons.contains("correction") {
+      dozes.push(slept)
+      continue
+    }
+
     period = format_period(@life, slept.start, slept.end, true)
     in_usual = format_length(seconds_in_usual(slept, habit))
     bonus = if habit is none { "" } else { " ({in_usual} in the usual hours)" }
     out.add("  {kind}: {format_length(seconds_of(slept.pieces))} asleep, {period}\n")
-    out.add(@reasons(slept))
+    out.add(reasons)
     out.add("    Kind: it scores {scores[position]}{bonus}, {verdict}.\n")
+  }
+
+  if not dozes.is_empty() {
+    asleep = format_length(dozes.sum(doze => seconds_of(doze.pieces)))
+    naps = plural(dozes.size, "nap")
+    out.add("  Dozes: {asleep} asleep, in {naps} under {format_length(@min_nap)}.\n")
   }
 
   out
@@ -396,10 +411,10 @@ fn Model.remarks(self) -> List<(Int, Text)> {
 
 fn plural(count: Int, noun: Str) -> Text { "{count} {noun}{if count == 1 { "" } else { "s" }}" }
 
-fn model_diary(life: Life) -> Text {
+fn model_diary(life: Life, min_nap: Int = 0) -> Text {
   pieces = pieces_of(life)
   sleeps = model_sleeps(life, pieces)
-  model = Model { life, pieces, sleeps }
+  model = Model { life, min_nap, pieces, sleeps }
   remarks = model.remarks()
   outside = pieces.filter(piece => {
     piece.state != "none" and not sleeps.any(slept => slept.start <= piece.start < slept.end)
@@ -477,8 +492,8 @@ fn at_fault(life: Life) -> List<Fix> {
   life.fixes.filter(fix => fix.kind == "main" and is_bad_main(fix, life, sleeps))
 }
 
-fn printed(lines: [Text], max_gap: Int?) -> Text {
-  report.text(Diary.of(uploads_of(lines.map(line => line[..])), max_gap), 0)
+fn printed(lines: [Text], max_gap: Int?, min_nap: Int = 0) -> Text {
+  report.text(Diary.of(uploads_of(lines.map(line => line[..])), max_gap), min_nap)
 }
 
 // Returns the diary, once it's been found to agree.
@@ -623,4 +638,70 @@ test "a life before 1970 has the same diary" {
     expect printed(lines.map(line => line.replace("2021-", "1965-")), life.max_gap)
       == printed(lines, life.max_gap).replace("2021-", "1965-")
   }
+}
+
+// Reads the length in a line such as "  Nap: 1h 5m asleep, …".
+fn seconds_shown(line: Str) -> Int {
+  length = line.cut(':').1?.cut_text(" asleep").0 else panic("the line has a label")
+  length.words().list().sum(word => {
+    count = word[..word.size - 1].to_int() else panic("not a length")
+    count * if word.ends_with("h") { hour } else if word.ends_with("m") { minute } else { 1 }
+  })
+}
+
+fn has_label(line: Str, labels: [Str]) -> Bool {
+  labels.any(label => line.starts_with("  {label}: "))
+}
+
+// Returns the diary without its "Dozes" lines, its naps and the lines below those.
+fn without_naps(diary: Str) -> Text {
+  var out = "", is_in_nap = false
+  for line in diary.lines() {
+    if not line.starts_with("    ") { is_in_nap = has_label(line, ["Nap", "Dozes"]) }
+    if not is_in_nap { out.add("{line}\n") }
+  }
+
+  out
+}
+
+// This reads the printed text as support would, and doesn't know which naps are dozes.
+fn expect_only_shortened(whole: Str, folded: Str) {
+  expect without_naps(folded) == without_naps(whole)
+  for entry in folded.split_text("\n\n").filter(part => not part.starts_with("Total: ")) {
+    lines = entry.lines()
+    counted = lines.filter(line => has_label(line, ["Main sleep", "Extra sleep", "Nap", "Dozes"]))
+    expect counted.sum(line => seconds_shown(line)) == seconds_shown(lines[0])
+  }
+}
+
+// Returns the diary with its dozes folded, once it's been found to agree. Most sleeps last whole
+// half hours, so many are exactly as long as the limit.
+fn compare_folded(life: Life, edit rng: random.Rng) -> Text {
+  limits = [2, 30 * minute, hour, hour + 1, 90 * minute, 3 * hour, 4 * hour, 100 * hour]
+  min_nap = limits[rng.below(limits.size)]
+  lines = lines_of(life, edit rng)
+  folded = printed(lines, life.max_gap, min_nap)
+  expect folded == model_diary(life, min_nap)
+  expect_only_shortened(printed(lines, life.max_gap), folded)
+  expect_all_shown(life, folded)
+  folded
+}
+
+test "dozes are folded as the model says, and no time or correction is hidden" (seed: u64) {
+  var rng = random.new(seed)
+  _ = compare_folded(random_life(edit rng), edit rng)
+  _ = compare_folded(compare_corrected(seed).0, edit rng)
+}
+
+test "the model agrees on a set of corrected lives with dozes" {
+  set_time_limit(120s)
+
+  var all = ""
+  for seed in 0..300 {
+    var rng = random.new(u64(seed))
+    all.add(compare_folded(compare_corrected(u64(seed)).0, edit rng))
+  }
+
+  phrases = ["in 1 nap under 1h.", "in 2 naps under ", "under 100h.", "Nap: ", "Extra sleep: "]
+  expect phrases.filter(phrase => not all.contains(phrase)) == []
 }
