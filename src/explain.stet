@@ -17,7 +17,7 @@ table title(kind: Kind) -> Str {
 }
 
 // The claims here tell the lines apart as a reader would, by how they begin.
-type Topic = sleep | join | date | no_main_sleep | other
+type Topic = sleep | dozes | join | date | no_main_sleep | other
 
 spec fn topic_of(line: Text) -> Topic {
   opaque
@@ -27,6 +27,7 @@ spec fn topic_of(line: Text) -> Topic {
     return :sleep
   }
 
+  if line.starts_with("Dozes: ") { return :dozes }
   if line.starts_with("  Joined: ") { return :join }
   if line.starts_with("  Date: ") { return :date }
   if line.starts_with("No main sleep: ") { :no_main_sleep } else { :other }
@@ -52,8 +53,22 @@ spec fn shows_sleep(line: Text, day: Day, position: Int) -> Bool {
   line.bytes.starts_with(kind.bytes + wording.length_text(seconds) + " asleep, ".bytes)
 }
 
+spec fn shows_dozes(line: Text, seconds: Int, count: Int, min_nap: Int) -> Bool {
+  opaque
+  naps = decimal_with_commas(count) + if count == 1 { " nap".bytes } else { " naps".bytes }
+  line.bytes
+    == "Dozes: ".bytes
+      + wording.length_text(seconds)
+      + " asleep, in ".bytes
+      + naps
+      + " under ".bytes
+      + wording.length_text(min_nap)
+      + ".".bytes
+}
+
 // A doze as README.md defines it, apart from the code's own test.
 spec fn counts_as_doze(diary: Diary, day: Day, position: Int, min_nap: Int) -> Bool {
+  opaque
   dated = day.sleeps.get(position) else return false
   is_nap = day.main != position and length_of(dated) < 4 * hour
   follows_split = diary.timeline.asleep.gap_at(dated.sleep.start() - 1) is some(gap)
@@ -61,9 +76,14 @@ spec fn counts_as_doze(diary: Diary, day: Day, position: Int, min_nap: Int) -> B
   is_nap and length_of(dated) < min_nap and dated.date_given() is none and not follows_split
 }
 
-// Returns the positions of the sleeps that have their own lines.
-spec fn listed_in(diary: Diary, day: Day, min_nap: Int) -> [Int] {
-  range_list(0, day.sleeps.size).filter(at => not counts_as_doze(diary, day, at, min_nap))
+// Returns the positions of the sleeps before `end` that have their own lines.
+spec fn listed_before(end: Int, diary: Diary, day: Day, min_nap: Int) -> [Int] {
+  range_list(0, end).filter(at => not counts_as_doze(diary, day, at, min_nap))
+}
+
+spec fn seconds_at(day: Day, position: Int) -> Int {
+  dated = day.sleeps.get(position) else return 0
+  length_of(dated)
 }
 
 spec fn joins_at(day: Day, position: Int) -> Int {
@@ -71,9 +91,21 @@ spec fn joins_at(day: Day, position: Int) -> Int {
   dated.sleep.fragments.size - 1
 }
 
+// However large the limit, my main sleep and my full sleeps are listed. With none, all are.
+pub proof fn only_naps_are_folded(diary: Diary, day: Day, position: Size, min_nap: Int) {
+  require position < day.sleeps.size
+  require day.main == position or length_of(day.sleeps[position]) >= 4 * hour or min_nap == 0
+  claim listed_before(day.sleeps.size, diary, day, min_nap).has(position)
+
+  prove day.sleeps[position].sleep.seconds_asleep() > 0
+  prove not counts_as_doze(diary, day, position, min_nap) by {
+    unfold counts_as_doze(diary, day, position, min_nap)
+  }
+}
+
 pub fn day_lines(diary: Diary, day: Day, min_nap: Int) -> List<Text> {
   // Each sleep but a doze is listed once, in order, and nothing else looks like a sleep.
-  spec listed = listed_in(diary, day, min_nap)
+  spec listed = listed_before(day.sleeps.size, diary, day, min_nap)
   claim lines_on(:sleep, result).size == listed.size
   claim every i, line in lines_on(:sleep, result) { shows_sleep(line, day, listed[i]) }
 
@@ -82,10 +114,29 @@ pub fn day_lines(diary: Diary, day: Day, min_nap: Int) -> List<Text> {
   claim lines_on(:date, result).size == listed.size
   claim lines_on(:no_main_sleep, result).size == if day.main is none { 1 } else { 0 }
 
+  // If any sleep isn't listed, the last line has all the rest of the day's time and sleeps. So
+  // nothing is lost, and nothing is counted twice.
+  spec rest = day.sleeps.sum(dated => length_of(dated)) - listed.sum(at => seconds_at(day, at))
+  claim lines_on(:dozes, result).size == if listed.size == day.sleeps.size { 0 } else { 1 }
+  claim if listed.size != day.sleeps.size {
+    result.last() is some(line) and shows_dozes(line, rest, day.sleeps.size - listed.size, min_nap)
+  }
+
   var lines = List<Text>(), doze_count = 0, doze_seconds = 0
   if day.main is none { lines.push(no_main_sleep(diary, day.date, day.date)) }
   lines.push(habit_line(day.habit))
   for position in 0..day.sleeps.size {
+    spec done = listed_before(position, diary, day, min_nap)
+
+    invariant lines_on(:sleep, lines).size == done.size
+    invariant every i, line in lines_on(:sleep, lines) { shows_sleep(line, day, done[i]) }
+    invariant lines_on(:join, lines).size == done.sum(at => joins_at(day, at))
+    invariant lines_on(:date, lines).size == done.size
+    invariant lines_on(:dozes, lines).size == 0
+    invariant doze_count + done.size == position
+    invariant doze_seconds + done.sum(at => seconds_at(day, at))
+      == day.sleeps[..position].sum(dated => length_of(dated))
+
     if is_doze(diary, day, position, min_nap) {
       doze_count += 1
       doze_seconds += day.sleeps[position].sleep.seconds_asleep()
@@ -100,6 +151,8 @@ pub fn day_lines(diary: Diary, day: Day, min_nap: Int) -> List<Text> {
 }
 
 fn is_doze(diary: Diary, day: Day, position: Size, min_nap: Int) -> Bool {
+  claim result == counts_as_doze(diary, day, position, min_nap)
+
   dated = day.sleeps[position]
   dated.sleep.seconds_asleep() < min_nap
     and day.kind(position) == :nap
@@ -118,6 +171,8 @@ fn gap_before(diary: Diary, sleep: Sleep) -> Span? {
 }
 
 fn dozes_line(seconds: Int, count: Int, min_nap: Int) -> Text {
+  claim topic_of(result) == :dozes and shows_dozes(result, seconds, count, min_nap)
+
   "Dozes: {length(seconds)} asleep, in {count.with_noun("nap", "naps")} under {length(min_nap)}."
 }
 
@@ -164,6 +219,7 @@ fn describe_habit(habit: Habit?) -> Text {
 // Returns the lines that go below a sleep, indented.
 fn reasons(diary: Diary, day: Day, position: Size) -> List<Text> {
   claim lines_on(:sleep, result) == [] and lines_on(:no_main_sleep, result) == []
+  claim lines_on(:dozes, result) == []
   claim lines_on(:join, result).size == day.sleeps[position].sleep.fragments.size - 1
   claim lines_on(:date, result).size == 1
 
@@ -173,7 +229,7 @@ fn reasons(diary: Diary, day: Day, position: Size) -> List<Text> {
   joins = join_lines(diary, dated.sleep)
   prove lines_on(:join, joins) == joins
   prove lines_on(:sleep, joins) == [] and lines_on(:date, joins) == []
-  prove lines_on(:no_main_sleep, joins) == []
+  prove lines_on(:no_main_sleep, joins) == [] and lines_on(:dozes, joins) == []
   lines.append(joins)
   if repeats_line(diary, dated.sleep) is some(line) { lines.push(line) }
   lines.push(date_line(diary, dated))

@@ -19,8 +19,14 @@ data Options {
 
 Options is cli.Cli { files as "FILE" }
 
-// Sleeps last whole seconds, so one is under this many just if it's under the option's time.
-fn Options.min_nap_seconds(self) -> Int { (@min_nap else 0s).micros().ceil_div(1_000_000) }
+// This rounds up, so that a nap of 1s is under a limit of 1.5s.
+fn Options.min_nap_seconds(self) -> Int {
+  claim every seconds: Int {
+    (seconds < result) == (seconds * 1_000_000 < (@min_nap?.micros() else 0))
+  }
+
+  (@min_nap else 0s).micros().ceil_div(1_000_000)
+}
 
 // Each case holds the message for the user.
 type Failure = bad_input(Text) | read_failed(Text) | write_failed(Text)
