@@ -1,6 +1,6 @@
 #!/usr/bin/env python3
 # Runs the built program on ten years of five-minute records, each uploaded twice and out of order,
-# and then again with corrections to every night.
+# then again with corrections to every night, and then with dozes on every day.
 import os
 import random
 import subprocess
@@ -70,3 +70,23 @@ assert diary.count("Date: set by a correction") == NIGHTS
 assert diary.count("Main sleep: 2h 30m asleep") == NIGHTS
 assert diary.count("a correction chose another main sleep.") == NIGHTS
 assert diary.endswith("in 3,650 main sleeps, 0 extra sleeps and 3,650 naps.\n")
+
+# Every day also has eight five-minute naps. The last is given its date, and so stays listed.
+dozes = []
+for night in range(NIGHTS):
+    morning = datetime(2020, 1, 2, 8) + timedelta(days=night)
+    for doze in range(8):
+        start = morning + doze * timedelta(minutes=90)
+        dozes.append(f"fix asleep {start.isoformat()}Z {(start + STEP).isoformat()}Z\n")
+    dozes.append(f"fix date {start.isoformat()}Z {start.date()}\n")
+
+with open("dozes", "w") as file:
+    file.writelines(dozes)
+
+command = [os.environ["PROGRAM"], "--min-nap", "20m", "second", "first", "dozes"]
+diary = subprocess.run(command, check=True, capture_output=True, text=True, timeout=120).stdout
+
+assert diary.count(": 8h 10m asleep\n") == NIGHTS
+assert diary.count("Dozes: 35m asleep, in 7 naps under 20m.") == NIGHTS
+assert diary.count("Nap: ") == diary.count("Date: set by a correction") == NIGHTS
+assert diary.endswith("in 3,650 main sleeps, 0 extra sleeps and 29,200 naps.\n")
