@@ -98,9 +98,6 @@ pub proof fn only_naps_are_folded(diary: Diary, day: Day, position: Size, min_na
   claim listed_before(day.sleeps.size, diary, day, min_nap).has(position)
 
   prove day.sleeps[position].sleep.seconds_asleep() > 0
-  prove not counts_as_doze(diary, day, position, min_nap) by {
-    unfold counts_as_doze(diary, day, position, min_nap)
-  }
 }
 
 pub fn day_lines(diary: Diary, day: Day, min_nap: Int) -> List<Text> {
