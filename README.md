@@ -7,6 +7,7 @@ can correct it.
     stet build
     tmp/main examples/week.txt
     tmp/main --max-gap 90m < examples/week.txt
+    tmp/main --min-nap 2h examples/week.txt
 
 Give it any number of files for one wearer, in any order. With none, or with `-`, it reads standard
 input. It exits with 1 for bad records or corrections, 2 for a bad option or an unreadable file, and
@@ -112,6 +113,20 @@ No diary is printed, and a correction at fault is named by its file and line, if
 Corrections are checked on every run. So a later upload can get an old one refused, as when it fills
 the gap that was split.
 
+## Dozes
+
+A ring takes sitting still for sleep, so short naps can bury a night. With `--min-nap TIME`, a nap
+with less than TIME asleep is a *doze*, and joined gaps don't count toward that. A doze has no lines
+of its own, so its joins and date aren't explained. A day's dozes share one line, after its last
+listed sleep:
+
+    Dozes: 25m asleep, in 3 naps under 20m.
+
+TIME is written like that of `--max-gap`, and the two can be used together. The option only shortens
+the listing: dozes still count in the day's heading, and as naps in "Total". A main or extra sleep
+is never a doze. Nor is a nap that has a `fix date`, or that comes just after a split gap, since its
+own lines are what shows that correction.
+
 ## What's proved, and what's tested
 
 These are proved of reading, if the command succeeds:
@@ -157,16 +172,20 @@ These are proved of what's printed, if the command succeeds:
 
 - Each day is printed once, in order, under its own date. No date between the first and the last is
   left out, and a date with sleep is never in a run of dates without any.
-- Each sleep has one line, with its kind and its time asleep. Each day's total, and the diary's, is
-  the sum of its sleeps.
-- A day has as many "Joined" lines as joins, as many "Date" lines as sleeps, and a "No main sleep"
-  line just when it has none. What those lines go on to say is only tested.
+- Each sleep but a doze has one line, with its kind and its time asleep. A day has one "Dozes" line
+  just if it has dozes, and that gives the number and the time of all its sleeps that aren't listed.
+- Dozes are just the naps described above. So a main or extra sleep is always listed, and so is
+  every sleep without `--min-nap`, or with `0m`.
+- Each day's total, and the diary's, is the sum of its sleeps, dozes included. `--min-nap` has no
+  part in those, or in the dates and main sleeps.
+- A day has a "Date" line for each listed sleep, as many "Joined" lines as those have joins, and a
+  "No main sleep" line just when it has none. What those lines go on to say is only tested.
 
 The rest is only tested:
 
 - That the command opens the right files, and hands all that it read to the diary.
 - The messages for bad input, with their files and line numbers, and the exit codes.
-- That each correction is shown in the printed diary.
+- That each correction is shown in the printed diary, with or without `--min-nap`.
 - The habits and scores, and so which of a day's sleeps is the main one without a `fix main`.
 - The weekdays and clock times that are printed, the reasons given for each sleep, and the counts of
   main sleeps, extra sleeps and naps.
@@ -177,7 +196,8 @@ The rest is only tested:
 
 Besides examples, the tests compare every byte of the printed diary with a slow model, over more
 than a thousand random lives with shifts, travel, daylight saving time and several joining limits.
-Another 500 have random corrections, whose refusals are compared too. The tests also run ten years
-of five-minute records, uploaded twice, through the built program (2 million lines, in about half a
-second), and again with every night corrected. In the code that reads the lines and writes the text,
+Another 500 have random corrections, whose refusals are compared too, and 300 of those are compared
+again with dozes folded. The tests also run ten years of five-minute records, uploaded twice,
+through the built program (2 million lines, in about half a second), again with every night
+corrected, and again with dozes on every day. In the code that reads the lines and writes the text,
 overflow and indexes are checked at run time wherever they aren't proved.
