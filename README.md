@@ -129,62 +129,64 @@ own lines are what shows that correction.
 
 ## What's proved, and what's tested
 
-These are proved of reading, if the command succeeds:
+The proofs cover three stages: reading the lines, assembling the days and printing them. That the
+command opens the right files, and hands all that it read to the next stage, is only tested.
 
-- Each file that's named is read, with no limit on a line's length, and each line is passed on
-  whole. The standard library is trusted to split the input into lines.
-- A line is accepted just if it's good, and then adds exactly its record, zone or correction,
-  however short the record is. Earlier lines are kept. What counts as a time, a date or a zone, and
-  its value, are only tested.
+**Reading.** These are proved, if the command succeeds:
 
-These are proved of the diary's days, for any records, zone settings and corrections that were read:
+- Each line of an input is read whole, however long it is. The standard library is trusted to split
+  the input into lines.
+- Every well-formed line is accepted, and no other. It adds exactly its record, zone or correction,
+  however short the record is, and earlier lines are kept. Reading the times, dates and zones within
+  a line is only tested.
 
-- The days are always assembled, without a crash, unless a record or marked time comes before every
-  `zone` line, two zones are given for one instant, or a correction has one of the faults above.
-  Then they're always refused, and a refusal for such a fault names a correction that has one.
-  Memory is assumed to suffice.
-- Every correction is carried out. Marked time is counted as it's marked, unless the ring was off.
-  No sleep holds the time of a split. The sleep that holds the time of a date is on that date, and
-  the one that holds the time of a main is its day's main sleep.
+**Assembling.** These are proved for any records, zones and corrections that were read:
+
+- Assembling never crashes, given enough memory.
+- The input is refused if a record or marked time comes before every `zone` line, two zones are
+  given for one instant, or a correction has one of the faults above.
+- Good input always gets a diary. This is proved only in part: each check of zones or corrections
+  refuses nothing else. That nothing outside those checks refuses it is only tested.
+- Every accepted correction is carried out, as "Corrections" describes.
 - Each second of sleep is in the diary exactly once, however the records and marks repeat or
   overlap.
-- No other time is in it. So time that any record calls off the finger is never sleep, and nor is
-  time that one calls awake, unless it's marked asleep.
-- Joining never leaves a brief gap between two sleeps. No gap inside a sleep is over `--max-gap`, or
-  over 2 hours without it. Each sleep then goes into one day whole, so midnight can't split it.
-- Broken nights are joined just as step 2 says, except across a split, and that never changes the
-  total time asleep.
-- The clock has the offset of the latest `zone` line, until four days after the last record or
-  marked time. Finding a zone by its name or offset is only tested, and the tz database is trusted.
-- A sleep with no `fix date` has the date that step 3 gives it. So it's on the date of its waking,
-  unless it's a full one that ended at 20:00 or later, which may be on the next. If it's full, the
-  date of its waking has a main sleep. A corrected date is at most a day from the waking.
+- No other time is in it. Time that any record calls off the finger is never sleep. Nor is time that
+  one calls awake, unless it's marked asleep.
+- A brief waking never splits a sleep. Nor does midnight, since each sleep goes into one day whole.
+- No gap inside a sleep is over `--max-gap`, or over 2 hours without it.
+- Broken nights are joined just as step 2 says, except across a split. That never changes the total
+  time asleep.
+- The wearer's clock follows the `zone` line that's in force, until four days after the last record
+  or marked time. The tz database is trusted.
+- A sleep has the date that step 3 gives it: the date of its waking, or in some cases the next, if
+  it's a full sleep that ended at 20:00 or later. A `fix date` is at most a day from the waking.
 - Step 3 never moves a sleep onto a date on which the wearer woke from a full sleep, unless they
-  wake near midnight. That is, on the sleep's own date they woke from a full sleep before 04:00, or
-  `fix date` put one there from the day before. Or that happened on an earlier date, and they've
-  woken from one on every date since, never before 20:00.
-- No date appears twice, and a day has at most one main sleep. A day with a sleep of four hours has
-  one, and a sleep of under 90 minutes is never one.
-- The order of the lines, and how often each comes, don't change the days, their sleeps or which is
-  the main one. For the rest of the printed text, that's only tested.
+  wake near midnight. That starts on a date when a full sleep ends before 04:00, or `fix date` puts
+  one there from the day before. It lasts while each later date has a full sleep that ends on it,
+  and none that ends before 20:00.
+- A date on which the wearer woke from a full sleep has a main sleep, unless `fix date` moved that
+  sleep away.
+- No date appears twice, and a day has at most one main sleep. A day with a full sleep has one, and
+  a sleep of under 90 minutes is never one.
+- Reordering or repeating the lines doesn't change the days, their sleeps or which is the main one.
+  For the rest of the printed text, that's only tested.
 
-These are proved of what's printed, if the command succeeds:
+**Printing.** These are proved, if the command succeeds:
 
 - Each day is printed once, in order, under its own date. No date between the first and the last is
-  left out, and a date with sleep is never in a run of dates without any.
-- Each sleep but a doze has one line, with its kind and its time asleep. A day has one "Dozes" line
-  just if it has dozes, and that gives the number and the time of all its sleeps that aren't listed.
+  left out, and a date with sleep is never shown as having none.
+- Each sleep but a doze has one line, with its kind and its time asleep. A day with dozes, and no
+  other, has one "Dozes" line, with the number and the time of all its sleeps that aren't listed.
 - Dozes are just the naps described above. So a main or extra sleep is always listed, and so is
   every sleep without `--min-nap`, or with `0m`.
-- Each day's total, and the diary's, is the sum of its sleeps, dozes included. `--min-nap` has no
-  part in those, or in the dates and main sleeps.
-- A day has a "Date" line for each listed sleep, as many "Joined" lines as those have joins, and a
-  "No main sleep" line just when it has none. What those lines go on to say is only tested.
+- Each day's total, and the diary's, is the sum of its sleeps, dozes included. `--min-nap` doesn't
+  change the totals, the dates or the main sleeps.
+- A day has a "Date" line for each listed sleep, and a "Joined" line for each of their joins. It has
+  a "No main sleep" line just when it has none. What those lines go on to say is only tested.
 
-The rest is only tested:
+**The rest is only tested:**
 
-- That the command opens the right files, and hands all that it read to the diary.
-- The messages for bad input, with their files and line numbers, and the exit codes.
+- The messages for bad input, with the file and line that they name, and the exit codes.
 - That each correction is shown in the printed diary, with or without `--min-nap`.
 - The habits and scores, and so which of a day's sleeps is the main one without a `fix main`.
 - The weekdays and clock times that are printed, the reasons given for each sleep, and the counts of
@@ -192,7 +194,7 @@ The rest is only tested:
 - The diary's first and last dates, if they have no sleep, and the lines below the heading of dates
   with no sleep.
 - The "Repeats", "Corrected", "Not counted" and "Clock" lines. Which time was repeated, marked or
-  overruled is proved, but adding it up and listing it on the right date aren't.
+  not counted is proved. The length, the date and the reason that each line gives aren't.
 
 Besides examples, the tests compare every byte of the printed diary with a slow model, over more
 than a thousand random lives with shifts, travel, daylight saving time and several joining limits.
