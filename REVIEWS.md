@@ -57,3 +57,61 @@ has none of these slips.
   `dated_days` does, and nothing says when that must succeed, or which refusal is passed on.
 - **Each named file is read.** `run` was made to read standard input in place of each file.
 - **Overruled time.** Its two reasons, awake and off the finger, were swapped.
+
+## 2027-01-07, at 7ee872a: no bug found
+
+This review looked where the one above didn't. It didn't check what README.md calls proved.
+
+### What was tried
+- **The explanations.** A new minute-by-minute model checked the "Joined", "Not joined", "Repeats",
+  "Habit", "No main sleep", "Corrected", "Not counted" and "Clock" lines, and the date that each is
+  under. It agreed on all of 3,434 random lives, with travel, marks, splits and corrected dates.
+  Cutting their records into pieces, with other offsets, never changed a byte.
+- **Every named zone,** through 2011, 2024, 2027, 2038 and 2100, against Python with the older tz
+  database 2025b. Of 598, 583 agreed throughout. The other 15 (Morocco, Western Sahara, Cuba,
+  Moldova and parts of Canada) differ only in the last three of those years. That looks like newer
+  rules in 2026f, but there was no second copy of it to confirm that.
+- **Input and output:** slow and non-blocking pipes, a named pipe, a full disk, 5,000 files with 64
+  descriptors, a file name that isn't UTF-8, UTF-16, Unicode line ends and files joined by `cat`.
+- **Size, in other shapes:** 300,000 records inside one stuck record, as many `fix main` lines for
+  one sleep, and a year of 30-second records. Each took under a second.
+- **Stories over several weeks:** a change of shift, false dozes beside real nights, and uploads
+  that arrive after a correction. The owner's 23 cases also pass.
+
+### For the owner to decide
+Each follows the written rules, but was seen and could hurt a user. The numbers go on from the list
+above, and the times are written in the same way. The first three matter most.
+
+12. **A habit can lock onto a night worker's nap.** After a week of 23:00 to 07:00, a wearer naps
+    from 02:00 to 04:45 at work and sleeps from 09:00 to 14:15 every day. The nap is in the old
+    usual hours, so it wins, and then becomes the habit. Three weeks on, it's still the main sleep,
+    and the 5h 15m is an extra one. Without the first week, the same days have the day sleep as
+    their main one. `fix main` on the first four days cures it.
+13. **A moved evening sleep can hide a lost night.** The wearer wakes on Tuesday at 07:00, sleeps
+    from 16:00 to 20:30, and has the ring off from 22:45 to 09:00. The evening sleep becomes
+    Wednesday's main sleep, and no line mentions the ring being off. If they instead sleep from
+    03:10 to 07:00, that night is a "Nap".
+14. **A later upload can turn an old `fix main` against another night.** With records only up to
+    that evening sleep, it's on Wednesday, and a `fix main` on it changes nothing. Once Tuesday
+    night arrives, the sleep goes back to Tuesday and takes the correction along. Monday's 8h night
+    becomes an extra sleep.
+15. **One doze can shift every later date.** A wearer sleeps from 15:00 to 23:00 each day. A doze
+    from 23:55 to 00:05 on the first day joins that sleep, and counts as waking near midnight. All
+    28 sleeps move a day later.
+16. **A doze can cut a broken night in two, and the reason given misleads.** 21:00 to 01:00 and
+    02:30 to 08:30 are one night. Add 09:00 to 09:05, and they're an extra sleep and a main one,
+    even with `--min-nap 20m`. The line says "over the 1h limit", and not that the whole is now over
+    12 hours.
+17. **Dozes can chain two nights into one.** With five minutes asleep on each hour from 08:00 to
+    22:00 on Tuesday, the nights on either side are one sleep, "Mon 23:00 to Wed 07:00". Tuesday has
+    no entry.
+18. **A mistyped mark erases many nights, and doesn't say so.** `fix awake` from 2 March 06:00 to 6
+    March 07:00, in place of 2 March 07:00, removes four more nights. Their entry says only "79h
+    awake, 16h with no records". The "Corrected: 97h" line is under 2 March, and gives only
+    weekdays.
+19. **A repeated upload with its own `zone` line can redate old nights.** Nights of 23:00 to 07:00
+    in London are sent again under `zone 2027-03-01T23:00Z Pacific/Honolulu`, the time of the first
+    record. Each moves a day earlier. A "Clock" line shows the change. The message for a missing
+    zone suggests a line at just that time.
+20. **Files joined by `cat` can lose a record, with no warning.** If one ends in a comment with no
+    line end, the next one's first line becomes part of that comment. Naming the files is safe.
