@@ -1064,3 +1064,70 @@ test "a short nap stays listed just if its own lines show a correction" with sce
 
     """)
 }
+
+test "a stuck record stays one sleep, with a warning and both dates" with scenarios {
+  input = """
+    zone 2027-01-01T00:00Z +00:00
+    asleep 2027-02-28T23:00Z 2027-03-01T07:00Z
+    asleep 2027-03-01T23:00Z 2027-03-09T07:00Z
+    asleep 2027-03-04T23:00Z 2027-03-05T07:00Z
+    asleep 2027-03-09T23:00Z 2027-03-10T07:00Z
+    """
+
+  expect_diary("", input, """
+    Mon 2027-03-01: 8h asleep
+      Habit: none, with fewer than 3 main sleeps in the last 14 days.
+      Main sleep: 8h asleep, Sun 23:00 to Mon 07:00 (UTC+00:00)
+        Date: it ended on this date by the wearer's clock, and stays whole across midnight.
+        Kind: it scores 480, the day's best, and a main sleep needs 180.
+
+    Tue 2027-03-02 to Mon 2027-03-08: 0m asleep
+      No main sleep: the time was all part of other dates' sleeps.
+
+    Tue 2027-03-09: 176h asleep
+      Habit: none, with fewer than 3 main sleeps in the last 14 days.
+      Main sleep: 176h asleep, Mon 2027-03-01 23:00 to Tue 2027-03-09 07:00 (UTC+00:00)
+        Check: it spans 176h, so it may hide other nights.
+        Repeats: 8h was uploaded more than once, and counts once.
+        Date: it ended on this date by the wearer's clock, and stays whole across midnight.
+        Kind: it scores 10560, the day's best, and a main sleep needs 180.
+
+    Wed 2027-03-10: 8h asleep
+      Habit: none, with fewer than 3 main sleeps in the last 14 days.
+      Main sleep: 8h asleep, Tue 23:00 to Wed 07:00 (UTC+00:00)
+        Date: it ended on this date by the wearer's clock, and stays whole across midnight.
+        Kind: it scores 480, the day's best, and a main sleep needs 180.
+
+    Total: 192h asleep, in 3 main sleeps, 0 extra sleeps and 0 naps.
+
+    """)
+}
+
+test "a sleep is flagged if it spans over 24 hours, gaps included" with scenarios {
+  input = """
+    zone 2027-01-01T00:00Z +00:00
+    asleep 2027-03-01T07:00Z 2027-03-02T07:00Z
+    asleep 2027-03-02T09:00Z 2027-03-02T20:00Z
+    asleep 2027-03-02T20:30Z 2027-03-03T09:01Z
+    """
+
+  expect_diary("", input, """
+    Tue 2027-03-02: 24h asleep
+      Habit: none, with fewer than 3 main sleeps in the last 14 days.
+      Main sleep: 24h asleep, Mon 07:00 to Tue 07:00 (UTC+00:00)
+        Date: it ended on this date by the wearer's clock, and stays whole across midnight.
+        Kind: it scores 1440, the day's best, and a main sleep needs 180.
+
+    Wed 2027-03-03: 23h 31m asleep
+      Habit: none, with fewer than 3 main sleeps in the last 14 days.
+      Main sleep: 23h 31m asleep, Tue 2027-03-02 09:00 to Wed 2027-03-03 09:01 (UTC+00:00)
+        Check: it spans 24h 1m, so it may hide other nights.
+        Not joined: Tue 07:00 to Tue 09:00, 2h with no records, over the 1h limit.
+        Joined: Tue 20:00 to Tue 20:30, 30m with no records, within the 1h limit.
+        Date: it ended on this date by the wearer's clock, and stays whole across midnight.
+        Kind: it scores 1411, the day's best, and a main sleep needs 180.
+
+    Total: 47h 31m asleep, in 2 main sleeps, 0 extra sleeps and 0 naps.
+
+    """)
+}
