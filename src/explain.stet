@@ -53,6 +53,26 @@ spec fn shows_sleep(line: Text, day: Day, position: Int) -> Bool {
   line.bytes.starts_with(kind.bytes + wording.length_text(seconds) + " asleep, ".bytes)
 }
 
+spec fn span_at(day: Day, position: Int) -> Int {
+  dated = day.sleeps.get(position) else return 0
+  dated.sleep.end() - dated.sleep.start()
+}
+
+spec fn warns_of_span(line: Text, seconds: Int) -> Bool {
+  opaque
+  line.bytes
+    == "  Check: it spans ".bytes
+      + wording.length_text(seconds)
+      + ", so it may hide other nights.".bytes
+}
+
+// If this sleep spans over 24 hours, the line just below its own says so.
+spec fn is_flagged_if_long(lines: [Text], day: Day, position: Int) -> Bool {
+  span_at(day, position) <= 24 * 3600 or any i in 1..lines.size {
+    shows_sleep(lines[i - 1], day, position) and warns_of_span(lines[i], span_at(day, position))
+  }
+}
+
 spec fn shows_dozes(line: Text, seconds: Int, count: Int, min_nap: Int) -> Bool {
   opaque
   naps = decimal_with_commas(count) + if count == 1 { " nap".bytes } else { " naps".bytes }
@@ -105,6 +125,9 @@ pub fn day_lines(diary: Diary, day: Day, min_nap: Int) -> List<Text> {
   spec listed = listed_before(day.sleeps.size, diary, day, min_nap)
   claim lines_on(:sleep, result).size == listed.size
   claim every i, line in lines_on(:sleep, result) { shows_sleep(line, day, listed[i]) }
+
+  // None of them can pass for one night if it's over a day long.
+  claim every at in listed { is_flagged_if_long(result, day, at) }
 
   // Each of their joins and dates has its line, and so does the lack of a main sleep.
   claim lines_on(:join, result).size == listed.sum(at => joins_at(day, at))

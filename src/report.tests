@@ -355,3 +355,49 @@ test "the first and last sleeps that are allowed can be put a day further out" {
   expect report.starts_with("Sat 0000-12-30: 8h asleep\n")
   expect report.contains("\nSat 9999-01-02: 59m 59s asleep\n")
 }
+
+fn utc_time(instant: Int) -> Text { format_time("%FT%TZ", instant) }
+
+// For each kind of line that gives a stretch: its label, and the records that make it do so.
+fn stretches(start: Int, end: Int) -> List<(Text, List<Text>)> {
+  whole = "{utc_time(start)} {utc_time(end)}"
+  before = "asleep {utc_time(start - hour)} {utc_time(start)}"
+  after = "asleep {utc_time(end)} {utc_time(end + hour)}"
+  first_hour = "asleep {utc_time(start)} {utc_time(start + hour)}"
+  last_hour = "asleep {utc_time(end - hour)} {utc_time(end)}"
+  [
+    ("Main sleep", ["asleep {whole}"]),
+    ("Nap", [first_hour, last_hour]),
+    ("Joined", [before, after]),
+    ("Not joined", [before, after, "fix split {utc_time(start)}"]),
+    ("Corrected", ["fix asleep {whole}"]),
+    ("Corrected", ["fix awake {whole}"]),
+    ("Not counted", ["asleep {whole}", "awake {whole}"]),
+    ("Not counted", ["asleep {whole}", "off {whole}"]),
+  ]
+}
+
+// The clock may change on the way, so that it shows more or less time than has elapsed.
+test "a stretch has both dates, and a sleep a warning, just if it's over 24 elapsed hours" {
+  seconds = each(23 * hour, 24 * hour, 24 * hour + 1, 25 * hour, 176 * hour, 365 * 24 * hour)
+  shift = each(0, 2 * hour, -2 * hour)
+  start = instant("2027-03-01T23:00Z")
+  end = start + seconds
+  is_long = seconds > 24 * hour
+  pattern = if is_long { "%a %F %R" } else { "%a %R" }
+
+  for (label, uploads) in stretches(start, end) {
+    lines = uploads + [utc, "zone {utc_time(start + hour)} {format_offset(shift)}"]
+    max_gap: Int? = if label == "Not joined" { none } else { seconds }
+    report = text(Diary.of(uploads_of(lines.map(line => line[..])), max_gap), 0)
+    printed = report.lines()
+    at = printed.find_where(line => line.contains(" {label}: ")) else panic("no {label} line")
+    expect printed[at].contains(" {format_time(pattern, start)} ")
+    expect printed[at].contains(" to {format_time(pattern, end + shift)}")
+    if label == "Main sleep" or label == "Nap" {
+      warning = "    Check: it spans {length(seconds)}, so it may hide other nights."
+      expect (printed[at + 1] == warning) == is_long
+      expect report.count("Check: ") == if is_long { 1 } else { 0 }
+    }
+  }
+}
