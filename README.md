@@ -73,6 +73,16 @@ wearer's habits, so it can be wrong either way:
 - Any `--max-gap` turns it off, so `--max-gap 90m` splits a night at a 2-hour waking that the
   default would join.
 
+## When a night may be hidden
+
+A stuck record or a mistyped year can make one sleep of many days. The records can't say where the
+real nights were, so a long sleep is only flagged. It stays whole, and is dated, scored and used for
+habits like any other. If a listed sleep is over 24 elapsed hours from start to end, the first line
+below it is a "Check". In any line, a stretch that long has both its dates:
+
+    Main sleep: 176h asleep, Mon 2027-03-01 23:00 to Tue 2027-03-09 07:00 (UTC+00:00)
+      Check: it spans 176h, so it may hide other nights.
+
 ## Corrections
 
 Support can overrule any of that with five more kinds of line, in any file and any order. They apply

@@ -150,6 +150,7 @@ pub fn day_lines(diary: Diary, day: Day, min_nap: Int) -> List<Text> {
 
     invariant lines_on(:sleep, lines).size == done.size
     invariant every i, line in lines_on(:sleep, lines) { shows_sleep(line, day, done[i]) }
+    invariant every at in done { is_flagged_if_long(lines, day, at) }
     invariant lines_on(:join, lines).size == done.sum(at => joins_at(day, at))
     invariant lines_on(:date, lines).size == done.size
     invariant lines_on(:dozes, lines).size == 0
@@ -162,6 +163,7 @@ pub fn day_lines(diary: Diary, day: Day, min_nap: Int) -> List<Text> {
       doze_seconds += day.sleeps[position].sleep.seconds_asleep()
     } else {
       lines.push(sleep_line(diary, day, position))
+      if check_line(day.sleeps[position].sleep) is some(line) { lines.push(line) }
       lines.append(reasons(diary, day, position))
     }
   }
@@ -202,6 +204,17 @@ fn sleep_line(diary: Diary, day: Day, position: Size) -> Text {
   sleep = day.sleeps[position].sleep
   period = wording.period(sleep.extent(), diary.clock, with_offsets: true)
   "{title(day.kind(position))}: {length(sleep.seconds_asleep())} asleep, {period}"
+}
+
+// The records can't say where the real nights were, so a long sleep is flagged and not cut.
+fn check_line(sleep: Sleep) -> Text? {
+  spec span = sleep.end() - sleep.start()
+  claim (result is not none) == (span > 24 * 3600)
+  claim if result is some(line) { topic_of(line) == :other and warns_of_span(line, span) }
+
+  extent = sleep.extent()
+  if not extent.is_over_a_day() { return none }
+  "  Check: it spans {length(extent.seconds())}, so it may hide other nights."
 }
 
 // Says where the rest of the time went on dates that have no main sleep. Time asleep is left out,

@@ -188,13 +188,16 @@ fn format_hour(reading: Int) -> Text {
   format_time(if reading % 60 == 0 { "%R" } else { "%T" }, reading)
 }
 
-fn format_reading(reading: Int) -> Text { "{format_time("%a", reading)} {format_hour(reading)}" }
+fn format_reading(reading: Int, days: Str = "%a") -> Text {
+  "{format_time(days, reading)} {format_hour(reading)}"
+}
 
 fn format_date(date: Int) -> Text { format_time("%a %F", date * day) }
 
 fn format_period(life: Life, start: Int, end: Int, with_offset: Bool) -> Text {
-  from = format_reading(reading_at(life, start))
-  to = format_reading(reading_at(life, end))
+  days = if end - start > 24 * hour { "%a %F" } else { "%a" }
+  from = format_reading(reading_at(life, start), days)
+  to = format_reading(reading_at(life, end), days)
   before = " (UTC{format_offset(offset_at(life, start))})"
   after = " (UTC{format_offset(offset_at(life, end))})"
   if before != after { return "{from}{before} to {to}{after}" }
@@ -235,9 +238,14 @@ fn Model.no_main_sleep(self, first: Int, last: Int) -> Text {
   "  No main sleep: {reason}.\n"
 }
 
-// Returns the lines about a sleep's joins, repeats and date.
+// Returns the lines about a sleep's span, joins, repeats and date.
 fn Model.reasons(self, slept: Slept) -> Text {
   var out = ""
+  span = slept.end - slept.start
+  if span > 24 * hour {
+    out.add("    Check: it spans {format_length(span)}, so it may hide other nights.\n")
+  }
+
   max_gap = @life.max_gap else hour
   limit = format_length(max_gap)
   if @sleeps.last_where(other => other.end < slept.start) is some(previous) {
@@ -516,6 +524,7 @@ test "the model agrees on a set of lives that has every kind of line" {
   phrases = [
     "Extra sleep: ",
     "Nap: ",
+    "Check: ",
     "Joined: ",
     "Not joined: ",
     "for a broken night",

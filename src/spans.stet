@@ -17,6 +17,8 @@ pub data Span { start: Instant, end: Instant } where start < end
 
 pub fn Span.seconds(self) -> Int { @end - @start }
 
+pub fn Span.is_over_a_day(self) -> Bool { @seconds() > day }
+
 pub spec fn Span.covers(self, instant: Int) -> Bool { @start <= instant < @end }
 
 pub spec fn any_covers(spans: [Span], instant: Int) -> Bool {

@@ -50,10 +50,14 @@ pub fn date(on: Date) -> Text {
 
 pub fn day_and_time(reading: Int) -> Text { "{weekday(date_of(reading))} {time_of_day(reading)}" }
 
+fn date_and_time(reading: Int) -> Text { "{date(date_of(reading))} {time_of_day(reading)}" }
+
 // Writes a span by the wearer's clock. With offsets, a time that the clock shows twice is clear.
+// One of over a day has its dates, since weekdays alone could make a week look like a night.
 pub fn period(span: Span, clock: WearerClock, with_offsets: Bool) -> Text {
-  start = day_and_time(clock.reading_at(span.start))
-  end = day_and_time(clock.reading_at(span.end))
+  (from, until) = (clock.reading_at(span.start), clock.reading_at(span.end))
+  start = if span.is_over_a_day() { date_and_time(from) } else { day_and_time(from) }
+  end = if span.is_over_a_day() { date_and_time(until) } else { day_and_time(until) }
   start_offset = clock.offset_at(span.start)
   end_offset = clock.offset_at(span.end)
 
