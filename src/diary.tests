@@ -1,4 +1,6 @@
-import ./helpers { march, uploads_of }
+import random
+import ./helpers { instant, march, uploads_of }
+import ./lives { format_time }
 import ./spans { minute }
 
 const utc = "zone 2027-01-01T00:00Z UTC"
@@ -111,4 +113,37 @@ test "a broken night is a full sleep when its parts add up to one, and can move 
     march("asleep", "01T16:00", "01T18:00"),
     march("asleep", "01T19:30", "01T21:30"),
   ]) == ["1: main 420", "2: main 240"]
+}
+
+// Writes a sleep whose times are in half hours from the start of a day in March.
+fn slept(day_of_month: Int, start: Int, length: Int) -> Text {
+  from = instant("2027-03-01T00:00Z") + ((day_of_month - 1) * 48 + start) * 30 * minute
+  "asleep {format_time("%FT%TZ", from)} {format_time("%FT%TZ", from + length * 30 * minute)}"
+}
+
+// Each routine lies between 23:00 and 20:00, with long gaps, so nothing is joined or moved.
+test "whatever my old hours, my longest sleep is the main one from a new routine's fifth day" (
+  seed: u64,
+) {
+  var rng = random.new(seed)
+  for _ in 0..20 {
+    old_length = 8 + rng.below(11)
+    old_start = rng.below(42 - old_length) - 2
+    long = 8 + rng.below(9)
+    short = 1 + rng.below(long - 1)
+    (first, second) = if rng.below(2) == 0 { (long, short) } else { (short, long) }
+    spare = 36 - long - short
+    start = rng.below(spare) - 2
+    gap = 5 + rng.below(spare - start - 1)
+
+    var lines: List<Text> = [utc]
+    for date in 1..=7 { lines.push(slept(date, old_start, old_length)) }
+    for date in 8..=28 {
+      lines.extend([slept(date, start, first), slept(date, start + first + gap, second)])
+    }
+
+    days = outline(lines)
+    expect days.size == 28
+    expect days[11..].filter(day => not day.contains(" main {long * 30}")) == []
+  }
 }
