@@ -54,12 +54,17 @@ old night that's uploaded again from another country keeps its date.
    - No full sleep ends on the next date.
    - All that do end at 20:00 or later, and the wearer wakes near midnight: an earlier full sleep of
      its own date ended before 04:00 on that date, or was moved there.
-4. **Habits.** The usual hours and length are the medians of the last 7 main sleeps in the previous
-   14 days, by the local clock. With fewer than 3 there's no habit.
+4. **Habits.** These are learned from the last 7 dates that have a main sleep, in the previous 14
+   days. With fewer than 3 there's no habit. Each date gives its sleep with the most time asleep
+   (the earliest in a tie), or the one that a `fix main` chose. The usual hours and length are the
+   medians of those sleeps, by the local clock.
 5. **Main sleep.** A sleep scores a point for each minute asleep, and another for each of those in
    the usual hours. The day's best is its main sleep if it scores half the usual length, kept
    between 180 and 240 (180 with no habit). Any other full sleep is an *extra sleep*, and the rest
    are *naps*.
+
+A habit takes days to follow a new shift. After a week of other hours, it changes on the fifth day.
+Until then, a nap in the old hours can be the main sleep in place of a longer sleep in the new ones.
 
 The rule for a broken night is a guess. It looks only at lengths, and not at the time of day or the
 wearer's habits, so it can be wrong either way:

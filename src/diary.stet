@@ -294,15 +294,15 @@ fn days_of(all: [Dated], mains: SpanSet) -> List<Day> {
 
   by_date = all.group_by(dated => dated.date)
   groups = by_date.entry_list().sorted_by(group => group.key)
-  var days = List<Day>(), main_sleeps = List<Dated>()
+  var days = List<Day>(), samples = List<Dated>()
   for at, group in groups {
     invariant days.size == at
     invariant every i in 0..at {
       days[i].date == groups[i].key and days[i].sleeps == groups[i].value
     }
 
-    day = Day.of(group.key, group.value, Habit.on(group.key, main_sleeps), mains)
-    if day.main is some(main) { main_sleeps.push(day.sleeps[main]) }
+    day = Day.of(group.key, group.value, Habit.on(group.key, samples), mains)
+    if day.habit_sample() is some(position) { samples.push(day.sleeps[position]) }
     days.push(day)
   }
 
@@ -331,6 +331,25 @@ fn Day.of(date: Date, all: [Dated], habit: Habit?, mains: SpanSet) -> Day {
   named = all.find_where(dated => mains.overlaps(dated.sleep.extent()))
   main = named else habits.choose_main(all.map(dated => Score.of(dated, habit)), habit)
   Day { date, sleeps: copy all, habit, main, is_main_corrected: named is not none }
+}
+
+// Returns the position of the sleep that later habits learn from. It isn't simply the main one,
+// since the habit helps to choose that, and could go on choosing a nap that it had learned from.
+fn Day.habit_sample(self) -> Size? {
+  proved require @has_fit_main()
+  claim (result is none) == (@main is none)
+  claim if @is_main_corrected { result == @main }
+  claim if result is some(chosen) { chosen < @sleeps.size }
+
+  // Unless a correction chose it, no sleep is longer, and no earlier one as long.
+  claim if result is some(chosen) and not @is_main_corrected {
+    every i, dated in @sleeps {
+      length_of(dated) + (if i < chosen { 1 } else { 0 }) <= length_of(@sleeps[chosen])
+    }
+  }
+
+  if @main is none or @is_main_corrected { return @main }
+  @sleeps.find_max_by(dated => dated.sleep.seconds_asleep())
 }
 
 pub fn Day.kind(self, position: Size) -> Kind {

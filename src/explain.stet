@@ -246,7 +246,7 @@ fn describe_habit(habit: Habit?) -> Text {
   bedtime = wording.time_of_day(known.bedtime)
   waking = wording.time_of_day(known.bedtime + known.in_bed)
   "usually {bedtime} to {waking} with {length(known.seconds_asleep)} asleep, "
-    + "from {known.sample_count} recent main sleeps."
+    + "from {known.sample_count} recent days."
 }
 
 // Returns the lines that go below a sleep, indented.

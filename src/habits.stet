@@ -4,7 +4,7 @@ import zone { OffsetSeconds }
 import ./dating { Dated, full_sleep }
 import ./spans { Span, day, hour, minute }
 
-// A habit comes from the latest main sleeps, so it follows a new shift within a few days.
+// A habit comes from the latest days, so it follows a new shift within a few days.
 pub const recent_days = 14
 pub const fewest_samples = 3
 const most_samples = 7
@@ -16,16 +16,16 @@ const lowest_bar = 180
 pub data Habit { bedtime: Int, in_bed: Int, seconds_asleep: Int, sample_count: Size }
   where 0 <= bedtime < day, 0 <= in_bed <= day
 
-// Returns the habit for a date, given the main sleeps of earlier dates in order. Returns none if
-// too few of them are recent.
-pub fn Habit.on(date: Date, main_sleeps: [Dated]) -> Habit? {
+// Returns the habit for a date, given one sleep from each earlier date that has a main sleep, in
+// order. Returns none if too few of them are recent.
+pub fn Habit.on(date: Date, samples: [Dated]) -> Habit? {
   claim never panics
 
-  recent = main_sleeps.last_items(most_samples)
-    .filter(main => time.days_between(main.date, date) <= recent_days)
+  recent = samples.last_items(most_samples)
+    .filter(sample => time.days_between(sample.date, date) <= recent_days)
   if recent.size < fewest_samples { return none }
 
-  clock_times = recent.map(main => (main.sleep.end() + main.offset).floor_mod(day))
+  clock_times = recent.map(sample => (sample.sleep.end() + sample.offset).floor_mod(day))
   first = start_of_cluster(clock_times)
   wakings = clock_times.map(each => if each < first { each + day } else { each })
   bedtimes = List.filled_by(recent.size, i => wakings[i] - recent[i].sleep.extent().seconds())
@@ -35,7 +35,7 @@ pub fn Habit.on(date: Date, main_sleeps: [Dated]) -> Habit? {
   Habit {
     bedtime: bedtime.floor_mod(day),
     in_bed: min(waking - bedtime, day),  // The usual hours can't be more than all of them.
-    seconds_asleep: median(recent.map(main => main.sleep.seconds_asleep())),
+    seconds_asleep: median(recent.map(sample => sample.sleep.seconds_asleep())),
     sample_count: recent.size,
   }
 }

@@ -168,13 +168,13 @@ test "the date with two sleeps shows both, and later dates keep their own" with 
         Kind: it scores 420, the day's best, and a main sleep needs 180.
 
     Thu 2027-05-06: 7h asleep
-      Habit: usually 14:00 to 21:00 with 7h asleep, from 3 recent main sleeps.
+      Habit: usually 14:00 to 21:00 with 7h asleep, from 3 recent days.
       Main sleep: 7h asleep, Thu 14:00 to Thu 21:00 (UTC+00:00)
         Date: it ended on this date by the wearer's clock.
         Kind: it scores 840 (7h in the usual hours), the day's best, and a main sleep needs 210.
 
     Fri 2027-05-07: 6h asleep
-      Habit: usually 14:00 to 21:00 with 7h asleep, from 4 recent main sleeps.
+      Habit: usually 14:00 to 21:00 with 7h asleep, from 4 recent days.
       Main sleep: 6h asleep, Fri 08:00 to Fri 14:00 (UTC+00:00)
         Date: it ended on this date by the wearer's clock.
         Kind: it scores 360 (0m in the usual hours), the day's best, and a main sleep needs 210.
@@ -219,7 +219,7 @@ test "evening sleeps move on after a waking at 03:59, and otherwise only to a fr
         Kind: it scores 420, the day's best, and a main sleep needs 180.
 
     Thu 2027-05-06: 7h asleep
-      Habit: usually 16:30 to 23:30 with 7h asleep, from 3 recent main sleeps.
+      Habit: usually 16:30 to 23:30 with 7h asleep, from 3 recent days.
       Main sleep: 7h asleep, Wed 16:00 to Wed 23:00 (UTC+00:00)
         Date: it ended late on Wed, which already had a full sleep, so it counts toward the next day.
         Kind: it scores 810 (6h 30m in the usual hours), the day's best, and a main sleep needs 210.
@@ -252,7 +252,7 @@ test "evening sleeps move on after a waking at 03:59, and otherwise only to a fr
         Kind: it scores 540, the day's best, and a main sleep needs 180.
 
     Fri 2027-05-28: 5h asleep
-      Habit: usually 21:00 to 04:00 with 7h asleep, from 3 recent main sleeps.
+      Habit: usually 21:00 to 04:00 with 7h asleep, from 3 recent days.
       Main sleep: 5h asleep, Thu 17:00 to Thu 22:00 (UTC+00:00)
         Date: it ended late on Thu, which already had a full sleep, so it counts toward the next day.
         Kind: it scores 360 (1h in the usual hours), the day's best, and a main sleep needs 210.
@@ -401,7 +401,7 @@ test "a broken night is joined at its limits, and not past them" with scenarios 
         Kind: it scores 119, and the day's main sleep scores 300.
 
     Thu 2027-05-06: 10h 31m asleep
-      Habit: usually 23:00 to 04:00 with 5h asleep, from 3 recent main sleeps.
+      Habit: usually 23:00 to 04:00 with 5h asleep, from 3 recent days.
       Main sleep: 5h asleep, Wed 21:00 to Thu 02:00 (UTC+00:00)
         Date: it ended on this date by the wearer's clock, and stays whole across midnight.
         Kind: it scores 480 (3h in the usual hours), the day's best, and a main sleep needs 180.
@@ -715,13 +715,13 @@ test "a corrected date is shown beside the rules' date, and later sleeps follow 
         Kind: it scores 420, the day's best, and a main sleep needs 180.
 
     Thu 2027-05-06: 6h asleep
-      Habit: usually 14:00 to 21:00 with 7h asleep, from 3 recent main sleeps.
+      Habit: usually 14:00 to 21:00 with 7h asleep, from 3 recent days.
       Main sleep: 6h asleep, Thu 08:00 to Thu 14:00 (UTC+00:00)
         Date: set by a correction, where the rules give Thu 2027-05-06.
         Kind: it scores 360 (0m in the usual hours), the day's best, and a main sleep needs 210.
 
     Fri 2027-05-07: 8h 20m asleep
-      Habit: usually 14:00 to 21:00 with 7h asleep, from 4 recent main sleeps.
+      Habit: usually 14:00 to 21:00 with 7h asleep, from 4 recent days.
       Main sleep: 8h 20m asleep, Fri 16:00 to Sat 00:20 (UTC+00:00)
         Date: set by a correction, where the rules give Sat 2027-05-08.
         Kind: it scores 800 (5h in the usual hours), the day's best, and a main sleep needs 210.
@@ -792,7 +792,7 @@ test "a corrected main sleep is shown, and counts toward later habits" with scen
         Kind: it scores 480, the day's best, and a main sleep needs 180.
 
     Thu 2027-05-06: 8h asleep
-      Habit: usually 23:00 to 04:00 with 4h 50m asleep, from 3 recent main sleeps.
+      Habit: usually 23:00 to 04:00 with 4h 50m asleep, from 3 recent days.
       Main sleep: 8h asleep, Wed 23:00 to Thu 07:00 (UTC+00:00)
         Date: it ended on this date by the wearer's clock, and stays whole across midnight.
         Kind: it scores 780 (5h in the usual hours), the day's best, and a main sleep needs 180.

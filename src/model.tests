@@ -138,18 +138,27 @@ fn model_sleeps(life: Life, all: [Piece]) -> List<Slept> {
   dated
 }
 
+data Model { life: Life, min_nap: Int, pieces: List<Piece>, sleeps: List<Slept> }
+
 // The hours are in seconds from the start of a date, and may be negative.
 data Usual { bedtime: Int, waking: Int, asleep: Int, count: Int }
 
 fn middle(values: [Int]) -> Int { values.sorted()[(values.size - 1) / 2] }
 
-fn usual_on(date: Int, mains: [Slept]) -> Usual? {
+// Returns the sleep that habits learn from, on the date of this main sleep.
+fn Model.learned_from(self, main: Slept) -> Slept {
+  if fix_in(@life, "main", main.start, main.end) is not none { return main }
+  today = @sleeps.filter(slept => slept.date == main.date)
+  today.sorted_by(slept => (-seconds_of(slept.pieces), slept.start))[0]
+}
+
+fn Model.usual_on(self, date: Int, mains: [Slept]) -> Usual? {
   recent = mains.filter(main => main.date >= date - 14).reversed()
-  latest = recent.first_items(7)
+  latest = recent.first_items(7).map(main => @learned_from(main))
   if latest.size < 3 { return none }
 
   // The day is taken to begin after the longest time in which the wearer never woke.
-  times = latest.map(main => (main.end + main.offset) % day).sorted()
+  times = latest.map(one => (one.end + one.offset) % day).sorted()
   var begins = times[0], longest = times[0] + day - times[times.size - 1]
   for i in 1..times.size {
     if times[i] - times[i - 1] > longest {
@@ -158,9 +167,9 @@ fn usual_on(date: Int, mains: [Slept]) -> Usual? {
     }
   }
 
-  bedtime = middle(latest.map(main => main.waking_from(begins) - (main.end - main.start)))
-  waking = middle(latest.map(main => main.waking_from(begins)))
-  asleep = middle(latest.map(main => seconds_of(main.pieces)))
+  bedtime = middle(latest.map(one => one.waking_from(begins) - (one.end - one.start)))
+  waking = middle(latest.map(one => one.waking_from(begins)))
+  asleep = middle(latest.map(one => seconds_of(one.pieces)))
   Usual { bedtime, waking: min(waking, bedtime + day), asleep, count: latest.size }
 }
 
@@ -217,8 +226,6 @@ fn format_not_asleep(pieces: [Piece]) -> Text {
 
   parts.join(", ")
 }
-
-data Model { life: Life, min_nap: Int, pieces: List<Piece>, sleeps: List<Slept> }
 
 fn Model.gap(self, start: Int, end: Int, with_offset: Bool) -> Text {
   inside = @pieces.filter(piece => start <= piece.start < end)
@@ -297,7 +304,7 @@ fn Model.reasons(self, slept: Slept) -> Text {
 // Returns a date's lines about its sleeps, and adds its main sleep to `mains`.
 fn Model.day_lines(self, date: Int, edit mains: List<Slept>) -> Text {
   today = @sleeps.filter(slept => slept.date == date)
-  habit = usual_on(date, mains)
+  habit = @usual_on(date, mains)
   needed = min(max(((habit?.asleep else 0) / 2 + 59) / minute, 180), 240)
   scores = today.map(slept => (seconds_of(slept.pieces) + seconds_in_usual(slept, habit)) / minute)
   best = scores.max() else panic("the date has a sleep")
@@ -315,7 +322,7 @@ fn Model.day_lines(self, date: Int, edit mains: List<Slept>) -> Text {
   out.add(
     if habit is some(usual) {
       "  Habit: usually {format_hour(usual.bedtime)} to {format_hour(usual.waking)} with "
-        + "{format_length(usual.asleep)} asleep, from {usual.count} recent main sleeps.\n"
+        + "{format_length(usual.asleep)} asleep, from {usual.count} recent days.\n"
     } else {
       "  Habit: none, with fewer than 3 main sleeps in the last 14 days.\n"
     }

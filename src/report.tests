@@ -41,7 +41,7 @@ test "a habit is shown with its effect on the scores" {
   last_day = [march("asleep", "05T02:00", "05T06:00"), march("asleep", "05T13:00", "05T18:00")]
   expect report_of(nights + last_day + [utc]).contains("""
     Fri 2027-03-05: 9h asleep
-      Habit: usually 23:00 to 07:00 with 8h asleep, from 3 recent main sleeps.
+      Habit: usually 23:00 to 07:00 with 8h asleep, from 3 recent days.
       Main sleep: 4h asleep, Fri 02:00 to Fri 06:00 (UTC+00:00)
         Date: it ended on this date by the wearer's clock.
         Kind: it scores 480 (4h in the usual hours), the day's best, and a main sleep needs 240.
