@@ -1277,3 +1277,73 @@ test "the habit is learned from a corrected main sleep, even if another is longe
 
     """)
 }
+
+test "a night that wasn't counted is explained on the date that lacks it too" with scenarios {
+  input = """
+    zone 2027-01-01T00:00Z +00:00
+    asleep 2027-02-28T23:00Z 2027-03-01T07:00Z
+    asleep 2027-03-01T22:50Z 2027-03-02T07:00Z
+    awake 2027-03-01T23:00Z 2027-03-02T07:00Z
+    asleep 2027-03-02T23:00Z 2027-03-03T07:00Z
+    """
+
+  expect_diary("", input, """
+    Mon 2027-03-01: 8h 10m asleep
+      Habit: none, with fewer than 3 main sleeps in the last 14 days.
+      Main sleep: 8h asleep, Sun 23:00 to Mon 07:00 (UTC+00:00)
+        Date: it ended on this date by the wearer's clock, and stays whole across midnight.
+        Kind: it scores 480, the day's best, and a main sleep needs 180.
+      Nap: 10m asleep, Mon 22:50 to Mon 23:00 (UTC+00:00)
+        Date: it ended on this date by the wearer's clock.
+        Kind: it scores 10, and the day's main sleep scores 480.
+      Not counted: 8h, Mon 23:00 to Tue 07:00 (UTC+00:00), recorded as both asleep and awake.
+
+    Tue 2027-03-02: 0m asleep
+      No main sleep: 7h awake, 16h with no records.
+      See Mon 2027-03-01: Not counted: 8h, Mon 23:00 to Tue 07:00 (UTC+00:00), recorded as both asleep and awake.
+
+    Wed 2027-03-03: 8h asleep
+      Habit: none, with fewer than 3 main sleeps in the last 14 days.
+      Main sleep: 8h asleep, Tue 23:00 to Wed 07:00 (UTC+00:00)
+        Date: it ended on this date by the wearer's clock, and stays whole across midnight.
+        Kind: it scores 480, the day's best, and a main sleep needs 180.
+
+    Total: 16h 10m asleep, in 2 main sleeps, 0 extra sleeps and 1 nap.
+
+    """)
+}
+
+test "a mark that runs on for days is shown on the dates whose nights it hides" with scenarios {
+  input = """
+    zone 2027-01-01T00:00Z +00:00
+    asleep 2027-03-01T23:00Z 2027-03-02T07:00Z
+    asleep 2027-03-02T23:00Z 2027-03-03T07:00Z
+    asleep 2027-03-03T23:00Z 2027-03-04T07:00Z
+    asleep 2027-03-04T23:00Z 2027-03-05T07:00Z
+    asleep 2027-03-05T23:00Z 2027-03-06T07:00Z
+    asleep 2027-03-06T23:00Z 2027-03-07T07:00Z
+    fix awake 2027-03-02T06:00Z 2027-03-06T07:00Z
+    """
+
+  expect_diary("", input, """
+    Tue 2027-03-02: 7h asleep
+      Habit: none, with fewer than 3 main sleeps in the last 14 days.
+      Main sleep: 7h asleep, Mon 23:00 to Tue 06:00 (UTC+00:00)
+        Date: it ended on this date by the wearer's clock, and stays whole across midnight.
+        Kind: it scores 420, the day's best, and a main sleep needs 180.
+      Corrected: 97h, Tue 2027-03-02 06:00 to Sat 2027-03-06 07:00 (UTC+00:00), marked awake.
+
+    Wed 2027-03-03 to Sat 2027-03-06: 0m asleep
+      No main sleep: 79h awake, 16h with no records.
+      See Tue 2027-03-02: Corrected: 97h, Tue 2027-03-02 06:00 to Sat 2027-03-06 07:00 (UTC+00:00), marked awake.
+
+    Sun 2027-03-07: 8h asleep
+      Habit: none, with fewer than 3 main sleeps in the last 14 days.
+      Main sleep: 8h asleep, Sat 23:00 to Sun 07:00 (UTC+00:00)
+        Date: it ended on this date by the wearer's clock, and stays whole across midnight.
+        Kind: it scores 480, the day's best, and a main sleep needs 180.
+
+    Total: 15h asleep, in 2 main sleeps, 0 extra sleeps and 0 naps.
+
+    """)
+}
