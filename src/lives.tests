@@ -124,7 +124,8 @@ pub fn random_corrected_life(edit rng: random.Rng) -> Life {
   for _ in 0..1 + rng.below(24) {
     near = pick(edit rng, edges) + pick(edit rng, [0, 0, 0, -1, 1, -hour, hour, 9 * hour])
     start = max(near, life.stays[0].at)
-    end = start + pick(edit rng, [1, 30 * minute, 2 * hour, 8 * hour])
+    longest = if rng.below(6) == 0 { 4 * day } else { 8 * hour }
+    end = start + pick(edit rng, [1, 30 * minute, 2 * hour, longest])
     kind = ["asleep", "awake", "split", "split", "date", "date", "main", "main"][rng.below(8)]
     date = start / day + rng.below(4) - 1
     for _ in 0..pick(edit rng, [1, 1, 1, 2]) { life.fixes.push(Fix { kind, start, end, date }) }

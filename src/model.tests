@@ -721,3 +721,50 @@ test "the model agrees on a set of corrected lives with dozes" {
   phrases = ["in 1 nap under 1h.", "in 2 naps under ", "under 100h.", "Nap: ", "Extra sleep: "]
   expect phrases.filter(phrase => not all.contains(phrase)) == []
 }
+
+// Returns the entry whose heading has this date, or a range that holds it.
+fn entry_on(diary: Str, date: Int) -> Str? {
+  wanted = format_time("%F", date * day)
+  diary.split_text("\n\n").first_where(entry => {
+    dates = entry.cut(':').0.words().filter(word => word.contains("-"))
+    dates.any(first => first <= wanted) and dates.any(last => wanted <= last)
+  })
+}
+
+// Returns the period of the run of like pieces that holds this one.
+fn period_around(life: Life, pieces: [Piece], at: Int, is_like: fn(Piece) -> Bool) -> Text {
+  before = pieces[..at].last_where(piece => not is_like(piece)) else panic("no first piece")
+  after = pieces[at..].first_where(piece => not is_like(piece)) else panic("no last piece")
+  format_period(life, before.end, after.start, true)
+}
+
+// This looks up each overruled time under its own date, as support would. It doesn't know which
+// date the program or the model files a line under.
+fn expect_losses_explained(life: Life, diary: Str) {
+  pieces = pieces_of(life)
+  for at, piece in pieces {
+    if piece.sleep_reports == 0 or piece.state == "asleep" { continue }
+    entry = entry_on(diary, piece.date) else continue
+    if entry.contains("  Main sleep: ") { continue }
+
+    state = piece.overruled_by()
+    reason = if state == "" {
+      "{period_around(life, pieces, at, each => each.mark == "awake")}, marked awake."
+    } else {
+      period = period_around(life, pieces, at, each => each.overruled_by() == state)
+      "{period}, recorded as both asleep and {state}."
+    }
+
+    expect entry.contains(reason)
+  }
+}
+
+test "if recorded sleep was overruled on a date with no main sleep, that entry says why" {
+  set_time_limit(120s)
+
+  for seed in 0..300 {
+    var rng = random.new(u64(seed))
+    life = compare_corrected(u64(seed)).0
+    expect_losses_explained(life, printed(lines_of(life, edit rng), life.max_gap, seed % 2 * hour))
+  }
+}
