@@ -88,6 +88,13 @@ below it is a "Check". In any line, a stretch that long has both its dates:
     Main sleep: 176h asleep, Mon 2027-03-01 23:00 to Tue 2027-03-09 07:00 (UTC+00:00)
       Check: it spans 176h, so it may hide other nights.
 
+A "Not counted" or "marked awake" line is listed under one date, though its time may run into others.
+So an entry with no main sleep ends by repeating each such line of another entry that covers any
+time on its own dates, by the wearer's clock. They're in order of start, with "Corrected" first in a
+tie:
+
+    See Mon 2027-03-01: Not counted: 8h, Mon 23:00 to Tue 07:00 (UTC+00:00), recorded as both asleep and awake.
+
 ## Corrections
 
 Support can overrule any of that with five more kinds of line, in any file and any order. They apply

@@ -564,6 +564,7 @@ test "marked time needs no records, and can add dates to the diary" with scenari
   expect_diary("", input, """
     Mon 2027-05-03: 0m asleep
       No main sleep: 1h 15m awake, 21h 30m with no records.
+      See Tue 2027-05-04: Corrected: 1h 15m, Mon 21:30 to Mon 22:45 (UTC+02:00), marked awake.
 
     Tue 2027-05-04: 8h asleep
       Habit: none, with fewer than 3 main sleeps in the last 14 days.

@@ -391,33 +391,39 @@ fn Model.stretch(self, first: Piece, last: Piece) -> Text {
   "{format_length(last.end - first.start)}, {format_period(@life, first.start, last.end, true)}"
 }
 
-// Returns each line about marked time, overruled time or a clock change with its date, in order of
-// time.
-fn Model.remarks(self) -> List<(Int, Text)> {
-  var remarks = List<(Int, Text)>()
+// `covers` has the dates of the time in a "Not counted" or "marked awake" line.
+data Note { date: Int, text: Text, covers: List<Int> = [] }
+
+fn Model.dates_of(self, first: Piece, last: Piece) -> List<Int> {
+  @pieces.filter(piece => first.start <= piece.start <= last.start).map(piece => piece.date)
+}
+
+// Returns each line about marked time, overruled time or a clock change, in order of time.
+fn Model.remarks(self) -> List<Note> {
+  var remarks = List<Note>()
   for i in 1..@pieces.size {
     (before, piece) = (@pieces[i - 1], @pieces[i])
     if @run_from(i, each => each.mark) is some(last) {
       date = @date_touching(piece.start, last.end) else last.date
-      remarks.push((date, "Corrected: {@stretch(piece, last)}, marked {piece.mark}.\n"))
+      text = "Corrected: {@stretch(piece, last)}, marked {piece.mark}.\n"
+      covers: List<Int> = if piece.mark == "awake" { @dates_of(piece, last) } else { [] }
+      remarks.push(Note { date, text, covers })
     }
 
     if @run_from(i, each => each.overruled_by()) is some(last) {
       date = @date_touching(piece.start, last.end) else last.date
       reason = "recorded as both asleep and {piece.overruled_by()}"
-      remarks.push((date, "Not counted: {@stretch(piece, last)}, {reason}.\n"))
+      text = "Not counted: {@stretch(piece, last)}, {reason}.\n"
+      remarks.push(Note { date, text, covers: @dates_of(piece, last) })
     }
 
     jump = piece.offset - before.offset
     if jump != 0 {
-      remarks.push(
-        (
-          @date_touching(piece.start, piece.start) else before.date,
-          "Clock: went {if jump > 0 { "forward" } else { "back" }} {format_length(jump.abs())}, "
-            + "from {format_reading(piece.start + before.offset)} "
-            + "to {format_reading(piece.start + piece.offset)} (UTC{format_offset(piece.offset)}).\n",
-        )
-      )
+      date = @date_touching(piece.start, piece.start) else before.date
+      text = "Clock: went {if jump > 0 { "forward" } else { "back" }} {format_length(jump.abs())}, "
+        + "from {format_reading(piece.start + before.offset)} "
+        + "to {format_reading(piece.start + piece.offset)} (UTC{format_offset(piece.offset)}).\n"
+      remarks.push(Note { date, text })
     }
   }
 
@@ -452,7 +458,15 @@ fn model_diary(life: Life, min_nap: Int = 0) -> Text {
 
     for date in first..=last {
       indent = if first == last { "  " } else { "  On {format_date(date)}: " }
-      for remark in remarks.filter(each => each.0 == date) { out.add(indent + remark.1) }
+      for remark in remarks.filter(each => each.date == date) { out.add(indent + remark.text) }
+    }
+
+    for remark in remarks {
+      if mains.all(main => main.date != first)
+          and not (first <= remark.date <= last)
+          and remark.covers.any(date => first <= date <= last) {
+        out.add("  See {format_date(remark.date)}: {remark.text}")
+      }
     }
 
     out.add("\n")
@@ -536,6 +550,7 @@ test "the model agrees on a set of lives that has every kind of line" {
     "Not joined: ",
     "for a broken night",
     "Repeats: ",
+    "  See ",
     "Habit: usually",
     "it ended late",
     "across midnight",
@@ -555,10 +570,12 @@ test "the model agrees on a set of lives that has every kind of line" {
 // This doesn't use the model's layout, which could lose a line just as the program's does, such as
 // one that's dated outside the diary.
 fn expect_all_shown(life: Life, diary: Str) {
+  own_lines = diary.lines().filter(line => not line.starts_with("  See "))
   for kind in ["asleep", "awake"] {
     marks = life.fixes.filter(fix => fix.kind == kind)
     firsts = marks.filter(fix => not marks.any(other => other.start < fix.start <= other.end))
-    expect diary.count(", marked {kind}.") == Set.of(firsts.map(fix => fix.start)).size
+    expect own_lines.count(line => line.ends_with(", marked {kind}."))
+      == Set.of(firsts.map(fix => fix.start)).size
   }
 
   sleeps = model_sleeps(life, pieces_of(life))

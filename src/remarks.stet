@@ -10,7 +10,8 @@ import ./timeline { Overruled }
 import ./wearer_clock { Change, WearerClock }
 import ./wording { length }
 
-pub data Remark { date: Date, at: Instant, text: Text }
+// `lost` is the time that the remark rules out as sleep, if it's "Not counted" or "marked awake".
+pub data Remark { date: Date, at: Instant, text: Text, lost: Span? = none }
 
 pub spec fn are_by_date(all: [Remark]) -> Bool {
   every j in 0..all.size {
@@ -36,12 +37,12 @@ pub fn of(diary: Diary) -> List<Remark> {
   }
 
   for span in diary.timeline.marks.awake.spans {
-    remarks.push(about(span, describe_mark(span, :awake, diary.clock), sleeps, diary.clock))
+    remarks.push(about_loss(span, describe_mark(span, :awake, diary.clock), sleeps, diary.clock))
   }
 
   for overruled in diary.timeline.overruled {
     text = describe_overruled(overruled, diary.clock)
-    remarks.push(about(overruled.span, text, sleeps, diary.clock))
+    remarks.push(about_loss(overruled.span, text, sleeps, diary.clock))
   }
 
   for change in diary.clock.changes {
@@ -55,6 +56,10 @@ pub fn of(diary: Diary) -> List<Remark> {
 fn about(span: Span, take text: Text, sleeps: [Dated], clock: WearerClock) -> Remark {
   date = date_of_sleep(sleeps, span.start, span.end) else clock.date_at(span.end - 1)
   Remark { date, at: span.start, text }
+}
+
+fn about_loss(span: Span, take text: Text, sleeps: [Dated], clock: WearerClock) -> Remark {
+  Remark { ..about(span, text, sleeps, clock), lost: span }
 }
 
 // Returns the date of the first sleep that touches this time. The sleeps must be in order.

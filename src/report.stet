@@ -2,6 +2,7 @@
 import time { Date, epoch_day }
 import ./diary { Day, Diary, length_of }
 import ./explain
+import ./losses { Losses }
 import ./remarks { Remark }
 import ./spans { SpanSet }
 import ./wording { length, length_text }
@@ -13,12 +14,17 @@ data Entry { first: Date, last: Date, position: Size? }
 // all.
 pub fn text(diary: Diary, min_nap: Int) -> Text {
   claim result.bytes
-    == entries(diary).flat_map(entry => entry_block(diary, entry, remarks.of(diary), min_nap).bytes)
-      + total(diary).bytes
+    == entries(diary).flat_map(entry => {
+      entry_block(diary, entry, remarks.of(diary), Losses.of(remarks.of(diary)), min_nap).bytes
+    }) + total(diary).bytes
 
   all_remarks = remarks.of(diary)
+  all_losses = Losses.of(all_remarks)
   var out = ""
-  for entry in entries(diary) { out.add(entry_block(diary, entry, all_remarks, min_nap)) }
+  for entry in entries(diary) {
+    out.add(entry_block(diary, entry, all_remarks, all_losses, min_nap))
+  }
+
   out + total(diary)
 }
 
@@ -108,32 +114,53 @@ spec fn has_sleepless_heading(printed: Text, first: Date, last: Date) -> Bool {
   printed.bytes.starts_with(wording.date(first).bytes + until + ": 0m asleep\n".bytes)
 }
 
-fn entry_block(diary: Diary, entry: Entry, all_remarks: [Remark], min_nap: Int) -> Text {
+fn entry_block(
+  diary: Diary,
+  entry: Entry,
+  all_remarks: [Remark],
+  all_losses: Losses,
+  min_nap: Int,
+) -> Text {
   proved require remarks.are_by_date(all_remarks) and entry.is_true_of(diary.days)
 
   // A day is printed under its date and its total, with all of its lines and then its remarks.
+  // If it has no main sleep, its "See" lines come last.
   claim if entry.position is some(position) {
     day = diary.days[position]
     result.bytes == block_text(
       "{wording.date(day.date)}: ".bytes + length_text(seconds_in(day)) + " asleep".bytes,
       explain.day_lines(diary, day, min_nap)
-        + remarks_on(all_remarks, day.date, day.date).map(remark => remark.text),
+        + remarks_on(all_remarks, day.date, day.date).map(remark => remark.text)
+        + if day.main is none { see_lines(diary, day.date, day.date, all_losses) } else { [] },
     )
   }
 
   // Dates with no sleep are printed too.
   claim if entry.position is none { has_sleepless_heading(result, entry.first, entry.last) }
 
-  position = entry.position else return sleepless_block(diary, entry.first, entry.last, all_remarks)
+  position = entry.position
+    else return sleepless_block(diary, entry.first, entry.last, all_remarks, all_losses)
   day = diary.days[position]
   heading = "{wording.date(day.date)}: {length(day.seconds_asleep())} asleep"
   notes = remarks_on(all_remarks, day.date, day.date).map(remark => remark.text)
-  block(heading, explain.day_lines(diary, day, min_nap) + notes)
+  see: List<Text> = if day.main is none {
+    see_lines(diary, day.date, day.date, all_losses)
+  } else {
+    []
+  }
+
+  block(heading, explain.day_lines(diary, day, min_nap) + notes + see)
 }
 
-// A run of dates with no sleep is one block, however long it is. A remark only names weekdays, so
-// among several dates it's given its own.
-fn sleepless_block(diary: Diary, first: Date, last: Date, all_remarks: [Remark]) -> Text {
+// A run of dates with no sleep is one block, however long it is. Most remarks only name weekdays,
+// so among several dates each is given its own.
+fn sleepless_block(
+  diary: Diary,
+  first: Date,
+  last: Date,
+  all_remarks: [Remark],
+  all_losses: Losses,
+) -> Text {
   proved require remarks.are_by_date(all_remarks) and first <= last
   claim has_sleepless_heading(result, first, last)
 
@@ -143,7 +170,14 @@ fn sleepless_block(diary: Diary, first: Date, last: Date, all_remarks: [Remark])
     if first == last { remark.text } else { "On {wording.date(remark.date)}: {remark.text}" }
   })
 
-  block("{dates}: 0m asleep", lines + notes)
+  block("{dates}: 0m asleep", lines + notes + see_lines(diary, first, last, all_losses))
+}
+
+// Support looks for a lost night on the date that lacks it, but its remark may be on another.
+fn see_lines(diary: Diary, first: Date, last: Date, all_losses: Losses) -> List<Text> {
+  all_losses.during(SpanSet.of(diary.clock.time_on(first, last)))
+    .filter(remark => not (first <= remark.date <= last))
+    .map(remark => "See {wording.date(remark.date)}: {remark.text}")
 }
 
 fn remarks_on(all: [Remark], first: Date, last: Date) -> [Remark] {

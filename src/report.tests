@@ -401,3 +401,24 @@ test "a stretch has both dates, and a sleep a warning, just if it's over 24 elap
     }
   }
 }
+
+// The "Not counted" line that ties with the mark is filed under an earlier date than the mark is.
+test "a date with only a nap repeats other dates' losses last, by start and then Corrected first" {
+  report = report_of([
+    utc,
+    march("asleep", "01T20:00", "01T21:00"),
+    march("off", "01T20:00", "01T21:00"),
+    march("asleep", "01T23:00", "02T01:00"),
+    march("off", "01T23:00", "02T01:00"),
+    march("fix awake", "01T23:00", "03T07:00"),
+    march("asleep", "01T12:00", "01T13:00"),
+  ])
+
+  expect report.contains("""
+      Not counted: 1h, Mon 20:00 to Mon 21:00 (UTC+00:00), recorded as both asleep and off the finger.
+      See Wed 2027-03-03: Corrected: 32h, Mon 2027-03-01 23:00 to Wed 2027-03-03 07:00 (UTC+00:00), marked awake.
+      See Tue 2027-03-02: Not counted: 2h, Mon 23:00 to Tue 01:00 (UTC+00:00), recorded as both asleep and off the finger.
+
+    Tue 2027-03-02 to Wed 2027-03-03: 0m asleep
+    """)
+}
