@@ -1348,3 +1348,48 @@ test "a mark that runs on for days is shown on the dates whose nights it hides" 
 
     """)
 }
+
+test "three hours off the finger are shown on a date that has a main sleep" with scenarios {
+  input = """
+    zone 2027-01-01T00:00Z +00:00
+    asleep 2027-03-01T23:00Z 2027-03-02T07:00Z
+    asleep 2027-03-02T16:00Z 2027-03-02T20:30Z
+    off 2027-03-02T22:45Z 2027-03-03T09:00Z
+    asleep 2027-03-03T23:00Z 2027-03-04T04:00Z
+    off 2027-03-04T04:00Z 2027-03-04T06:00Z
+    off 2027-03-04T18:00Z 2027-03-04T19:00Z
+    asleep 2027-03-04T23:00Z 2027-03-05T04:01Z
+    off 2027-03-05T04:01Z 2027-03-05T07:00Z
+    """
+
+  expect_diary("", input, """
+    Tue 2027-03-02: 8h asleep
+      Habit: none, with fewer than 3 main sleeps in the last 14 days.
+      Main sleep: 8h asleep, Mon 23:00 to Tue 07:00 (UTC+00:00)
+        Date: it ended on this date by the wearer's clock, and stays whole across midnight.
+        Kind: it scores 480, the day's best, and a main sleep needs 180.
+
+    Wed 2027-03-03: 4h 30m asleep
+      Off the finger: 9h of this date.
+      Habit: none, with fewer than 3 main sleeps in the last 14 days.
+      Main sleep: 4h 30m asleep, Tue 16:00 to Tue 20:30 (UTC+00:00)
+        Date: it ended late on Tue, which already had a full sleep, so it counts toward the next day.
+        Kind: it scores 270, the day's best, and a main sleep needs 180.
+
+    Thu 2027-03-04: 5h asleep
+      Off the finger: 3h of this date.
+      Habit: none, with fewer than 3 main sleeps in the last 14 days.
+      Main sleep: 5h asleep, Wed 23:00 to Thu 04:00 (UTC+00:00)
+        Date: it ended on this date by the wearer's clock, and stays whole across midnight.
+        Kind: it scores 300, the day's best, and a main sleep needs 180.
+
+    Fri 2027-03-05: 5h 1m asleep
+      Habit: usually 23:00 to 04:00 with 5h asleep, from 3 recent days.
+      Main sleep: 5h 1m asleep, Thu 23:00 to Fri 04:01 (UTC+00:00)
+        Date: it ended on this date by the wearer's clock, and stays whole across midnight.
+        Kind: it scores 601 (5h in the usual hours), the day's best, and a main sleep needs 180.
+
+    Total: 22h 31m asleep, in 4 main sleeps, 0 extra sleeps and 0 naps.
+
+    """)
+}
