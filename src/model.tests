@@ -785,3 +785,23 @@ test "if recorded sleep was overruled on a date with no main sleep, that entry s
     expect_losses_explained(life, printed(lines_of(life, edit rng), life.max_gap, seed % 2 * hour))
   }
 }
+
+// A run of dates with no sleep shares one entry, which gives the time off the finger for them all.
+test "no date has three hours off the finger without its entry saying how long" {
+  set_time_limit(120s)
+
+  for seed in 0..300 {
+    var rng = random.new(u64(seed))
+    life = random_life(edit rng)
+    diary = printed(lines_of(life, edit rng), life.max_gap)
+    off = pieces_of(life).filter(piece => piece.state == "off")
+    for date, today in off.group_by(piece => piece.date) {
+      entry = entry_on(diary, date) else continue
+      if seconds_of(today) < 3 * hour { continue }
+
+      time = format_length(seconds_of(off.filter(piece => entry_on(diary, piece.date) == entry)))
+      expect entry.lines()[1].contains(" {time} off the finger")
+        or entry.lines()[1] == "  Off the finger: {time} of this date."
+    }
+  }
+}
