@@ -95,6 +95,12 @@ tie:
 
     See Mon 2027-03-01: Not counted: 8h, Mon 23:00 to Tue 07:00 (UTC+00:00), recorded as both asleep and awake.
 
+A date can have a main sleep and still lack its night, as when an evening sleep moves onto it. So if
+it has one, and 3 hours or more of it were off the finger in all, by the wearer's clock, it has this
+line just above "Habit":
+
+    Off the finger: 9h of this date.
+
 ## Corrections
 
 Support can overrule any of that with five more kinds of line, in any file and any order. They apply

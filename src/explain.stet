@@ -10,6 +10,9 @@ import ./wording { length }
 // A gap that's over the limit by no more than this may look like a night that was cut in two.
 const near_miss = 2 * hour
 
+// This much of a date off the finger could hide a night, even if the date has a main sleep.
+const long_time_off = 3 * hour
+
 table title(kind: Kind) -> Str {
   :main  => "Main sleep"
   :extra => "Extra sleep"
@@ -143,7 +146,12 @@ pub fn day_lines(diary: Diary, day: Day, min_nap: Int) -> List<Text> {
   }
 
   var lines = List<Text>(), doze_count = 0, doze_seconds = 0
-  if day.main is none { lines.push(no_main_sleep(diary, day.date, day.date)) }
+  if day.main is none {
+    lines.push(no_main_sleep(diary, day.date, day.date))
+  } else if time_off_line(diary, day.date) is some(line) {
+    lines.push(line)
+  }
+
   lines.push(habit_line(day.habit))
   for position in 0..day.sleeps.size {
     spec done = listed_before(position, diary, day, min_nap)
@@ -231,6 +239,14 @@ fn time_spent(diary: Diary, first: Date, last: Date) -> Text {
 
   spent = wording.time_not_asleep(diary.timeline.breakdown(pieces))
   if spent.is_empty() { "the time was all part of other dates' sleeps" } else { spent }
+}
+
+fn time_off_line(diary: Diary, date: Date) -> Text? {
+  claim if result is some(line) { topic_of(line) == :other }
+
+  off = diary.clock.time_on(date, date).sum(piece => diary.timeline.off.seconds_in(piece))
+  if off < long_time_off { return none }
+  "Off the finger: {length(off)} of this date."
 }
 
 fn habit_line(habit: Habit?) -> Text {

@@ -315,6 +315,10 @@ fn Model.day_lines(self, date: Int, edit mains: List<Slept>) -> Text {
     "{format_date(date)}: {format_length(today.sum(one => seconds_of(one.pieces)))} asleep\n"
   if main is some(position) {
     mains.push(today[position])
+    off = seconds_of(@pieces.filter(piece => piece.date == date and piece.state == "off"))
+    if off >= 3 * hour {
+      out.add("  Off the finger: {format_length(off)} of this date.\n")
+    }
   } else {
     out.add(@no_main_sleep(date, date))
   }
@@ -551,6 +555,7 @@ test "the model agrees on a set of lives that has every kind of line" {
     "for a broken night",
     "Repeats: ",
     "  See ",
+    "Off the finger: ",
     "Habit: usually",
     "it ended late",
     "across midnight",
