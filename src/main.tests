@@ -1393,3 +1393,42 @@ test "three hours off the finger are shown on a date that has a main sleep" with
 
     """)
 }
+
+test "the usual hours end late enough to hold the usual length" with scenarios {
+  input = """
+    zone 2027-01-01T00:00Z +00:00
+    asleep 2027-03-01T22:00Z 2027-03-02T06:00Z
+    asleep 2027-03-03T01:00Z 2027-03-03T09:00Z
+    asleep 2027-03-04T01:00Z 2027-03-04T06:00Z
+    asleep 2027-03-05T02:00Z 2027-03-05T08:00Z
+    """
+
+  expect_diary("", input, """
+    Tue 2027-03-02: 8h asleep
+      Habit: none, with fewer than 3 main sleeps in the last 14 days.
+      Main sleep: 8h asleep, Mon 22:00 to Tue 06:00 (UTC+00:00)
+        Date: it ended on this date by the wearer's clock, and stays whole across midnight.
+        Kind: it scores 480, the day's best, and a main sleep needs 180.
+
+    Wed 2027-03-03: 8h asleep
+      Habit: none, with fewer than 3 main sleeps in the last 14 days.
+      Main sleep: 8h asleep, Wed 01:00 to Wed 09:00 (UTC+00:00)
+        Date: it ended on this date by the wearer's clock.
+        Kind: it scores 480, the day's best, and a main sleep needs 180.
+
+    Thu 2027-03-04: 5h asleep
+      Habit: none, with fewer than 3 main sleeps in the last 14 days.
+      Main sleep: 5h asleep, Thu 01:00 to Thu 06:00 (UTC+00:00)
+        Date: it ended on this date by the wearer's clock.
+        Kind: it scores 300, the day's best, and a main sleep needs 180.
+
+    Fri 2027-03-05: 6h asleep
+      Habit: usually 01:00 to 09:00 with 8h asleep, from 3 recent days.
+      Main sleep: 6h asleep, Fri 02:00 to Fri 08:00 (UTC+00:00)
+        Date: it ended on this date by the wearer's clock.
+        Kind: it scores 720 (6h in the usual hours), the day's best, and a main sleep needs 240.
+
+    Total: 27h asleep, in 4 main sleeps, 0 extra sleeps and 0 naps.
+
+    """)
+}
