@@ -14,7 +14,7 @@ const lowest_bar = 180
 
 // Each value is a median. The usual hours begin at `bedtime`, a time of day, and last `in_bed`.
 pub data Habit { bedtime: Int, in_bed: Int, seconds_asleep: Int, sample_count: Size }
-  where 0 <= bedtime < day, 0 <= in_bed <= day
+  where 0 <= bedtime < day, 0 <= in_bed <= day, min(seconds_asleep, day) <= in_bed
 
 // Returns the habit for a date, given one sleep from each earlier date that has a main sleep, in
 // order. Returns none if too few of them are recent.

@@ -96,6 +96,9 @@ test "a lone short sleep is the main one only in the usual hours" {
 test "the earlier sleep wins a tie" { expect main_of([slept(5, 5, 6), slept(5, 5, 18)], none) == 0 }
 
 test "the bar is half the usual length, from three hours to four" {
-  bars = [4, 7, 12].map(hours => bar(Habit { ..nights, seconds_asleep: hours * hour }))
+  bars = [4, 7, 12].map(hours => {
+    bar(Habit { ..nights, in_bed: 12 * hour, seconds_asleep: hours * hour })
+  })
+
   expect bars == [180, 210, 240]
 }
