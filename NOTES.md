@@ -35,6 +35,7 @@ SPEC.md is a short brief, so this was decided here. The owner may want it otherw
 16. Each minute that I slept is counted just once, in a listed sleep or in its day's "Dozes" line.
 17. A listed sleep that spans over 24 hours says so, with both dates.
 18. If my recorded sleep was overruled on a date with no main sleep, that entry says why.
+19. My usual hours hold my usual length, up to 24 hours.
 
 ## Other rules
 - The input is text, with one line for each record, for one wearer at a time.

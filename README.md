@@ -57,7 +57,8 @@ old night that's uploaded again from another country keeps its date.
 4. **Habits.** These are learned from the last 7 dates that have a main sleep, in the previous 14
    days. With fewer than 3 there's no habit. Each date gives its sleep with the most time asleep
    (the earliest in a tie), or the one that a `fix main` chose. The usual hours and length are the
-   medians of those sleeps, by the local clock.
+   medians of those sleeps, by the local clock. If the hours are shorter than the length, they end
+   later, just enough to hold it, up to 24 hours.
 5. **Main sleep.** A sleep scores a point for each minute asleep, and another for each of those in
    the usual hours. The day's best is its main sleep if it scores half the usual length, kept
    between 180 and 240 (180 with no habit). Any other full sleep is an *extra sleep*, and the rest

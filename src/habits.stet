@@ -12,7 +12,8 @@ const most_samples = 7
 // The points that make a main sleep when there's no habit, and the least that a habit can ask for.
 const lowest_bar = 180
 
-// Each value is a median. The usual hours begin at `bedtime`, a time of day, and last `in_bed`.
+// The usual hours begin at `bedtime`, a time of day, and last `in_bed`. They hold the usual length,
+// unless that's over a day.
 pub data Habit { bedtime: Int, in_bed: Int, seconds_asleep: Int, sample_count: Size }
   where 0 <= bedtime < day, 0 <= in_bed <= day, min(seconds_asleep, day) <= in_bed
 
@@ -29,13 +30,17 @@ pub fn Habit.on(date: Date, samples: [Dated]) -> Habit? {
   first = start_of_cluster(clock_times)
   wakings = clock_times.map(each => if each < first { each + day } else { each })
   bedtimes = List.filled_by(recent.size, i => wakings[i] - recent[i].sleep.extent().seconds())
+  prove every each in bedtimes { each >= -spans.longest }
   bedtime = median(bedtimes)
   waking = median(wakings)
-  proof medians_keep_order(bedtimes, wakings, bedtime, waking)
+  seconds_asleep = median(recent.map(sample => sample.sleep.seconds_asleep()))
+
+  // The medians can come from different sleeps, so the waking may be too early for the length.
+  in_bed = max(waking - bedtime, seconds_asleep)
   Habit {
     bedtime: bedtime.floor_mod(day),
-    in_bed: min(waking - bedtime, day),  // The usual hours can't be more than all of them.
-    seconds_asleep: median(recent.map(sample => sample.sleep.seconds_asleep())),
+    in_bed: min(in_bed, day),  // The usual hours can't be more than all of them.
+    seconds_asleep,
     sample_count: recent.size,
   }
 }
@@ -64,18 +69,6 @@ fn median(values: [Int]) -> Int {
 spec fn is_median(middle: Int, values: [Int]) -> Bool {
   2 * values.count(value => value < middle) < values.size
     and 2 * values.count(value => value <= middle) >= values.size
-}
-
-proof fn medians_keep_order(lows: [Int], highs: [Int], low: Int, high: Int) {
-  require is_median(low, lows) and is_median(high, highs)
-  require lows.size == highs.size and every i in 0..lows.size { lows[i] <= highs[i] }
-  claim low <= high
-
-  if high < low {
-    prove every n in 0..=lows.size {
-      highs[..n].count(value => value <= high) <= lows[..n].count(value => value < low)
-    }
-  }
 }
 
 // Returns how much of the span is in the usual hours, on a clock with this offset.

@@ -57,6 +57,11 @@ test "hours that most main sleeps keep are the habit, wherever they are on the c
   }
 }
 
+test "the usual hours stop at 24, however long the usual length" {
+  expect Habit.on(date("2027-03-10"), [slept(3, 30, 7), slept(6, 30, 7), slept(9, 30, 7)])
+    == Habit { bedtime: hour, in_bed: day, seconds_asleep: 30 * hour, sample_count: 3 }
+}
+
 test "a habit needs three main sleeps in the last 14 days" {
   mains = [slept(1, 8, 7), slept(2, 8, 7), slept(3, 8, 7)]
   expect Habit.on(date("2027-03-04"), mains[1..]) is none

@@ -170,7 +170,8 @@ fn Model.usual_on(self, date: Int, mains: [Slept]) -> Usual? {
   bedtime = middle(latest.map(one => one.waking_from(begins) - (one.end - one.start)))
   waking = middle(latest.map(one => one.waking_from(begins)))
   asleep = middle(latest.map(one => seconds_of(one.pieces)))
-  Usual { bedtime, waking: min(waking, bedtime + day), asleep, count: latest.size }
+  until = if waking - bedtime < asleep { bedtime + asleep } else { waking }
+  Usual { bedtime, waking: min(until, bedtime + day), asleep, count: latest.size }
 }
 
 fn seconds_in_usual(slept: Slept, habit: Usual?) -> Int {
