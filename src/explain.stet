@@ -170,9 +170,7 @@ pub fn day_lines(diary: Diary, day: Day, min_nap: Int) -> List<Text> {
       doze_count += 1
       doze_seconds += day.sleeps[position].sleep.seconds_asleep()
     } else {
-      lines.push(sleep_line(diary, day, position))
-      if check_line(day.sleeps[position].sleep) is some(line) { lines.push(line) }
-      lines.append(reasons(diary, day, position))
+      lines.append(listing(diary, day, position))
     }
   }
 
@@ -204,6 +202,19 @@ fn dozes_line(seconds: Int, count: Int, min_nap: Int) -> Text {
   claim topic_of(result) == :dozes and shows_dozes(result, seconds, count, min_nap)
 
   "Dozes: {length(seconds)} asleep, in {count.with_noun("nap", "naps")} under {length(min_nap)}."
+}
+
+// Returns a sleep's own line, and those below it.
+fn listing(diary: Diary, day: Day, position: Size) -> List<Text> {
+  claim lines_on(:sleep, result) is [line] and shows_sleep(line, day, position)
+  claim is_flagged_if_long(result, day, position)
+  claim lines_on(:no_main_sleep, result) == [] and lines_on(:dozes, result) == []
+  claim lines_on(:join, result).size == joins_at(day, position)
+  claim lines_on(:date, result).size == 1
+
+  var lines: List<Text> = [sleep_line(diary, day, position)]
+  if check_line(day.sleeps[position].sleep) is some(line) { lines.push(line) }
+  lines + reasons(diary, day, position)
 }
 
 fn sleep_line(diary: Diary, day: Day, position: Size) -> Text {
