@@ -19,6 +19,10 @@ pub spec fn are_by_date(all: [Remark]) -> Bool {
   }
 }
 
+spec fn has_loss(all: [Remark], span: Span) -> Bool {
+  any remark in all { remark.lost == span }
+}
+
 // Returns the remarks in order of date. One that touches a sleep goes on that sleep's date.
 pub fn of(diary: Diary) -> List<Remark> {
   claim are_by_date(result)
@@ -28,6 +32,10 @@ pub fn of(diary: Diary) -> List<Remark> {
       + diary.timeline.overruled.size
       + diary.clock.changes.size
 
+  // All the time that was marked awake or overruled is in a loss.
+  claim every span in diary.timeline.marks.awake.spans { has_loss(result, span) }
+  claim every each in diary.timeline.overruled { has_loss(result, each.span) }
+
   sleeps = diary.days.flat_map(day => day.sleeps).sorted_by(dated => dated.sleep.start())
   var remarks = List<Remark>()
 
@@ -36,16 +44,24 @@ pub fn of(diary: Diary) -> List<Remark> {
     remarks.push(about(span, describe_mark(span, :asleep, diary.clock), sleeps, diary.clock))
   }
 
-  for span in diary.timeline.marks.awake.spans {
+  for at, span in diary.timeline.marks.awake.spans {
+    invariant every i in 0..at { has_loss(remarks, diary.timeline.marks.awake.spans[i]) }
+
     remarks.push(about_loss(span, describe_mark(span, :awake, diary.clock), sleeps, diary.clock))
   }
 
-  for overruled in diary.timeline.overruled {
+  for at, overruled in diary.timeline.overruled {
+    invariant every span in diary.timeline.marks.awake.spans { has_loss(remarks, span) }
+    invariant every i in 0..at { has_loss(remarks, diary.timeline.overruled[i].span) }
+
     text = describe_overruled(overruled, diary.clock)
     remarks.push(about_loss(overruled.span, text, sleeps, diary.clock))
   }
 
   for change in diary.clock.changes {
+    invariant every span in diary.timeline.marks.awake.spans { has_loss(remarks, span) }
+    invariant every each in diary.timeline.overruled { has_loss(remarks, each.span) }
+
     date = date_of_sleep(sleeps, change.at, change.at) else diary.clock.date_at(change.at - 1)
     remarks.push(Remark { date, at: change.at, text: describe_change(change) })
   }

@@ -4,7 +4,7 @@ import ./diary { Day, Diary, length_of }
 import ./explain
 import ./losses { Losses }
 import ./remarks { Remark }
-import ./spans { SpanSet }
+import ./spans { Span, SpanSet }
 import ./wording { length, length_text }
 
 // A date with some sleep, which is at `position` in the diary's days, or a run of dates with none.
@@ -103,9 +103,9 @@ fn step(date: Date, days: Int) -> Date {
   date.plus_days(days) else panic("records keep a year away from the calendar's ends")
 }
 
-spec fn block_text(heading: [u8], lines: [Text]) -> [u8] {
-  heading + "\n".bytes + lines.flat_map(line => "  {line}\n".bytes) + "\n".bytes
-}
+spec fn block_text(heading: [u8], lines: [Text]) -> [u8] { heading + "\n".bytes + body_text(lines) }
+
+spec fn body_text(lines: [Text]) -> [u8] { lines.flat_map(line => "  {line}\n".bytes) + "\n".bytes }
 
 spec fn seconds_in(day: Day) -> Int { day.sleeps.sum(dated => length_of(dated)) }
 
@@ -135,8 +135,11 @@ fn entry_block(
     )
   }
 
-  // Dates with no sleep are printed too.
+  // Dates with no sleep are printed too, and end with their "See" lines.
   claim if entry.position is none { has_sleepless_heading(result, entry.first, entry.last) }
+  claim if entry.position is none {
+    result.bytes.ends_with(body_text(see_lines(diary, entry.first, entry.last, all_losses)))
+  }
 
   position = entry.position
     else return sleepless_block(diary, entry.first, entry.last, all_remarks, all_losses)
@@ -163,6 +166,7 @@ fn sleepless_block(
 ) -> Text {
   proved require remarks.are_by_date(all_remarks) and first <= last
   claim has_sleepless_heading(result, first, last)
+  claim result.bytes.ends_with(body_text(see_lines(diary, first, last, all_losses)))
 
   dates = wording.date(first) + if first == last { "" } else { " to {wording.date(last)}" }
   lines: List<Text> = [explain.no_main_sleep(diary, first, last)]
@@ -175,9 +179,23 @@ fn sleepless_block(
 
 // Support looks for a lost night on the date that lacks it, but its remark may be on another.
 fn see_lines(diary: Diary, first: Date, last: Date, all_losses: Losses) -> List<Text> {
+  // No loss of any time on these dates is left out, unless it's listed on them anyway.
+  claim every remark: Remark {
+    if all_losses.has(remark) and is_loss_in(remark, diary.clock.time_on(first, last)) {
+      first <= remark.date <= last or result.has(see_line(remark))
+    }
+  }
+
   all_losses.during(SpanSet.of(diary.clock.time_on(first, last)))
     .filter(remark => not (first <= remark.date <= last))
-    .map(remark => "See {wording.date(remark.date)}: {remark.text}")
+    .map(see_line)
+}
+
+fn see_line(remark: Remark) -> Text { "See {wording.date(remark.date)}: {remark.text}" }
+
+spec fn is_loss_in(remark: Remark, pieces: [Span]) -> Bool {
+  remark.lost is some(span)
+    and any instant: Int { span.covers(instant) and spans.any_covers(pieces, instant) }
 }
 
 fn remarks_on(all: [Remark], first: Date, last: Date) -> [Remark] {
