@@ -1,6 +1,7 @@
 #!/usr/bin/env python3
 # Runs the built program on ten years of five-minute records, each uploaded twice and out of order,
-# then again with corrections to every night, and then with dozes on every day.
+# then again with corrections to every night, with dozes on every day, with every other night lost,
+# and with one record that's stuck throughout.
 import os
 import random
 import subprocess
@@ -90,3 +91,38 @@ assert diary.count(": 8h 10m asleep\n") == NIGHTS
 assert diary.count("Dozes: 35m asleep, in 7 naps under 20m.") == NIGHTS
 assert diary.count("Nap: ") == diary.count("Date: set by a correction") == NIGHTS
 assert diary.endswith("in 3,650 main sleeps, 0 extra sleeps and 29,200 naps.\n")
+
+# Every other night is overruled after its first five minutes, which are a nap on the day before.
+# The days of the other nights have four hours off the finger.
+losses = []
+for night in range(NIGHTS):
+    evening = datetime(2020, 1, 1, 22) + timedelta(days=night)
+    if night % 2 == 0:
+        start, end, state = evening + 144 * STEP, evening + 192 * STEP, "off"
+    else:
+        start, end, state = evening + STEP, evening + 96 * STEP, "fix awake"
+    losses.append(f"{state} {start.isoformat()}Z {end.isoformat()}Z\n")
+
+with open("losses", "w") as file:
+    file.write("zone 2020-01-01T01:00Z UTC\n")
+    file.writelines(losses)
+
+command = [os.environ["PROGRAM"], "second", "first", "losses"]
+diary = subprocess.run(command, check=True, capture_output=True, text=True, timeout=120).stdout
+
+assert diary.count("Off the finger: 4h 10m of this date.") == NIGHTS // 2
+assert diary.count("No main sleep: ") == diary.count("  See ") == NIGHTS // 2
+assert diary.count("Corrected: 7h 55m, ") == NIGHTS
+
+# A mistyped year makes one sleep of all ten, with a gap wherever the ring was off. The
+# waking before it starts an entry for the dates that it hides.
+with open("stuck", "w") as file:
+    file.write("awake 2020-01-01T21:00Z 2020-01-01T22:00Z\n")
+    file.write("fix asleep 2020-01-01T22:00Z 2030-01-01T06:00Z\n")
+
+command = [os.environ["PROGRAM"], "second", "first", "stuck"]
+diary = subprocess.run(command, check=True, capture_output=True, text=True, timeout=120).stdout
+
+assert "Wed 2020-01-01 23:00 to Tue 2030-01-01 07:00 (UTC+01:00)\n    Check: it spans 87656h," in diary
+assert diary.count("  See Tue 2030-01-01: Not counted: 10m, ") == NIGHTS
+assert diary.endswith("in 1 main sleep, 0 extra sleeps and 0 naps.\n")
