@@ -1,12 +1,7 @@
 # Notes
 
 ## Open questions about the spec
-SPEC.md is a short brief, so this was decided here. The owner may want it otherwise.
-
-- **Does `--min-nap` fold a short nap whose own lines show a correction?** It doesn't. The ticket
-  folds every short nap, but a `fix date` is shown only in its sleep's "Date" line, and a
-  `fix split` only in the "Not joined" line of the sleep after the gap. Folding those would break
-  rule 13, which the ticket doesn't lift. So such a nap is listed in full, and isn't in "Dozes".
+None.
 
 ## Rules that must always hold
 1. No minute is counted twice, however often it's uploaded, and even if my clock shows the same hour
@@ -77,6 +72,9 @@ SPEC.md is a short brief, so this was decided here. The owner may want it otherw
 - Marked time, overruled time and clock changes are listed on the date of the first sleep that they
   touch, or else on their own date. A clock change's own date is the one just before it, and it
   isn't listed if that's outside the diary.
+- A "Clock" line gives only weekdays, however far the clock jumps, since no time elapses.
+- A doze has no "Check" line, even if its joined gaps make it span over 24 hours.
+- Usual hours that last all 24 begin and end at the same time, as in "01:00 to 01:00".
 - A gap that's over the joining limit by two hours or less is explained as "Not joined", and so is
   any gap that's split. That line goes below the sleep after the gap, so a doze has none.
 - A `--min-nap` with a fraction of a second is shown rounded up, so `1.5s` folds a nap of 1s as

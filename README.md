@@ -89,10 +89,10 @@ below it is a "Check". In any line, a stretch that long has both its dates:
     Main sleep: 176h asleep, Mon 2027-03-01 23:00 to Tue 2027-03-09 07:00 (UTC+00:00)
       Check: it spans 176h, so it may hide other nights.
 
-A "Not counted" or "marked awake" line is listed under one date, though its time may run into others.
-So an entry with no main sleep ends by repeating each such line of another entry that covers any
-time on its own dates, by the wearer's clock. They're in order of start, with "Corrected" first in a
-tie:
+A "Not counted" or "marked awake" line is listed under one date, though its time may run into
+others. So an entry with no main sleep ends by repeating each such line of another entry that covers
+any time on its own dates, by the wearer's clock. They're in order of start, with "Corrected" first
+in a tie:
 
     See Mon 2027-03-01: Not counted: 8h, Mon 23:00 to Tue 07:00 (UTC+00:00), recorded as both asleep and awake.
 
@@ -197,6 +197,7 @@ command opens the right files, and hands all that it read to the next stage, is 
   sleep away.
 - No date appears twice, and a day has at most one main sleep. A day with a full sleep has one, and
   a sleep of under 90 minutes is never one.
+- A habit's usual hours hold its usual length, up to 24 hours.
 - Reordering or repeating the lines doesn't change the days, their sleeps or which is the main one.
   For the rest of the printed text, that's only tested.
 
@@ -212,16 +213,23 @@ command opens the right files, and hands all that it read to the next stage, is 
   change the totals, the dates or the main sleeps.
 - A day has a "Date" line for each listed sleep, and a "Joined" line for each of their joins. It has
   a "No main sleep" line just when it has none. What those lines go on to say is only tested.
+- A listed sleep that spans over 24 hours has a "Check" line just below it, which gives that span.
+  That its own line has both dates is only tested.
+- An entry with no main sleep has a "See" line for each stretch of overruled or marked-awake time
+  that's found on its dates and listed in another entry. Working out which time is on those dates is
+  only tested, as are those lines' order and wording.
 
 **The rest is only tested:**
 
 - The messages for bad input, with the file and line that they name, and the exit codes.
 - That each correction is shown in the printed diary, with or without `--min-nap`.
-- The habits and scores, and so which of a day's sleeps is the main one without a `fix main`.
-- The weekdays and clock times that are printed, the reasons given for each sleep, and the counts of
-  main sleeps, extra sleeps and naps.
-- The diary's first and last dates, if they have no sleep, and the lines below the heading of dates
-  with no sleep.
+- The rest of the habits, the scores, and so which of a day's sleeps is the main one without a
+  `fix main`.
+- The weekdays, dates and clock times of each stretch, the reasons given for each sleep, and the
+  counts of main sleeps, extra sleeps and naps.
+- The "Off the finger" line.
+- The diary's first and last dates, if they have no sleep, and the other lines below the heading of
+  dates with no sleep.
 - The "Repeats", "Corrected", "Not counted" and "Clock" lines. Which time was repeated, marked or
   not counted is proved. The length, the date and the reason that each line gives aren't.
 
@@ -229,6 +237,7 @@ Besides examples, the tests compare every byte of the printed diary with a slow 
 than a thousand random lives with shifts, travel, daylight saving time and several joining limits.
 Another 500 have random corrections, whose refusals are compared too, and 300 of those are compared
 again with dozes folded. The tests also run ten years of five-minute records, uploaded twice,
-through the built program (2 million lines, in about half a second), again with every night
-corrected, and again with dozes on every day. In the code that reads the lines and writes the text,
-overflow and indexes are checked at run time wherever they aren't proved.
+through the built program (2 million lines, in under a second). They run them again with every night
+corrected, with dozes on every day, with every other night lost, and as one long sleep. In the code
+that reads the lines and writes the text, overflow and indexes are checked at run time wherever they
+aren't proved.
