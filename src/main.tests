@@ -32,7 +32,7 @@ fn refusal(exit_code: u8, message: Str) -> CommandResult {
   CommandResult { exit_code, stderr: "nights: {message}\n" }
 }
 
-fn expect_diary(args: Str, input: Str, diary: Str) {
+pub fn expect_diary(args: Str, input: Str, diary: Str) {
   with_tool(() => {
     expect run_command(args, input: input) == CommandResult { stdout: diary }
   })
@@ -93,6 +93,22 @@ test "bad input prints no diary, and exits with 1" with scenarios {
 
     expect run_command("evening -", input: "zone 2027-02-28T23:00Z UTC")
       == refusal(1, "the zone at 2027-02-28T23:00:00Z is given as both Europe/Berlin and UTC")
+  })
+}
+
+test "two zones for one instant are refused, even if their offsets agree" with scenarios {
+  with_tool(() => {
+    write_file(
+      "ring.txt",
+      """
+        zone 2027-03-01T00:00Z Europe/London
+        asleep 2027-03-01T23:00Z 2027-03-02T07:00Z
+
+        """,
+    )
+    write_file("phone.txt", "zone 2027-03-01T01:00+01:00 +00:00\n")
+    expect run_command("ring.txt phone.txt")
+      == refusal(1, "the zone at 2027-03-01T00:00:00Z is given as both +00:00 and Europe/London")
   })
 }
 
