@@ -2,8 +2,7 @@
 import time { Date, epoch_day }
 import ./diary { Day, Diary, length_of }
 import ./explain
-import ./losses { Losses }
-import ./remarks { Remark }
+import ./remarks { Remark, Remarks }
 import ./spans { Span, SpanSet }
 import ./wording { length, length_text }
 
@@ -14,17 +13,12 @@ data Entry { first: Date, last: Date, position: Size? }
 // all.
 pub fn text(diary: Diary, min_nap: Int) -> Text {
   claim result.bytes
-    == entries(diary).flat_map(entry => {
-      entry_block(diary, entry, remarks.of(diary), Losses.of(remarks.of(diary)), min_nap).bytes
-    }) + total(diary).bytes
+    == entries(diary).flat_map(entry => entry_block(diary, entry, Remarks.of(diary), min_nap).bytes)
+      + total(diary).bytes
 
-  all_remarks = remarks.of(diary)
-  all_losses = Losses.of(all_remarks)
+  remarks = Remarks.of(diary)
   var out = ""
-  for entry in entries(diary) {
-    out.add(entry_block(diary, entry, all_remarks, all_losses, min_nap))
-  }
-
+  for entry in entries(diary) { out.add(entry_block(diary, entry, remarks, min_nap)) }
   out + total(diary)
 }
 
@@ -114,14 +108,8 @@ spec fn has_sleepless_heading(printed: Text, first: Date, last: Date) -> Bool {
   printed.bytes.starts_with(wording.date(first).bytes + until + ": 0m asleep\n".bytes)
 }
 
-fn entry_block(
-  diary: Diary,
-  entry: Entry,
-  all_remarks: [Remark],
-  all_losses: Losses,
-  min_nap: Int,
-) -> Text {
-  proved require remarks.are_by_date(all_remarks) and entry.is_true_of(diary.days)
+fn entry_block(diary: Diary, entry: Entry, remarks: Remarks, min_nap: Int) -> Text {
+  proved require entry.is_true_of(diary.days)
 
   // A day is printed under its date and its total, with all of its lines and then its remarks.
   // If it has no main sleep, its "See" lines come last.
@@ -130,63 +118,61 @@ fn entry_block(
     result.bytes == block_text(
       "{wording.date(day.date)}: ".bytes + length_text(seconds_in(day)) + " asleep".bytes,
       explain.day_lines(diary, day, min_nap)
-        + remarks_on(all_remarks, day.date, day.date).map(remark => remark.text)
-        + if day.main is none { see_lines(diary, day.date, day.date, all_losses) } else { [] },
+        + remarks.on(day.date, day.date).map(remark => remark.text)
+        + if day.main is none { see_lines(diary, day.date, day.date, remarks) } else { [] },
     )
   }
 
   // Dates with no sleep are printed too, and end with their "See" lines.
   claim if entry.position is none { has_sleepless_heading(result, entry.first, entry.last) }
   claim if entry.position is none {
-    result.bytes.ends_with(body_text(see_lines(diary, entry.first, entry.last, all_losses)))
+    result.bytes.ends_with(body_text(see_lines(diary, entry.first, entry.last, remarks)))
   }
 
-  position = entry.position
-    else return sleepless_block(diary, entry.first, entry.last, all_remarks, all_losses)
+  closing = closing_lines(diary, entry, remarks)
+  position = entry.position else return sleepless_block(diary, entry.first, entry.last, closing)
   day = diary.days[position]
   heading = "{wording.date(day.date)}: {length(day.seconds_asleep())} asleep"
-  notes = remarks_on(all_remarks, day.date, day.date).map(remark => remark.text)
-  see: List<Text> = if day.main is none {
-    see_lines(diary, day.date, day.date, all_losses)
-  } else {
-    []
-  }
-
-  block(heading, explain.day_lines(diary, day, min_nap) + notes + see)
+  block(heading, explain.day_lines(diary, day, min_nap) + closing)
 }
 
-// A run of dates with no sleep is one block, however long it is. Most remarks only name weekdays,
-// so among several dates each is given its own.
-fn sleepless_block(
-  diary: Diary,
-  first: Date,
-  last: Date,
-  all_remarks: [Remark],
-  all_losses: Losses,
-) -> Text {
-  proved require remarks.are_by_date(all_remarks) and first <= last
+// A run of dates with no sleep is one block, however long it is.
+fn sleepless_block(diary: Diary, first: Date, last: Date, take closing: List<Text>) -> Text {
   claim has_sleepless_heading(result, first, last)
-  claim result.bytes.ends_with(body_text(see_lines(diary, first, last, all_losses)))
+  claim result.bytes.ends_with(body_text(old closing))
 
   dates = wording.date(first) + if first == last { "" } else { " to {wording.date(last)}" }
   lines: List<Text> = [explain.no_main_sleep(diary, first, last)]
-  notes = remarks_on(all_remarks, first, last).map(remark => {
-    if first == last { remark.text } else { "On {wording.date(remark.date)}: {remark.text}" }
+  block("{dates}: 0m asleep", lines + closing)
+}
+
+// Every entry ends with its own remarks, and then its "See" lines if it has no main sleep.
+fn closing_lines(diary: Diary, entry: Entry, remarks: Remarks) -> List<Text> {
+  proved require entry.is_true_of(diary.days)
+
+  // Most remarks only name weekdays, so among several dates each is given its own.
+  own = remarks.on(entry.first, entry.last).map(remark => {
+    if entry.first == entry.last {
+      remark.text
+    } else {
+      "On {wording.date(remark.date)}: {remark.text}"
+    }
   })
 
-  block("{dates}: 0m asleep", lines + notes + see_lines(diary, first, last, all_losses))
+  has_main = entry.position is some(position) and diary.days[position].main is not none
+  if has_main { own } else { own + see_lines(diary, entry.first, entry.last, remarks) }
 }
 
 // Support looks for a lost night on the date that lacks it, but its remark may be on another.
-fn see_lines(diary: Diary, first: Date, last: Date, all_losses: Losses) -> List<Text> {
+fn see_lines(diary: Diary, first: Date, last: Date, remarks: Remarks) -> List<Text> {
   // No loss of any time on these dates is left out, unless it's listed on them anyway.
   claim every remark: Remark {
-    if all_losses.has(remark) and is_loss_in(remark, diary.clock.time_on(first, last)) {
+    if remarks.all.has(remark) and is_loss_in(remark, diary.clock.time_on(first, last)) {
       first <= remark.date <= last or result.has(see_line(remark))
     }
   }
 
-  all_losses.during(SpanSet.of(diary.clock.time_on(first, last)))
+  remarks.losses_during(SpanSet.of(diary.clock.time_on(first, last)))
     .filter(remark => not (first <= remark.date <= last))
     .map(see_line)
 }
@@ -194,21 +180,8 @@ fn see_lines(diary: Diary, first: Date, last: Date, all_losses: Losses) -> List<
 fn see_line(remark: Remark) -> Text { "See {wording.date(remark.date)}: {remark.text}" }
 
 spec fn is_loss_in(remark: Remark, pieces: [Span]) -> Bool {
-  remark.lost is some(span)
+  remark.lost() is some(span)
     and any instant: Int { span.covers(instant) and spans.any_covers(pieces, instant) }
-}
-
-fn remarks_on(all: [Remark], first: Date, last: Date) -> [Remark] {
-  proved require remarks.are_by_date(all) and first <= last
-  claim result == all.filter(remark => first <= remark.date <= last)
-
-  start = all.partition_point(remark => remark.date < first)
-  end = all.partition_point(remark => remark.date <= last)
-
-  // Only the middle part has these dates.
-  prove all[..start].filter(remark => first <= remark.date <= last) == []
-  prove all[end..].filter(remark => first <= remark.date <= last) == []
-  all[start..end]
 }
 
 fn block(heading: Str, lines: [Text]) -> Text {
