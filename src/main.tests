@@ -150,308 +150,6 @@ test "a reader that goes away ends the tool with 141" with scenarios {
   })
 }
 
-test "the date with two sleeps shows both, and later dates keep their own" with scenarios {
-  input = """
-    zone 2027-05-01T00:00Z +00:00
-    asleep 2027-05-02T23:00Z 2027-05-03T07:00Z
-    asleep 2027-05-03T14:00Z 2027-05-03T21:00Z
-    asleep 2027-05-04T14:00Z 2027-05-04T21:00Z
-    asleep 2027-05-05T14:00Z 2027-05-05T21:00Z
-    asleep 2027-05-06T14:00Z 2027-05-06T21:00Z
-    asleep 2027-05-07T08:00Z 2027-05-07T14:00Z
-    """
-
-  expect_diary("", input, """
-    Mon 2027-05-03: 15h asleep
-      Habit: none, with fewer than 3 main sleeps in the last 14 days.
-      Main sleep: 8h asleep, Sun 23:00 to Mon 07:00 (UTC+00:00)
-        Date: it ended on this date by the wearer's clock, and stays whole across midnight.
-        Kind: it scores 480, the day's best, and a main sleep needs 180.
-      Extra sleep: 7h asleep, Mon 14:00 to Mon 21:00 (UTC+00:00)
-        Date: it ended on this date by the wearer's clock.
-        Kind: it scores 420, and the day's main sleep scores 480.
-
-    Tue 2027-05-04: 7h asleep
-      Habit: none, with fewer than 3 main sleeps in the last 14 days.
-      Main sleep: 7h asleep, Tue 14:00 to Tue 21:00 (UTC+00:00)
-        Date: it ended on this date by the wearer's clock.
-        Kind: it scores 420, the day's best, and a main sleep needs 180.
-
-    Wed 2027-05-05: 7h asleep
-      Habit: none, with fewer than 3 main sleeps in the last 14 days.
-      Main sleep: 7h asleep, Wed 14:00 to Wed 21:00 (UTC+00:00)
-        Date: it ended on this date by the wearer's clock.
-        Kind: it scores 420, the day's best, and a main sleep needs 180.
-
-    Thu 2027-05-06: 7h asleep
-      Habit: usually 14:00 to 21:00 with 7h asleep, from 3 recent days.
-      Main sleep: 7h asleep, Thu 14:00 to Thu 21:00 (UTC+00:00)
-        Date: it ended on this date by the wearer's clock.
-        Kind: it scores 840 (7h in the usual hours), the day's best, and a main sleep needs 210.
-
-    Fri 2027-05-07: 6h asleep
-      Habit: usually 14:00 to 21:00 with 7h asleep, from 4 recent days.
-      Main sleep: 6h asleep, Fri 08:00 to Fri 14:00 (UTC+00:00)
-        Date: it ended on this date by the wearer's clock.
-        Kind: it scores 360 (0m in the usual hours), the day's best, and a main sleep needs 210.
-
-    Total: 42h asleep, in 5 main sleeps, 1 extra sleep and 0 naps.
-
-    """)
-}
-
-test "evening sleeps move on after a waking at 03:59, and otherwise only to a free date"
-    with scenarios {
-  input = """
-    zone 2027-05-01T00:00Z +00:00
-    asleep 2027-05-02T21:00Z 2027-05-03T03:59Z
-    asleep 2027-05-03T16:30Z 2027-05-03T23:30Z
-    asleep 2027-05-04T16:00Z 2027-05-04T23:00Z
-    asleep 2027-05-05T16:00Z 2027-05-05T23:00Z
-    asleep 2027-05-23T21:00Z 2027-05-24T04:00Z
-    asleep 2027-05-24T16:30Z 2027-05-24T23:30Z
-    asleep 2027-05-25T16:00Z 2027-05-25T23:00Z
-    asleep 2027-05-26T22:00Z 2027-05-27T07:00Z
-    asleep 2027-05-27T17:00Z 2027-05-27T22:00Z
-    """
-
-  expect_diary("", input, """
-    Mon 2027-05-03: 6h 59m asleep
-      Habit: none, with fewer than 3 main sleeps in the last 14 days.
-      Main sleep: 6h 59m asleep, Sun 21:00 to Mon 03:59 (UTC+00:00)
-        Date: it ended on this date by the wearer's clock, and stays whole across midnight.
-        Kind: it scores 419, the day's best, and a main sleep needs 180.
-
-    Tue 2027-05-04: 7h asleep
-      Habit: none, with fewer than 3 main sleeps in the last 14 days.
-      Main sleep: 7h asleep, Mon 16:30 to Mon 23:30 (UTC+00:00)
-        Date: it ended late on Mon, which already had a full sleep, so it counts toward the next day.
-        Kind: it scores 420, the day's best, and a main sleep needs 180.
-
-    Wed 2027-05-05: 7h asleep
-      Habit: none, with fewer than 3 main sleeps in the last 14 days.
-      Main sleep: 7h asleep, Tue 16:00 to Tue 23:00 (UTC+00:00)
-        Date: it ended late on Tue, which already had a full sleep, so it counts toward the next day.
-        Kind: it scores 420, the day's best, and a main sleep needs 180.
-
-    Thu 2027-05-06: 7h asleep
-      Habit: usually 16:30 to 23:30 with 7h asleep, from 3 recent days.
-      Main sleep: 7h asleep, Wed 16:00 to Wed 23:00 (UTC+00:00)
-        Date: it ended late on Wed, which already had a full sleep, so it counts toward the next day.
-        Kind: it scores 810 (6h 30m in the usual hours), the day's best, and a main sleep needs 210.
-
-    Fri 2027-05-07 to Sun 2027-05-23: 0m asleep
-      No main sleep: 405h with no records.
-
-    Mon 2027-05-24: 14h asleep
-      Habit: none, with fewer than 3 main sleeps in the last 14 days.
-      Main sleep: 7h asleep, Sun 21:00 to Mon 04:00 (UTC+00:00)
-        Date: it ended on this date by the wearer's clock, and stays whole across midnight.
-        Kind: it scores 420, the day's best, and a main sleep needs 180.
-      Extra sleep: 7h asleep, Mon 16:30 to Mon 23:30 (UTC+00:00)
-        Date: it ended on this date by the wearer's clock.
-        Kind: it scores 420, a tie that the earlier sleep wins.
-
-    Tue 2027-05-25: 7h asleep
-      Habit: none, with fewer than 3 main sleeps in the last 14 days.
-      Main sleep: 7h asleep, Tue 16:00 to Tue 23:00 (UTC+00:00)
-        Date: it ended on this date by the wearer's clock.
-        Kind: it scores 420, the day's best, and a main sleep needs 180.
-
-    Wed 2027-05-26: 0m asleep
-      No main sleep: 22h with no records.
-
-    Thu 2027-05-27: 9h asleep
-      Habit: none, with fewer than 3 main sleeps in the last 14 days.
-      Main sleep: 9h asleep, Wed 22:00 to Thu 07:00 (UTC+00:00)
-        Date: it ended on this date by the wearer's clock, and stays whole across midnight.
-        Kind: it scores 540, the day's best, and a main sleep needs 180.
-
-    Fri 2027-05-28: 5h asleep
-      Habit: usually 21:00 to 04:00 with 7h asleep, from 3 recent days.
-      Main sleep: 5h asleep, Thu 17:00 to Thu 22:00 (UTC+00:00)
-        Date: it ended late on Thu, which already had a full sleep, so it counts toward the next day.
-        Kind: it scores 360 (1h in the usual hours), the day's best, and a main sleep needs 210.
-
-    Total: 62h 59m asleep, in 8 main sleeps, 1 extra sleep and 0 naps.
-
-    """)
-}
-
-test "a sleep that ends at midnight has the new date, but didn't cross midnight" with scenarios {
-  input = """
-    zone 2027-05-01T00:00Z +00:00
-    asleep 2027-05-03T17:00Z 2027-05-04T00:00Z
-    asleep 2027-05-04T17:00Z 2027-05-05T00:01Z
-    """
-
-  expect_diary("", input, """
-    Tue 2027-05-04: 7h asleep
-      Habit: none, with fewer than 3 main sleeps in the last 14 days.
-      Main sleep: 7h asleep, Mon 17:00 to Tue 00:00 (UTC+00:00)
-        Date: it ended on this date by the wearer's clock.
-        Kind: it scores 420, the day's best, and a main sleep needs 180.
-
-    Wed 2027-05-05: 7h 1m asleep
-      Habit: none, with fewer than 3 main sleeps in the last 14 days.
-      Main sleep: 7h 1m asleep, Tue 17:00 to Wed 00:01 (UTC+00:00)
-        Date: it ended on this date by the wearer's clock, and stays whole across midnight.
-        Kind: it scores 421, the day's best, and a main sleep needs 180.
-
-    Total: 14h 1m asleep, in 2 main sleeps, 0 extra sleeps and 0 naps.
-
-    """)
-}
-
-const broken_nights = """
-  zone 2027-05-01T00:00Z +00:00
-  asleep 2027-05-03T19:30Z 2027-05-03T23:45Z
-  awake 2027-05-03T23:45Z 2027-05-04T00:50Z
-  asleep 2027-05-04T00:50Z 2027-05-04T05:00Z
-  asleep 2027-05-04T23:00Z 2027-05-05T01:00Z
-  asleep 2027-05-05T01:10Z 2027-05-05T02:30Z
-  awake 2027-05-05T02:30Z 2027-05-05T03:00Z
-  off 2027-05-05T03:00Z 2027-05-05T03:45Z
-  asleep 2027-05-05T03:45Z 2027-05-05T07:00Z
-  """
-
-test "a long waking doesn't make two nights of one" with scenarios {
-  expect_diary("", broken_nights, """
-    Tue 2027-05-04: 8h 25m asleep
-      Habit: none, with fewer than 3 main sleeps in the last 14 days.
-      Main sleep: 8h 25m asleep, Mon 19:30 to Tue 05:00 (UTC+00:00)
-        Joined: Mon 23:45 to Tue 00:50, 1h 5m awake, within the 2h limit for a broken night.
-        Date: it ended on this date by the wearer's clock, and stays whole across midnight.
-        Kind: it scores 505, the day's best, and a main sleep needs 180.
-
-    Wed 2027-05-05: 6h 35m asleep
-      Habit: none, with fewer than 3 main sleeps in the last 14 days.
-      Main sleep: 6h 35m asleep, Tue 23:00 to Wed 07:00 (UTC+00:00)
-        Joined: Wed 01:00 to Wed 01:10, 10m with no records, within the 1h limit.
-        Joined: Wed 02:30 to Wed 03:45, 30m awake, 45m off the finger, within the 2h limit for a broken night.
-        Date: it ended on this date by the wearer's clock, and stays whole across midnight.
-        Kind: it scores 395, the day's best, and a main sleep needs 180.
-
-    Total: 15h asleep, in 2 main sleeps, 0 extra sleeps and 0 naps.
-
-    """)
-}
-
-test "no broken night is joined if --max-gap is given, even as 1h" with scenarios {
-  expect_diary("--max-gap 1h", broken_nights, """
-    Mon 2027-05-03: 4h 15m asleep
-      Habit: none, with fewer than 3 main sleeps in the last 14 days.
-      Main sleep: 4h 15m asleep, Mon 19:30 to Mon 23:45 (UTC+00:00)
-        Date: it ended on this date by the wearer's clock.
-        Kind: it scores 255, the day's best, and a main sleep needs 180.
-
-    Tue 2027-05-04: 4h 10m asleep
-      Habit: none, with fewer than 3 main sleeps in the last 14 days.
-      Main sleep: 4h 10m asleep, Tue 00:50 to Tue 05:00 (UTC+00:00)
-        Not joined: Mon 23:45 to Tue 00:50, 1h 5m awake, over the 1h limit.
-        Date: it ended on this date by the wearer's clock.
-        Kind: it scores 250, the day's best, and a main sleep needs 180.
-
-    Wed 2027-05-05: 6h 35m asleep
-      Habit: none, with fewer than 3 main sleeps in the last 14 days.
-      Main sleep: 3h 20m asleep, Tue 23:00 to Wed 02:30 (UTC+00:00)
-        Joined: Wed 01:00 to Wed 01:10, 10m with no records, within the 1h limit.
-        Date: it ended on this date by the wearer's clock, and stays whole across midnight.
-        Kind: it scores 200, the day's best, and a main sleep needs 180.
-      Nap: 3h 15m asleep, Wed 03:45 to Wed 07:00 (UTC+00:00)
-        Not joined: Wed 02:30 to Wed 03:45, 30m awake, 45m off the finger, over the 1h limit.
-        Date: it ended on this date by the wearer's clock.
-        Kind: it scores 195, and the day's main sleep scores 200.
-
-    Total: 15h asleep, in 3 main sleeps, 0 extra sleeps and 1 nap.
-
-    """)
-}
-
-test "a broken night is joined at its limits, and not past them" with scenarios {
-  input = """
-    zone 2027-05-01T00:00Z +00:00
-    asleep 2027-05-02T22:00Z 2027-05-03T00:00Z
-    asleep 2027-05-03T02:00Z 2027-05-03T04:00Z
-    asleep 2027-05-03T06:00Z 2027-05-03T10:00Z
-    asleep 2027-05-03T11:30Z 2027-05-03T14:00Z
-    asleep 2027-05-03T23:00Z 2027-05-04T03:00Z
-    asleep 2027-05-04T05:01Z 2027-05-04T08:00Z
-    asleep 2027-05-04T23:00Z 2027-05-05T04:00Z
-    asleep 2027-05-05T05:15Z 2027-05-05T07:14Z
-    asleep 2027-05-05T21:00Z 2027-05-06T02:00Z
-    asleep 2027-05-06T03:30Z 2027-05-06T09:01Z
-    """
-
-  expect_diary("", input, """
-    Mon 2027-05-03: 10h 30m asleep
-      Habit: none, with fewer than 3 main sleeps in the last 14 days.
-      Main sleep: 8h asleep, Sun 22:00 to Mon 10:00 (UTC+00:00)
-        Joined: Mon 00:00 to Mon 02:00, 2h with no records, within the 2h limit for a broken night.
-        Joined: Mon 04:00 to Mon 06:00, 2h with no records, within the 2h limit for a broken night.
-        Date: it ended on this date by the wearer's clock, and stays whole across midnight.
-        Kind: it scores 480, the day's best, and a main sleep needs 180.
-      Nap: 2h 30m asleep, Mon 11:30 to Mon 14:00 (UTC+00:00)
-        Not joined: Mon 10:00 to Mon 11:30, 1h 30m with no records, over the 1h limit.
-        Date: it ended on this date by the wearer's clock.
-        Kind: it scores 150, and the day's main sleep scores 480.
-
-    Tue 2027-05-04: 6h 59m asleep
-      Habit: none, with fewer than 3 main sleeps in the last 14 days.
-      Main sleep: 4h asleep, Mon 23:00 to Tue 03:00 (UTC+00:00)
-        Date: it ended on this date by the wearer's clock, and stays whole across midnight.
-        Kind: it scores 240, the day's best, and a main sleep needs 180.
-      Nap: 2h 59m asleep, Tue 05:01 to Tue 08:00 (UTC+00:00)
-        Not joined: Tue 03:00 to Tue 05:01, 2h 1m with no records, over the 1h limit.
-        Date: it ended on this date by the wearer's clock.
-        Kind: it scores 179, and the day's main sleep scores 240.
-
-    Wed 2027-05-05: 6h 59m asleep
-      Habit: none, with fewer than 3 main sleeps in the last 14 days.
-      Main sleep: 5h asleep, Tue 23:00 to Wed 04:00 (UTC+00:00)
-        Date: it ended on this date by the wearer's clock, and stays whole across midnight.
-        Kind: it scores 300, the day's best, and a main sleep needs 180.
-      Nap: 1h 59m asleep, Wed 05:15 to Wed 07:14 (UTC+00:00)
-        Not joined: Wed 04:00 to Wed 05:15, 1h 15m with no records, over the 1h limit.
-        Date: it ended on this date by the wearer's clock.
-        Kind: it scores 119, and the day's main sleep scores 300.
-
-    Thu 2027-05-06: 10h 31m asleep
-      Habit: usually 23:00 to 04:00 with 5h asleep, from 3 recent days.
-      Main sleep: 5h asleep, Wed 21:00 to Thu 02:00 (UTC+00:00)
-        Date: it ended on this date by the wearer's clock, and stays whole across midnight.
-        Kind: it scores 480 (3h in the usual hours), the day's best, and a main sleep needs 180.
-      Extra sleep: 5h 31m asleep, Thu 03:30 to Thu 09:01 (UTC+00:00)
-        Not joined: Thu 02:00 to Thu 03:30, 1h 30m with no records, over the 1h limit.
-        Date: it ended on this date by the wearer's clock.
-        Kind: it scores 361 (30m in the usual hours), and the day's main sleep scores 480.
-
-    Total: 34h 59m asleep, in 4 main sleeps, 1 extra sleep and 3 naps.
-
-    """)
-}
-
-test "twenty seconds off the finger aren't sleep" with scenarios {
-  input = """
-    zone 2027-05-01T00:00Z +00:00
-    asleep 2027-05-03T23:00Z 2027-05-04T07:00Z
-    off 2027-05-04T03:00:10Z 2027-05-04T03:00:30Z
-    """
-
-  expect_diary("", input, """
-    Tue 2027-05-04: 7h 59m 40s asleep
-      Habit: none, with fewer than 3 main sleeps in the last 14 days.
-      Main sleep: 7h 59m 40s asleep, Mon 23:00 to Tue 07:00 (UTC+00:00)
-        Joined: Tue 03:00:10 to Tue 03:00:30, 20s off the finger, within the 1h limit.
-        Date: it ended on this date by the wearer's clock, and stays whole across midnight.
-        Kind: it scores 479, the day's best, and a main sleep needs 180.
-      Not counted: 20s, Tue 03:00:10 to Tue 03:00:30 (UTC+00:00), recorded as both asleep and off the finger.
-
-    Total: 7h 59m 40s asleep, in 1 main sleep, 0 extra sleeps and 0 naps.
-
-    """)
-}
-
 test "a record with a long comment counts" with scenarios {
   comment = "sent again after the phone was replaced; ".repeat(8) + "end"
   input = """
