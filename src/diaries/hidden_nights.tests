@@ -2,6 +2,188 @@
 import server/scenarios
 import ../main { expect_diary }
 
+test "a stuck record stays one sleep, with a warning and both dates" with scenarios {
+  input = """
+    zone 2027-01-01T00:00Z +00:00
+    asleep 2027-02-28T23:00Z 2027-03-01T07:00Z
+    asleep 2027-03-01T23:00Z 2027-03-09T07:00Z
+    asleep 2027-03-04T23:00Z 2027-03-05T07:00Z
+    asleep 2027-03-09T23:00Z 2027-03-10T07:00Z
+    """
+
+  expect_diary("", input, """
+    Mon 2027-03-01: 8h asleep
+      Habit: none, with fewer than 3 main sleeps in the last 14 days.
+      Main sleep: 8h asleep, Sun 23:00 to Mon 07:00 (UTC+00:00)
+        Date: it ended on this date by the wearer's clock, and stays whole across midnight.
+        Kind: it scores 480, the day's best, and a main sleep needs 180.
+
+    Tue 2027-03-02 to Mon 2027-03-08: 0m asleep
+      No main sleep: the time was all part of other dates' sleeps.
+
+    Tue 2027-03-09: 176h asleep
+      Habit: none, with fewer than 3 main sleeps in the last 14 days.
+      Main sleep: 176h asleep, Mon 2027-03-01 23:00 to Tue 2027-03-09 07:00 (UTC+00:00)
+        Check: it spans 176h, so it may hide other nights.
+        Repeats: 8h was uploaded more than once, and counts once.
+        Date: it ended on this date by the wearer's clock, and stays whole across midnight.
+        Kind: it scores 10560, the day's best, and a main sleep needs 180.
+
+    Wed 2027-03-10: 8h asleep
+      Habit: none, with fewer than 3 main sleeps in the last 14 days.
+      Main sleep: 8h asleep, Tue 23:00 to Wed 07:00 (UTC+00:00)
+        Date: it ended on this date by the wearer's clock, and stays whole across midnight.
+        Kind: it scores 480, the day's best, and a main sleep needs 180.
+
+    Total: 192h asleep, in 3 main sleeps, 0 extra sleeps and 0 naps.
+
+    """)
+}
+
+test "a sleep is flagged if it spans over 24 hours, gaps included" with scenarios {
+  input = """
+    zone 2027-01-01T00:00Z +00:00
+    asleep 2027-03-01T07:00Z 2027-03-02T07:00Z
+    asleep 2027-03-02T09:00Z 2027-03-02T20:00Z
+    asleep 2027-03-02T20:30Z 2027-03-03T09:01Z
+    """
+
+  expect_diary("", input, """
+    Tue 2027-03-02: 24h asleep
+      Habit: none, with fewer than 3 main sleeps in the last 14 days.
+      Main sleep: 24h asleep, Mon 07:00 to Tue 07:00 (UTC+00:00)
+        Date: it ended on this date by the wearer's clock, and stays whole across midnight.
+        Kind: it scores 1440, the day's best, and a main sleep needs 180.
+
+    Wed 2027-03-03: 23h 31m asleep
+      Habit: none, with fewer than 3 main sleeps in the last 14 days.
+      Main sleep: 23h 31m asleep, Tue 2027-03-02 09:00 to Wed 2027-03-03 09:01 (UTC+00:00)
+        Check: it spans 24h 1m, so it may hide other nights.
+        Not joined: Tue 07:00 to Tue 09:00, 2h with no records, over the 1h limit.
+        Joined: Tue 20:00 to Tue 20:30, 30m with no records, within the 1h limit.
+        Date: it ended on this date by the wearer's clock, and stays whole across midnight.
+        Kind: it scores 1411, the day's best, and a main sleep needs 180.
+
+    Total: 47h 31m asleep, in 2 main sleeps, 0 extra sleeps and 0 naps.
+
+    """)
+}
+
+test "a night that wasn't counted is explained on the date that lacks it too" with scenarios {
+  input = """
+    zone 2027-01-01T00:00Z +00:00
+    asleep 2027-02-28T23:00Z 2027-03-01T07:00Z
+    asleep 2027-03-01T22:50Z 2027-03-02T07:00Z
+    awake 2027-03-01T23:00Z 2027-03-02T07:00Z
+    asleep 2027-03-02T23:00Z 2027-03-03T07:00Z
+    """
+
+  expect_diary("", input, """
+    Mon 2027-03-01: 8h 10m asleep
+      Habit: none, with fewer than 3 main sleeps in the last 14 days.
+      Main sleep: 8h asleep, Sun 23:00 to Mon 07:00 (UTC+00:00)
+        Date: it ended on this date by the wearer's clock, and stays whole across midnight.
+        Kind: it scores 480, the day's best, and a main sleep needs 180.
+      Nap: 10m asleep, Mon 22:50 to Mon 23:00 (UTC+00:00)
+        Date: it ended on this date by the wearer's clock.
+        Kind: it scores 10, and the day's main sleep scores 480.
+      Not counted: 8h, Mon 23:00 to Tue 07:00 (UTC+00:00), recorded as both asleep and awake.
+
+    Tue 2027-03-02: 0m asleep
+      No main sleep: 7h awake, 16h with no records.
+      See Mon 2027-03-01: Not counted: 8h, Mon 23:00 to Tue 07:00 (UTC+00:00), recorded as both asleep and awake.
+
+    Wed 2027-03-03: 8h asleep
+      Habit: none, with fewer than 3 main sleeps in the last 14 days.
+      Main sleep: 8h asleep, Tue 23:00 to Wed 07:00 (UTC+00:00)
+        Date: it ended on this date by the wearer's clock, and stays whole across midnight.
+        Kind: it scores 480, the day's best, and a main sleep needs 180.
+
+    Total: 16h 10m asleep, in 2 main sleeps, 0 extra sleeps and 1 nap.
+
+    """)
+}
+
+test "a mark that runs on for days is shown on the dates whose nights it hides" with scenarios {
+  input = """
+    zone 2027-01-01T00:00Z +00:00
+    asleep 2027-03-01T23:00Z 2027-03-02T07:00Z
+    asleep 2027-03-02T23:00Z 2027-03-03T07:00Z
+    asleep 2027-03-03T23:00Z 2027-03-04T07:00Z
+    asleep 2027-03-04T23:00Z 2027-03-05T07:00Z
+    asleep 2027-03-05T23:00Z 2027-03-06T07:00Z
+    asleep 2027-03-06T23:00Z 2027-03-07T07:00Z
+    fix awake 2027-03-02T06:00Z 2027-03-06T07:00Z
+    """
+
+  expect_diary("", input, """
+    Tue 2027-03-02: 7h asleep
+      Habit: none, with fewer than 3 main sleeps in the last 14 days.
+      Main sleep: 7h asleep, Mon 23:00 to Tue 06:00 (UTC+00:00)
+        Date: it ended on this date by the wearer's clock, and stays whole across midnight.
+        Kind: it scores 420, the day's best, and a main sleep needs 180.
+      Corrected: 97h, Tue 2027-03-02 06:00 to Sat 2027-03-06 07:00 (UTC+00:00), marked awake.
+
+    Wed 2027-03-03 to Sat 2027-03-06: 0m asleep
+      No main sleep: 79h awake, 16h with no records.
+      See Tue 2027-03-02: Corrected: 97h, Tue 2027-03-02 06:00 to Sat 2027-03-06 07:00 (UTC+00:00), marked awake.
+
+    Sun 2027-03-07: 8h asleep
+      Habit: none, with fewer than 3 main sleeps in the last 14 days.
+      Main sleep: 8h asleep, Sat 23:00 to Sun 07:00 (UTC+00:00)
+        Date: it ended on this date by the wearer's clock, and stays whole across midnight.
+        Kind: it scores 480, the day's best, and a main sleep needs 180.
+
+    Total: 15h asleep, in 2 main sleeps, 0 extra sleeps and 0 naps.
+
+    """)
+}
+
+test "three hours off the finger are shown on a date that has a main sleep" with scenarios {
+  input = """
+    zone 2027-01-01T00:00Z +00:00
+    asleep 2027-03-01T23:00Z 2027-03-02T07:00Z
+    asleep 2027-03-02T16:00Z 2027-03-02T20:30Z
+    off 2027-03-02T22:45Z 2027-03-03T09:00Z
+    asleep 2027-03-03T23:00Z 2027-03-04T04:00Z
+    off 2027-03-04T04:00Z 2027-03-04T06:00Z
+    off 2027-03-04T18:00Z 2027-03-04T19:00Z
+    asleep 2027-03-04T23:00Z 2027-03-05T04:01Z
+    off 2027-03-05T04:01Z 2027-03-05T07:00Z
+    """
+
+  expect_diary("", input, """
+    Tue 2027-03-02: 8h asleep
+      Habit: none, with fewer than 3 main sleeps in the last 14 days.
+      Main sleep: 8h asleep, Mon 23:00 to Tue 07:00 (UTC+00:00)
+        Date: it ended on this date by the wearer's clock, and stays whole across midnight.
+        Kind: it scores 480, the day's best, and a main sleep needs 180.
+
+    Wed 2027-03-03: 4h 30m asleep
+      Off the finger: 9h of this date.
+      Habit: none, with fewer than 3 main sleeps in the last 14 days.
+      Main sleep: 4h 30m asleep, Tue 16:00 to Tue 20:30 (UTC+00:00)
+        Date: it ended late on Tue, which already had a full sleep, so it counts toward the next day.
+        Kind: it scores 270, the day's best, and a main sleep needs 180.
+
+    Thu 2027-03-04: 5h asleep
+      Off the finger: 3h of this date.
+      Habit: none, with fewer than 3 main sleeps in the last 14 days.
+      Main sleep: 5h asleep, Wed 23:00 to Thu 04:00 (UTC+00:00)
+        Date: it ended on this date by the wearer's clock, and stays whole across midnight.
+        Kind: it scores 300, the day's best, and a main sleep needs 180.
+
+    Fri 2027-03-05: 5h 1m asleep
+      Habit: usually 23:00 to 04:00 with 5h asleep, from 3 recent days.
+      Main sleep: 5h 1m asleep, Thu 23:00 to Fri 04:01 (UTC+00:00)
+        Date: it ended on this date by the wearer's clock, and stays whole across midnight.
+        Kind: it scores 601 (5h in the usual hours), the day's best, and a main sleep needs 180.
+
+    Total: 22h 31m asleep, in 4 main sleeps, 0 extra sleeps and 0 naps.
+
+    """)
+}
+
 test "a run of dates with no sleep gives its own remarks, and then repeats other dates'"
     with scenarios {
   input = """
