@@ -13,6 +13,8 @@ fn days_for(times: [(Str, Str)], zone: Str = "UTC", fixes: [(Str, Str)] = []) ->
   assign_dates(all, given, clock).map(dated => Int(dated.date.day))
 }
 
+const two_evenings: List<(Str, Str)> = [("03T16:00", "03T23:00"), ("04T16:00", "04T23:00")]
+
 test "nights, day sleeps and naps have the date on which they end" {
   expect days_for([("01T23:00", "02T07:00"), ("02T21:00", "02T22:00"), ("03T08:00", "03T15:00")])
     == [2, 2, 3]
@@ -76,8 +78,6 @@ test "someone who wakes near midnight doesn't crowd a date with an earlier wakin
     ("03T17:00", "03T23:00"),
   ]) == [2, 2, 3, 4]
 }
-
-const two_evenings: List<(Str, Str)> = [("03T16:00", "03T23:00"), ("04T16:00", "04T23:00")]
 
 test "a sleep that's put on the day after it ended counts as moved there" {
   sleeps = [("02T06:00"[..], "02T12:00"[..])] + two_evenings

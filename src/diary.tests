@@ -1,13 +1,10 @@
 import random
-import ./helpers { instant, march, uploads_of }
-import ./lives { format_time }
+import ./helpers { diary_of, instant, march, utc, utc_time }
 import ./spans { minute }
-
-const utc = "zone 2027-01-01T00:00Z UTC"
 
 // Returns a line for each day, with its day of the month and each sleep's kind and minutes.
 fn outline(lines: [Text]) -> List<Text> {
-  Diary.of(uploads_of(lines.map(line => line[..])), none).days.map(day => {
+  diary_of(lines).days.map(day => {
     var line = "{day.date.day}:"
     for position, dated in day.sleeps {
       line.add(" {day.kind(position).name} {dated.sleep.seconds_asleep() / minute}")
@@ -15,6 +12,12 @@ fn outline(lines: [Text]) -> List<Text> {
 
     line
   })
+}
+
+// Writes a sleep whose times are in half hours from the start of a day in March.
+fn slept(day_of_month: Int, start: Int, length: Int) -> Text {
+  from = instant("2027-03-01T00:00Z") + ((day_of_month - 1) * 48 + start) * 30 * minute
+  "asleep {utc_time(from)} {utc_time(from + length * 30 * minute)}"
 }
 
 test "a waking at midnight doesn't split the night" {
@@ -113,12 +116,6 @@ test "a broken night is a full sleep when its parts add up to one, and can move 
     march("asleep", "01T16:00", "01T18:00"),
     march("asleep", "01T19:30", "01T21:30"),
   ]) == ["1: main 420", "2: main 240"]
-}
-
-// Writes a sleep whose times are in half hours from the start of a day in March.
-fn slept(day_of_month: Int, start: Int, length: Int) -> Text {
-  from = instant("2027-03-01T00:00Z") + ((day_of_month - 1) * 48 + start) * 30 * minute
-  "asleep {format_time("%FT%TZ", from)} {format_time("%FT%TZ", from + length * 30 * minute)}"
 }
 
 // Each routine lies between 23:00 and 20:00, with long gaps, so nothing is joined or moved.

@@ -22,10 +22,6 @@ fn main_of(all: [Dated], habit: Habit?) -> Size? {
   choose_main(all.map(dated => Score.of(dated, habit)), habit)
 }
 
-test "bedtimes on both sides of midnight have a median near midnight" {
-  expect Habit.on(date("2027-03-04"), [slept(1, 9, 7), slept(2, 6, 7), slept(3, 8, 7)]) == nights
-}
-
 // Makes a sleep of eight hours that ends this long after the start of a day in March, on a clock
 // with any offset. If it ends late, it may have moved to the next date.
 fn woke(day_of_month: Int, after: Int, edit rng: random.Rng) -> Dated {
@@ -39,6 +35,10 @@ fn woke(day_of_month: Int, after: Int, edit rng: random.Rng) -> Dated {
     reason: if moves { :moved_from_evening } else { :ended_on_date },
     offset,
   }
+}
+
+test "bedtimes on both sides of midnight have a median near midnight" {
+  expect Habit.on(date("2027-03-04"), [slept(1, 9, 7), slept(2, 6, 7), slept(3, 8, 7)]) == nights
 }
 
 test "hours that most main sleeps keep are the habit, wherever they are on the clock" (seed: u64) {

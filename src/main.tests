@@ -1,7 +1,7 @@
-// These tests run the real main on a simulated machine.
+// Tests of the command itself: its inputs, options and exit codes. They run the real main on a
+// simulated machine, and so do those in diaries/, which use the helpers here.
 import server/scenarios { CommandResult, run_command, start_command, write_file }
-import ./helpers { instant }
-import ./lives { format_time }
+import ./helpers { instant, utc_time }
 import ./wording
 
 const evening = """
@@ -22,6 +22,8 @@ const joined = """
   Total: 6h 30m asleep, in 1 main sleep, 0 extra sleeps and 0 naps.
 
   """
+
+const example_week: [u8] = embed "../examples/week.txt"
 
 // Runs the scene on a machine that has the files "evening", "morning" and "bad".
 pub fn with_tool(scene: fn()) {
@@ -47,8 +49,6 @@ test "files and standard input make one diary" with scenarios {
     expect run_command("--max-gap 90m", input: morning + evening) == expected
   })
 }
-
-const example_week: [u8] = embed "../examples/week.txt"
 
 test "the example week has the day that README.md shows" with scenarios {
   scenarios.run(main, autostart: false, files: [("week.txt"[..], example_week)], () => {
@@ -177,7 +177,7 @@ test "a record counts, however short it is and however long its line" with scena
   padding = each(0, 200, 5000, 200_000)
   waking = instant("2027-03-02T02:00Z")
   start = if state == "asleep" { waking } else { waking - seconds }
-  times = [start, start + seconds].map(at => format_time("%FT%TZ", at))
+  times = [start, start + seconds].map(utc_time)
   lines: List<Text> = [
     "{state} {times[0]} {times[1]} #{"x".repeat(padding)}",
     "{state}{" ".repeat(padding)} {times[0]} {times[1]}",
@@ -213,7 +213,7 @@ test "every line of every upload counts" with scenarios {
     for file in 0..file_count {
       lines = List.filled_by(line_count, line => {
         start = midnight + file * line_count + line
-        "asleep {format_time("%FT%TZ", start)} {format_time("%FT%TZ", start + 1)}"
+        "asleep {utc_time(start)} {utc_time(start + 1)}"
       })
 
       write_file("upload{file}", lines.join("\n"))

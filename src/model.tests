@@ -3,10 +3,8 @@
 // program's code.
 import random
 import ./corrections { Refusal }
-import ./diary { Diary }
-import ./helpers { uploads_of }
+import ./helpers { report_of }
 import ./lives { Fix, Life, day, format_offset, format_time, hour, lines_of, minute, random_life }
-import ./report
 
 fn offset_at(life: Life, instant: Int) -> Int {
   stays = life.stays.sorted_by(each => each.at)
@@ -526,15 +524,11 @@ fn at_fault(life: Life) -> List<Fix> {
   life.fixes.filter(fix => fix.kind == "main" and is_bad_main(fix, life, sleeps))
 }
 
-fn printed(lines: [Text], max_gap: Int?, min_nap: Int = 0) -> Text {
-  report.text(Diary.of(uploads_of(lines.map(line => line[..])), max_gap), min_nap)
-}
-
 // Returns the diary, once it's been found to agree.
 fn compare_with_model(seed: u64) -> Text {
   var rng = random.new(seed)
   life = random_life(edit rng)
-  actual = printed(lines_of(life, edit rng), life.max_gap)
+  actual = report_of(lines_of(life, edit rng), life.max_gap)
   expect actual == model_diary(life)
   actual
 }
@@ -602,7 +596,7 @@ fn compare_corrected(seed: u64) -> (Life, Text) {
   var rng = random.new(seed), said = ""
   var life = lives.random_corrected_life(edit rng)
   loop {
-    actual = printed(lines_of(life, edit rng), life.max_gap) catch Refusal { source, fault } {
+    actual = report_of(lines_of(life, edit rng), life.max_gap) catch Refusal { source, fault } {
       expect at_fault(life).has(life.fixes[source.line_number - 1])
       _ = life.fixes.remove(source.line_number - 1)
       said.add("{fault.name}\n")
@@ -621,14 +615,14 @@ test "corrections are carried out or refused as the model says, in any order" (s
   (life, said) = compare_corrected(seed)
   var lines = lines_of(life, edit rng)
   rng.shuffle(edit lines)
-  expect said.ends_with(printed(lines, life.max_gap))
+  expect said.ends_with(report_of(lines, life.max_gap))
 }
 
 test "sending every correction again changes nothing" (seed: u64) {
   var rng = random.new(seed)
   (life, said) = compare_corrected(seed)
   twice = Life { ..life, fixes: life.fixes + life.fixes }
-  expect said.ends_with(printed(lines_of(twice, edit rng), life.max_gap))
+  expect said.ends_with(report_of(lines_of(twice, edit rng), life.max_gap))
 }
 
 test "the model agrees on a set of lives that has every kind of correction and refusal" {
@@ -653,15 +647,15 @@ test "the order of the lines, and the offsets they're written with, change nothi
   life = random_life(edit rng)
   var shuffled = lines_of(life, edit rng)
   rng.shuffle(edit shuffled)
-  expect printed(shuffled, life.max_gap) == printed(lines_of(life, edit rng), life.max_gap)
+  expect report_of(shuffled, life.max_gap) == report_of(lines_of(life, edit rng), life.max_gap)
 }
 
 test "uploading everything again changes only the lines about repeats" (seed: u64) {
   var rng = random.new(seed)
   life = random_life(edit rng)
   lines = lines_of(life, edit rng)
-  once = printed(lines, life.max_gap)
-  twice = printed(lines + lines_of(life, edit rng), life.max_gap)
+  once = report_of(lines, life.max_gap)
+  twice = report_of(lines + lines_of(life, edit rng), life.max_gap)
   expect twice.lines().filter(line => not line.contains("Repeats: "))
     == once.lines().filter(line => not line.contains("Repeats: "))
 }
@@ -674,8 +668,8 @@ test "a life before 1970 has the same diary" {
     var life = random_life(edit rng)
     for edit stay in life.stays { stay.place.name = format_offset(stay.place.before) }
     lines = lines_of(life, edit rng)
-    expect printed(lines.map(line => line.replace("2021-", "1965-")), life.max_gap)
-      == printed(lines, life.max_gap).replace("2021-", "1965-")
+    expect report_of(lines.map(line => line.replace("2021-", "1965-")), life.max_gap)
+      == report_of(lines, life.max_gap).replace("2021-", "1965-")
   }
 }
 
@@ -719,9 +713,9 @@ fn compare_folded(life: Life, edit rng: random.Rng) -> Text {
   limits = [2, 30 * minute, hour, hour + 1, 90 * minute, 3 * hour, 4 * hour, 100 * hour]
   min_nap = limits[rng.below(limits.size)]
   lines = lines_of(life, edit rng)
-  folded = printed(lines, life.max_gap, min_nap)
+  folded = report_of(lines, life.max_gap, min_nap)
   expect folded == model_diary(life, min_nap)
-  expect_only_shortened(printed(lines, life.max_gap), folded)
+  expect_only_shortened(report_of(lines, life.max_gap), folded)
   expect_all_shown(life, folded)
   folded
 }
@@ -788,7 +782,10 @@ test "if recorded sleep was overruled on a date with no main sleep, that entry s
   for seed in 0..300 {
     var rng = random.new(u64(seed))
     life = compare_corrected(u64(seed)).0
-    expect_losses_explained(life, printed(lines_of(life, edit rng), life.max_gap, seed % 2 * hour))
+    expect_losses_explained(
+      life,
+      report_of(lines_of(life, edit rng), life.max_gap, seed % 2 * hour),
+    )
   }
 }
 
@@ -799,7 +796,7 @@ test "no date has three hours off the finger without its entry saying how long" 
   for seed in 0..300 {
     var rng = random.new(u64(seed))
     life = random_life(edit rng)
-    diary = printed(lines_of(life, edit rng), life.max_gap)
+    diary = report_of(lines_of(life, edit rng), life.max_gap)
     off = pieces_of(life).filter(piece => piece.state == "off")
     for date, today in off.group_by(piece => piece.date) {
       entry = entry_on(diary, date) else continue

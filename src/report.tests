@@ -1,11 +1,24 @@
-import ./helpers { instant, march, uploads_of }
+import ./helpers { instant, march, report_of, utc, utc_time }
 import ./lives { format_offset, format_time }
 import ./spans { hour }
 
-const utc = "zone 2027-01-01T00:00Z UTC"
-
-fn report_of(lines: [Text]) -> Text {
-  text(Diary.of(uploads_of(lines.map(line => line[..])), none), 0)
+// For each kind of line that gives a stretch: its label, and the records that make it do so.
+fn stretches(start: Int, end: Int) -> List<(Text, List<Text>)> {
+  whole = "{utc_time(start)} {utc_time(end)}"
+  before = "asleep {utc_time(start - hour)} {utc_time(start)}"
+  after = "asleep {utc_time(end)} {utc_time(end + hour)}"
+  first_hour = "asleep {utc_time(start)} {utc_time(start + hour)}"
+  last_hour = "asleep {utc_time(end - hour)} {utc_time(end)}"
+  [
+    ("Main sleep", ["asleep {whole}"]),
+    ("Nap", [first_hour, last_hour]),
+    ("Joined", [before, after]),
+    ("Not joined", [before, after, "fix split {utc_time(start)}"]),
+    ("Corrected", ["fix asleep {whole}"]),
+    ("Corrected", ["fix awake {whole}"]),
+    ("Not counted", ["asleep {whole}", "awake {whole}"]),
+    ("Not counted", ["asleep {whole}", "off {whole}"]),
+  ]
 }
 
 test "a night explains its joins, its repeats, its date and its kind" {
@@ -297,8 +310,8 @@ test "a sleep is said to cross midnight just if its first and last seconds have 
 
   offset = each(0, -5 * hour, 9 * hour)
   midnight = instant("2027-03-02T00:00Z") - offset
-  from = format_time("%FT%TZ", midnight + start)
-  until = format_time("%FT%TZ", midnight + end)
+  from = utc_time(midnight + start)
+  until = utc_time(midnight + end)
   report = report_of([
     "zone 2027-01-01T00:00Z {format_offset(offset)}",
     "asleep {from} {until}",
@@ -356,27 +369,6 @@ test "the first and last sleeps that are allowed can be put a day further out" {
   expect report.contains("\nSat 9999-01-02: 59m 59s asleep\n")
 }
 
-fn utc_time(instant: Int) -> Text { format_time("%FT%TZ", instant) }
-
-// For each kind of line that gives a stretch: its label, and the records that make it do so.
-fn stretches(start: Int, end: Int) -> List<(Text, List<Text>)> {
-  whole = "{utc_time(start)} {utc_time(end)}"
-  before = "asleep {utc_time(start - hour)} {utc_time(start)}"
-  after = "asleep {utc_time(end)} {utc_time(end + hour)}"
-  first_hour = "asleep {utc_time(start)} {utc_time(start + hour)}"
-  last_hour = "asleep {utc_time(end - hour)} {utc_time(end)}"
-  [
-    ("Main sleep", ["asleep {whole}"]),
-    ("Nap", [first_hour, last_hour]),
-    ("Joined", [before, after]),
-    ("Not joined", [before, after, "fix split {utc_time(start)}"]),
-    ("Corrected", ["fix asleep {whole}"]),
-    ("Corrected", ["fix awake {whole}"]),
-    ("Not counted", ["asleep {whole}", "awake {whole}"]),
-    ("Not counted", ["asleep {whole}", "off {whole}"]),
-  ]
-}
-
 // The clock may change on the way, so that it shows more or less time than has elapsed.
 test "a stretch has both dates, and a sleep a warning, just if it's over 24 elapsed hours" {
   seconds = each(23 * hour, 24 * hour, 24 * hour + 1, 25 * hour, 176 * hour, 365 * 24 * hour)
@@ -389,7 +381,7 @@ test "a stretch has both dates, and a sleep a warning, just if it's over 24 elap
   for (label, uploads) in stretches(start, end) {
     lines = uploads + [utc, "zone {utc_time(start + hour)} {format_offset(shift)}"]
     max_gap: Int? = if label == "Not joined" { none } else { seconds }
-    report = text(Diary.of(uploads_of(lines.map(line => line[..])), max_gap), 0)
+    report = report_of(lines, max_gap)
     printed = report.lines()
     at = printed.find_where(line => line.contains(" {label}: ")) else panic("no {label} line")
     expect printed[at].contains(" {format_time(pattern, start)} ")

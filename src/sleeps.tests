@@ -1,4 +1,16 @@
-fn span(start: Instant, end: Instant) -> Span { Span { start, end } }
+import ./helpers { span }
+
+// Takes the lengths of fragments and gaps by turns, and returns how many fragments each sleep has.
+fn grouped(lengths: [Int], max_gap: Int? = none, splits: [Instant] = []) -> List<Int> {
+  var fragments = List<Span>(), at = 0
+  for i, length in lengths {
+    if i % 2 == 0 { fragments.push(span(at, at + length)) }
+    at += length
+  }
+
+  seconds = SpanSet.of(splits.map(split => span(split, split + 1)))
+  of(SpanSet.of(fragments), max_gap, seconds).map(sleep => sleep.fragments.size)
+}
 
 test "a gap at the limit is joined, and one a second longer isn't" {
   sleeps = join(SpanSet.of([span(0, 100), span(160, 200), span(261, 300)]), 60)
@@ -12,18 +24,6 @@ test "a joined gap doesn't count as sleep" {
 }
 
 expect join(SpanSet.of([]), 60).is_empty()
-
-// Takes the lengths of fragments and gaps by turns, and returns how many fragments each sleep has.
-fn grouped(lengths: [Int], max_gap: Int? = none, splits: [Instant] = []) -> List<Int> {
-  var fragments = List<Span>(), at = 0
-  for i, length in lengths {
-    if i % 2 == 0 { fragments.push(span(at, at + length)) }
-    at += length
-  }
-
-  seconds = SpanSet.of(splits.map(split => span(split, split + 1)))
-  of(SpanSet.of(fragments), max_gap, seconds).map(sleep => sleep.fragments.size)
-}
 
 test "a broken night is joined at each of its limits, and not a second past any" {
   expect grouped([2 * hour, 2 * hour, 2 * hour]) == [2]

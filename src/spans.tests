@@ -1,4 +1,4 @@
-fn span(start: Instant, end: Instant) -> Span { Span { start, end } }
+import ./helpers { Small, span }
 
 test "spans that overlap, touch or repeat are merged" {
   set = SpanSet.of([span(8, 9), span(0, 3), span(3, 5), span(1, 2), span(8, 9)])
@@ -10,9 +10,6 @@ test "a hole can cut one span in two, or reach across several" {
   holes = SpanSet.of([span(2, 3), span(9, 17)])
   expect set.without(holes).spans == [span(0, 2), span(3, 9), span(17, 20)]
 }
-
-// These are small, so that generated spans often overlap and touch.
-type Small = Int where 0 <= it < 12
 
 test "seconds_in agrees with counting each second" (pairs: List<(Small, Small)>, start: Small) {
   spans = pairs.map(((first, extra)) => span(first, first + extra / 3 + 1))

@@ -1,6 +1,5 @@
+import ./helpers { Small, span }
 import ./spans { Instant }
-
-fn span(start: Instant, end: Instant) -> Span { Span { start, end } }
 
 fn record(state: State, start: Instant, end: Instant) -> Record {
   Record { state, span: span(start, end) }
@@ -27,9 +26,6 @@ test "off the finger beats awake, which beats asleep" {
   expect timeline.overruled
     == [Overruled { span: span(4, 6), state: :awake }, Overruled { span: span(6, 10), state: :off }]
 }
-
-// These are small, so that generated records often overlap and touch.
-type Small = Int where 0 <= it < 12
 
 test "agrees with a model that looks at each second" (drawn: List<(State, Small, Small)>) {
   records = drawn.map(((state, start, extra)) => record(state, start, start + extra / 2 + 1))
