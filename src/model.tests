@@ -1,10 +1,6 @@
-// Compares every byte of the printed diary with a slow model of the rules in README.md and
-// NOTES.md. The model cuts time into pieces in which nothing changes, and calls none of the
-// program's code.
-import random
-import ./corrections { Refusal }
-import ./helpers { report_of }
-import ./lives { Fix, Life, day, format_offset, format_time, hour, lines_of, minute, random_life }
+// A slow model of the rules in README.md and NOTES.md, which comparisons.tests checks the program
+// against. It cuts time into pieces in which nothing changes, and calls none of the program's code.
+import ./lives { Fix, Life, day, format_offset, format_time, hour, minute }
 
 fn offset_at(life: Life, instant: Int) -> Int {
   stays = life.stays.sorted_by(each => each.at)
@@ -17,7 +13,7 @@ fn reading_at(life: Life, instant: Int) -> Int { instant + offset_at(life, insta
 
 // `state` is the one that counts, and `sleep_reports` is how many records call the piece sleep.
 // `mark` is what a correction calls it, or else empty.
-data Piece {
+pub data Piece {
   start: Int,
   end: Int,
   offset: Int,
@@ -28,7 +24,7 @@ data Piece {
 }
 
 // Returns the state that a "Not counted" line gives for this piece, or else an empty text.
-fn Piece.overruled_by(self) -> Str {
+pub fn Piece.overruled_by(self) -> Str {
   if @state == "off" and (@sleep_reports > 0 or @mark == "asleep") { return "off the finger" }
   if @state == "awake" and @sleep_reports > 0 and @mark == "" { "awake" } else { "" }
 }
@@ -38,7 +34,7 @@ fn fix_in(life: Life, kind: Str, start: Int, end: Int) -> Fix? {
   life.fixes.first_where(fix => fix.kind == kind and start <= fix.start < end)
 }
 
-fn pieces_of(life: Life) -> List<Piece> {
+pub fn pieces_of(life: Life) -> List<Piece> {
   marks = life.fixes.filter(fix => fix.is_mark())
   recorded = life.uploads.flat_map(upload => [upload.start, upload.end])
   edges = (recorded + marks.flat_map(fix => [fix.start, fix.end])).sorted()
@@ -67,11 +63,11 @@ fn pieces_of(life: Life) -> List<Piece> {
   pieces
 }
 
-fn seconds_of(pieces: [Piece]) -> Int { pieces.sum(piece => piece.end - piece.start) }
+pub fn seconds_of(pieces: [Piece]) -> Int { pieces.sum(piece => piece.end - piece.start) }
 
 // `pieces` are the ones asleep, and `offset` is the clock's at waking. `by_rule` is the date that
 // it would have if no correction gave it one.
-data Slept { pieces: List<Piece>, start: Int, end: Int, offset: Int, date: Int, by_rule: Int }
+pub data Slept { pieces: List<Piece>, start: Int, end: Int, offset: Int, date: Int, by_rule: Int }
 
 fn Slept.holds(self, fix: Fix) -> Bool { @start <= fix.start < @end }
 fn Slept.is_full(self) -> Bool { seconds_of(@pieces) >= 4 * hour }
@@ -105,7 +101,7 @@ fn model_runs(life: Life, all: [Piece]) -> List<List<Piece>> {
   runs
 }
 
-fn model_sleeps(life: Life, all: [Piece]) -> List<Slept> {
+pub fn model_sleeps(life: Life, all: [Piece]) -> List<Slept> {
   by_waking = model_runs(life, all).map(pieces => {
     end = pieces[pieces.size - 1].end
     offset = offset_at(life, end)
@@ -186,7 +182,7 @@ fn seconds_in_usual(slept: Slept, habit: Usual?) -> Int {
   total
 }
 
-fn format_length(seconds: Int) -> Text {
+pub fn format_length(seconds: Int) -> Text {
   parts = [(seconds / hour, "h"), (seconds / minute % 60, "m"), (seconds % 60, "s")]
   words = parts.filter(part => part.0 > 0).map(((count, unit)) => "{count}{unit}")
   if seconds == 0 { "0m" } else { words.join(" ") }
@@ -202,7 +198,7 @@ fn format_reading(reading: Int, days: Str = "%a") -> Text {
 
 fn format_date(date: Int) -> Text { format_time("%a %F", date * day) }
 
-fn format_period(life: Life, start: Int, end: Int, with_offset: Bool) -> Text {
+pub fn format_period(life: Life, start: Int, end: Int, with_offset: Bool) -> Text {
   days = if end - start > 24 * hour { "%a %F" } else { "%a" }
   from = format_reading(reading_at(life, start), days)
   to = format_reading(reading_at(life, end), days)
@@ -435,7 +431,7 @@ fn Model.remarks(self) -> List<Note> {
 
 fn plural(count: Int, noun: Str) -> Text { "{count} {noun}{if count == 1 { "" } else { "s" }}" }
 
-fn model_diary(life: Life, min_nap: Int = 0) -> Text {
+pub fn model_diary(life: Life, min_nap: Int = 0) -> Text {
   pieces = pieces_of(life)
   sleeps = model_sleeps(life, pieces)
   model = Model { life, min_nap, pieces, sleeps }
@@ -505,7 +501,7 @@ fn is_bad_main(fix: Fix, life: Life, sleeps: [Slept]) -> Bool {
 }
 
 // Returns the corrections that a refusal may name, which are of the first kind that has a fault.
-fn at_fault(life: Life) -> List<Fix> {
+pub fn at_fault(life: Life) -> List<Fix> {
   marks = life.fixes.filter(fix => fix.is_mark())
   bad_marks = marks.filter(fix => {
     marks.any(other => other.kind != fix.kind and other.start < fix.end and fix.start < other.end)
@@ -522,289 +518,4 @@ fn at_fault(life: Life) -> List<Fix> {
   if not bad_dates.is_empty() { return bad_dates }
 
   life.fixes.filter(fix => fix.kind == "main" and is_bad_main(fix, life, sleeps))
-}
-
-// Returns the diary, once it's been found to agree.
-fn compare_with_model(seed: u64) -> Text {
-  var rng = random.new(seed)
-  life = random_life(edit rng)
-  actual = report_of(lines_of(life, edit rng), life.max_gap)
-  expect actual == model_diary(life)
-  actual
-}
-
-test "the printed diary agrees with the model" (seed: u64) { _ = compare_with_model(seed) }
-
-// A quick run may draw only a few seeds, so these are always tried.
-test "the model agrees on a set of lives that has every kind of line" {
-  set_time_limit(120s)
-
-  var all = ""
-  for seed in 0..1000 { all.add(compare_with_model(u64(seed))) }
-  phrases = [
-    "Extra sleep: ",
-    "Nap: ",
-    "Check: ",
-    "Joined: ",
-    "Not joined: ",
-    "for a broken night",
-    "Repeats: ",
-    "  See ",
-    "Off the finger: ",
-    "Habit: usually",
-    "it ended late",
-    "across midnight",
-    "a tie that",
-    "skipped this date",
-    "other dates' sleeps",
-    "asleep and awake",
-    "asleep and off",
-    "went back 30m",
-    "went forward 1h,",
-    ": 0m asleep",
-  ]
-
-  expect phrases.filter(phrase => not all.contains(phrase)) == []
-}
-
-// This doesn't use the model's layout, which could lose a line just as the program's does, such as
-// one that's dated outside the diary.
-fn expect_all_shown(life: Life, diary: Str) {
-  own_lines = diary.lines().filter(line => not line.starts_with("  See "))
-  for kind in ["asleep", "awake"] {
-    marks = life.fixes.filter(fix => fix.kind == kind)
-    firsts = marks.filter(fix => not marks.any(other => other.start < fix.start <= other.end))
-    expect own_lines.count(line => line.ends_with(", marked {kind}."))
-      == Set.of(firsts.map(fix => fix.start)).size
-  }
-
-  sleeps = model_sleeps(life, pieces_of(life))
-  for (kind, phrase) in [
-    ("split", ", by a correction."),
-    ("date", "Date: set by a correction"),
-    ("main", "a correction makes it the main sleep."),
-  ] {
-    fixes = life.fixes.filter(fix => fix.kind == kind)
-    corrected = fixes.map(fix => sleeps.count(slept => slept.end <= fix.start))
-    expect diary.count(phrase) == Set.of(corrected).size
-  }
-}
-
-// Takes out each correction that's refused, as support would, until there's a diary. Returns the
-// life that's left, and all that was said, once it's been found to agree.
-fn compare_corrected(seed: u64) -> (Life, Text) {
-  var rng = random.new(seed), said = ""
-  var life = lives.random_corrected_life(edit rng)
-  loop {
-    actual = report_of(lines_of(life, edit rng), life.max_gap) catch Refusal { source, fault } {
-      expect at_fault(life).has(life.fixes[source.line_number - 1])
-      _ = life.fixes.remove(source.line_number - 1)
-      said.add("{fault.name}\n")
-      continue
-    }
-
-    expect at_fault(life) == []
-    expect actual == model_diary(life)
-    expect_all_shown(life, actual)
-    return (life, said + actual)
-  }
-}
-
-test "corrections are carried out or refused as the model says, in any order" (seed: u64) {
-  var rng = random.new(seed)
-  (life, said) = compare_corrected(seed)
-  var lines = lines_of(life, edit rng)
-  rng.shuffle(edit lines)
-  expect said.ends_with(report_of(lines, life.max_gap))
-}
-
-test "sending every correction again changes nothing" (seed: u64) {
-  var rng = random.new(seed)
-  (life, said) = compare_corrected(seed)
-  twice = Life { ..life, fixes: life.fixes + life.fixes }
-  expect said.ends_with(report_of(lines_of(twice, edit rng), life.max_gap))
-}
-
-test "the model agrees on a set of lives that has every kind of correction and refusal" {
-  set_time_limit(120s)
-
-  var all = ""
-  for seed in 0..500 { all.add(compare_corrected(u64(seed)).1) }
-  phrases = [
-    "marked asleep.",
-    "marked awake.",
-    "by a correction.",
-    "set by a correction",
-    "makes it the main sleep",
-    "chose another main sleep",
-  ]
-  expect phrases.filter(phrase => not all.contains(phrase)) == []
-  expect corrections.Fault.all.filter(fault => not all.contains(fault.name)) == []
-}
-
-test "the order of the lines, and the offsets they're written with, change nothing" (seed: u64) {
-  var rng = random.new(seed)
-  life = random_life(edit rng)
-  var shuffled = lines_of(life, edit rng)
-  rng.shuffle(edit shuffled)
-  expect report_of(shuffled, life.max_gap) == report_of(lines_of(life, edit rng), life.max_gap)
-}
-
-test "uploading everything again changes only the lines about repeats" (seed: u64) {
-  var rng = random.new(seed)
-  life = random_life(edit rng)
-  lines = lines_of(life, edit rng)
-  once = report_of(lines, life.max_gap)
-  twice = report_of(lines + lines_of(life, edit rng), life.max_gap)
-  expect twice.lines().filter(line => not line.contains("Repeats: "))
-    == once.lines().filter(line => not line.contains("Repeats: "))
-}
-
-// Those times are negative, so they show any division that rounds the wrong way. The two years have
-// the same calendar, but not the same daylight saving time.
-test "a life before 1970 has the same diary" {
-  for seed in 0..100 {
-    var rng = random.new(u64(seed))
-    var life = random_life(edit rng)
-    for edit stay in life.stays { stay.place.name = format_offset(stay.place.before) }
-    lines = lines_of(life, edit rng)
-    expect report_of(lines.map(line => line.replace("2021-", "1965-")), life.max_gap)
-      == report_of(lines, life.max_gap).replace("2021-", "1965-")
-  }
-}
-
-// Reads the length in a line such as "  Nap: 1h 5m asleep, …".
-fn seconds_shown(line: Str) -> Int {
-  length = line.cut(':').1?.cut_text(" asleep").0 else panic("the line has a label")
-  length.words().list().sum(word => {
-    count = word[..word.size - 1].to_int() else panic("not a length")
-    count * if word.ends_with("h") { hour } else if word.ends_with("m") { minute } else { 1 }
-  })
-}
-
-fn has_label(line: Str, labels: [Str]) -> Bool {
-  labels.any(label => line.starts_with("  {label}: "))
-}
-
-// Returns the diary without its "Dozes" lines, its naps and the lines below those.
-fn without_naps(diary: Str) -> Text {
-  var out = "", is_in_nap = false
-  for line in diary.lines() {
-    if not line.starts_with("    ") { is_in_nap = has_label(line, ["Nap", "Dozes"]) }
-    if not is_in_nap { out.add("{line}\n") }
-  }
-
-  out
-}
-
-// This reads the printed text as support would, and doesn't know which naps are dozes.
-fn expect_only_shortened(whole: Str, folded: Str) {
-  expect without_naps(folded) == without_naps(whole)
-  for entry in folded.split_text("\n\n").filter(part => not part.starts_with("Total: ")) {
-    lines = entry.lines()
-    counted = lines.filter(line => has_label(line, ["Main sleep", "Extra sleep", "Nap", "Dozes"]))
-    expect counted.sum(line => seconds_shown(line)) == seconds_shown(lines[0])
-  }
-}
-
-// Returns the diary with its dozes folded, once it's been found to agree. Most sleeps last whole
-// half hours, so many are exactly as long as the limit.
-fn compare_folded(life: Life, edit rng: random.Rng) -> Text {
-  limits = [2, 30 * minute, hour, hour + 1, 90 * minute, 3 * hour, 4 * hour, 100 * hour]
-  min_nap = limits[rng.below(limits.size)]
-  lines = lines_of(life, edit rng)
-  folded = report_of(lines, life.max_gap, min_nap)
-  expect folded == model_diary(life, min_nap)
-  expect_only_shortened(report_of(lines, life.max_gap), folded)
-  expect_all_shown(life, folded)
-  folded
-}
-
-test "dozes are folded as the model says, and no time or correction is hidden" (seed: u64) {
-  var rng = random.new(seed)
-  _ = compare_folded(random_life(edit rng), edit rng)
-  _ = compare_folded(compare_corrected(seed).0, edit rng)
-}
-
-test "the model agrees on a set of corrected lives with dozes" {
-  set_time_limit(120s)
-
-  var all = ""
-  for seed in 0..300 {
-    var rng = random.new(u64(seed))
-    all.add(compare_folded(compare_corrected(u64(seed)).0, edit rng))
-  }
-
-  phrases = ["in 1 nap under 1h.", "in 2 naps under ", "under 100h.", "Nap: ", "Extra sleep: "]
-  expect phrases.filter(phrase => not all.contains(phrase)) == []
-}
-
-// Returns the entry whose heading has this date, or a range that holds it.
-fn entry_on(diary: Str, date: Int) -> Str? {
-  wanted = format_time("%F", date * day)
-  diary.split_text("\n\n").first_where(entry => {
-    dates = entry.cut(':').0.words().filter(word => word.contains("-"))
-    dates.any(first => first <= wanted) and dates.any(last => wanted <= last)
-  })
-}
-
-// Returns the period of the run of like pieces that holds this one.
-fn period_around(life: Life, pieces: [Piece], at: Int, is_like: fn(Piece) -> Bool) -> Text {
-  before = pieces[..at].last_where(piece => not is_like(piece)) else panic("no first piece")
-  after = pieces[at..].first_where(piece => not is_like(piece)) else panic("no last piece")
-  format_period(life, before.end, after.start, true)
-}
-
-// This looks up each overruled time under its own date, as support would. It doesn't know which
-// date the program or the model files a line under.
-fn expect_losses_explained(life: Life, diary: Str) {
-  pieces = pieces_of(life)
-  for at, piece in pieces {
-    if piece.sleep_reports == 0 or piece.state == "asleep" { continue }
-    entry = entry_on(diary, piece.date) else continue
-    if entry.contains("  Main sleep: ") { continue }
-
-    state = piece.overruled_by()
-    reason = if state == "" {
-      "{period_around(life, pieces, at, each => each.mark == "awake")}, marked awake."
-    } else {
-      period = period_around(life, pieces, at, each => each.overruled_by() == state)
-      "{period}, recorded as both asleep and {state}."
-    }
-
-    expect entry.contains(reason)
-  }
-}
-
-test "if recorded sleep was overruled on a date with no main sleep, that entry says why" {
-  set_time_limit(120s)
-
-  for seed in 0..300 {
-    var rng = random.new(u64(seed))
-    life = compare_corrected(u64(seed)).0
-    expect_losses_explained(
-      life,
-      report_of(lines_of(life, edit rng), life.max_gap, seed % 2 * hour),
-    )
-  }
-}
-
-// A run of dates with no sleep shares one entry, which gives the time off the finger for them all.
-test "no date has three hours off the finger without its entry saying how long" {
-  set_time_limit(120s)
-
-  for seed in 0..300 {
-    var rng = random.new(u64(seed))
-    life = random_life(edit rng)
-    diary = report_of(lines_of(life, edit rng), life.max_gap)
-    off = pieces_of(life).filter(piece => piece.state == "off")
-    for date, today in off.group_by(piece => piece.date) {
-      entry = entry_on(diary, date) else continue
-      if seconds_of(today) < 3 * hour { continue }
-
-      time = format_length(seconds_of(off.filter(piece => entry_on(diary, piece.date) == entry)))
-      expect entry.lines()[1].contains(" {time} off the finger")
-        or entry.lines()[1] == "  Off the finger: {time} of this date."
-    }
-  }
 }
