@@ -5,7 +5,7 @@ import ./dating { Dated }
 import ./habits { Habit, Score }
 import ./records { Correction, Fix, Uploads }
 import ./sleeps { Sleep }
-import ./spans { SpanSet, hour, minute }
+import ./spans { Span, SpanSet, hour, minute }
 import ./timeline { Timeline, is_reported, was_asleep }
 import ./wearer_clock { WearerClock, has_conflict, has_zone_in_time }
 
@@ -350,6 +350,15 @@ fn Day.habit_sample(self) -> Size? {
 
   if @main is none or @is_main_corrected { return @main }
   @sleeps.find_max_by(dated => dated.sleep.seconds_asleep())
+}
+
+// The time between two sleeps. `is_split` says that a correction keeps them apart.
+pub data Gap { span: Span, is_split: Bool }
+
+// Returns the gap since the previous sleep, whatever date that has.
+pub fn Diary.gap_before(self, sleep: Sleep) -> Gap? {
+  span = try @timeline.asleep.gap_at(sleep.start() - 1)
+  Gap { span, is_split: @splits.overlaps(span) }
 }
 
 pub fn Day.kind(self, position: Size) -> Kind {

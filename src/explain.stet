@@ -2,6 +2,7 @@
 import time { Date }
 import ./dating { Dated }
 import ./diary { Day, Diary, Kind, length_of }
+import ./dozes { is_doze, listed_before }
 import ./habits { Habit, Score }
 import ./sleeps { Sleep }
 import ./spans { Span, hour }
@@ -89,21 +90,6 @@ spec fn shows_dozes(line: Text, seconds: Int, count: Int, min_nap: Int) -> Bool 
       + ".".bytes
 }
 
-// A doze as README.md defines it, apart from the code's own test.
-spec fn counts_as_doze(diary: Diary, day: Day, position: Int, min_nap: Int) -> Bool {
-  opaque
-  dated = day.sleeps.get(position) else return false
-  is_nap = day.main != position and length_of(dated) < 4 * hour
-  follows_split = diary.timeline.asleep.gap_at(dated.sleep.start() - 1) is some(gap)
-    and diary.splits.overlaps(gap)
-  is_nap and length_of(dated) < min_nap and dated.date_given() is none and not follows_split
-}
-
-// Returns the positions of the sleeps before `end` that have their own lines.
-spec fn listed_before(end: Int, diary: Diary, day: Day, min_nap: Int) -> [Int] {
-  range_list(0, end).filter(at => not counts_as_doze(diary, day, at, min_nap))
-}
-
 spec fn seconds_at(day: Day, position: Int) -> Int {
   dated = day.sleeps.get(position) else return 0
   length_of(dated)
@@ -112,15 +98,6 @@ spec fn seconds_at(day: Day, position: Int) -> Int {
 spec fn joins_at(day: Day, position: Int) -> Int {
   dated = day.sleeps.get(position) else return 0
   dated.sleep.fragments.size - 1
-}
-
-// However large the limit, my main sleep and my full sleeps are listed. With none, all are.
-pub proof fn only_naps_are_folded(diary: Diary, day: Day, position: Size, min_nap: Int) {
-  require position < day.sleeps.size
-  require day.main == position or length_of(day.sleeps[position]) >= 4 * hour or min_nap == 0
-  claim listed_before(day.sleeps.size, diary, day, min_nap).has(position)
-
-  prove day.sleeps[position].sleep.seconds_asleep() > 0
 }
 
 pub fn day_lines(diary: Diary, day: Day, min_nap: Int) -> List<Text> {
@@ -176,26 +153,6 @@ pub fn day_lines(diary: Diary, day: Day, min_nap: Int) -> List<Text> {
 
   if doze_count > 0 { lines.push(dozes_line(doze_seconds, doze_count, min_nap)) }
   lines
-}
-
-fn is_doze(diary: Diary, day: Day, position: Size, min_nap: Int) -> Bool {
-  claim result == counts_as_doze(diary, day, position, min_nap)
-
-  dated = day.sleeps[position]
-  dated.sleep.seconds_asleep() < min_nap
-    and day.kind(position) == :nap
-    and not shows_correction(diary, dated)
-}
-
-// Every correction has to be shown, and a date or a split is shown only in the lines below a sleep.
-fn shows_correction(diary: Diary, dated: Dated) -> Bool {
-  dated.reason is :corrected(_)
-    or (gap_before(diary, dated.sleep) is some(gap) and diary.splits.overlaps(gap))
-}
-
-// Returns the time since the previous sleep, whatever date that has.
-fn gap_before(diary: Diary, sleep: Sleep) -> Span? {
-  diary.timeline.asleep.gap_at(sleep.start() - 1)
 }
 
 fn dozes_line(seconds: Int, count: Int, min_nap: Int) -> Text {
@@ -300,14 +257,12 @@ fn reasons(diary: Diary, day: Day, position: Size) -> List<Text> {
 fn not_joined_line(diary: Diary, sleep: Sleep) -> Text? {
   claim if result is some(line) { topic_of(line) == :other }
 
-  gap = try gap_before(diary, sleep)
-  if diary.splits.overlaps(gap) {
-    return "  Not joined: {describe_gap(diary, gap, false)}, by a correction."
-  }
-
+  gap = try diary.gap_before(sleep)
   limit = sleeps.brief_gap(diary.max_gap)
-  if gap.seconds() > limit + near_miss { return none }
-  "  Not joined: {describe_gap(diary, gap, false)}, over the {length(limit)} limit."
+  if not gap.is_split and gap.span.seconds() > limit + near_miss { return none }
+
+  cause = if gap.is_split { "by a correction" } else { "over the {length(limit)} limit" }
+  "  Not joined: {describe_gap(diary, gap.span, with_offsets: false)}, {cause}."
 }
 
 fn join_lines(diary: Diary, sleep: Sleep) -> List<Text> {
@@ -316,7 +271,8 @@ fn join_lines(diary: Diary, sleep: Sleep) -> List<Text> {
 
   clock_changed = not diary.clock.changes_in(sleep.extent()).is_empty()
   sleep.gaps().map(gap => {
-    "  Joined: {describe_gap(diary, gap, clock_changed)}, within the {joining_limit(diary, gap)}."
+    described = describe_gap(diary, gap, with_offsets: clock_changed)
+    "  Joined: {described}, within the {joining_limit(diary, gap)}."
   })
 }
 
