@@ -4,6 +4,10 @@ import ./dating { Dated }
 import ./diary { Day, Diary, Kind, length_of }
 import ./dozes { is_doze, listed_before }
 import ./habits { Habit, Score }
+import ./line_specs {
+  is_flagged_if_long, joins_at, lines_on, seconds_at, shows_dozes, shows_sleep, topic_of,
+  warns_of_span,
+}
 import ./sleeps { Sleep }
 import ./spans { Span, hour }
 import ./wording { length }
@@ -18,86 +22,6 @@ table title(kind: Kind) -> Str {
   :main  => "Main sleep"
   :extra => "Extra sleep"
   :nap   => "Nap"
-}
-
-// The claims here tell the lines apart as a reader would, by how they begin.
-type Topic = sleep | dozes | join | date | no_main_sleep | other
-
-spec fn topic_of(line: Text) -> Topic {
-  opaque
-  if line.starts_with("Main sleep: ")
-      or line.starts_with("Extra sleep: ")
-      or line.starts_with("Nap: ") {
-    return :sleep
-  }
-
-  if line.starts_with("Dozes: ") { return :dozes }
-  if line.starts_with("  Joined: ") { return :join }
-  if line.starts_with("  Date: ") { return :date }
-  if line.starts_with("No main sleep: ") { :no_main_sleep } else { :other }
-}
-
-spec fn lines_on(topic: Topic, lines: [Text]) -> [Text] {
-  lines.filter(line => topic_of(line) == topic)
-}
-
-// The line gives this sleep's kind, and the time in its fragments.
-spec fn shows_sleep(line: Text, day: Day, position: Int) -> Bool {
-  opaque
-  dated = day.sleeps.get(position) else return false
-  seconds = length_of(dated)
-  kind = if day.main == position {
-    "Main sleep: "
-  } else if seconds >= 4 * hour {
-    "Extra sleep: "
-  } else {
-    "Nap: "
-  }
-
-  line.bytes.starts_with(kind.bytes + wording.length_text(seconds) + " asleep, ".bytes)
-}
-
-spec fn span_at(day: Day, position: Int) -> Int {
-  dated = day.sleeps.get(position) else return 0
-  dated.sleep.end() - dated.sleep.start()
-}
-
-spec fn warns_of_span(line: Text, seconds: Int) -> Bool {
-  opaque
-  line.bytes
-    == "  Check: it spans ".bytes
-      + wording.length_text(seconds)
-      + ", so it may hide other nights.".bytes
-}
-
-// If this sleep spans over 24 hours, the line just below its own says so.
-spec fn is_flagged_if_long(lines: [Text], day: Day, position: Int) -> Bool {
-  span_at(day, position) <= 24 * 3600 or any i in 1..lines.size {
-    shows_sleep(lines[i - 1], day, position) and warns_of_span(lines[i], span_at(day, position))
-  }
-}
-
-spec fn shows_dozes(line: Text, seconds: Int, count: Int, min_nap: Int) -> Bool {
-  opaque
-  naps = decimal_with_commas(count) + if count == 1 { " nap".bytes } else { " naps".bytes }
-  line.bytes
-    == "Dozes: ".bytes
-      + wording.length_text(seconds)
-      + " asleep, in ".bytes
-      + naps
-      + " under ".bytes
-      + wording.length_text(min_nap)
-      + ".".bytes
-}
-
-spec fn seconds_at(day: Day, position: Int) -> Int {
-  dated = day.sleeps.get(position) else return 0
-  length_of(dated)
-}
-
-spec fn joins_at(day: Day, position: Int) -> Int {
-  dated = day.sleeps.get(position) else return 0
-  dated.sleep.fragments.size - 1
 }
 
 pub fn day_lines(diary: Diary, day: Day, min_nap: Int) -> List<Text> {
