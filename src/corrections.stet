@@ -70,14 +70,28 @@ fn time_marked(corrections: [Correction], mark: records.Mark) -> SpanSet {
   }))
 }
 
-// Returns the seconds at which there's a split.
+spec fn is_in_split_gap(corrections: [Correction], asleep: SpanSet, instant: Int) -> Bool {
+  any at: Instant {
+    has_fix(corrections, :split(at)) and asleep.gap_at(at) is some(gap) and gap.covers(instant)
+  }
+}
+
+// Returns the gaps between fragments of sleep that are split.
 pub fn splits(corrections: [Correction], asleep: SpanSet, brief_gap: Int) -> SpanSet {
   claim succeeds == every at: Instant {
     if has_fix(corrections, :split(at)) { asleep.is_in_gap_over(brief_gap, at) }
   }
 
   claim if succeeds {
-    every at: Instant { result.covers(at) == has_fix(corrections, :split(at)) }
+    every instant: Int {
+      result.covers(instant) == is_in_split_gap(corrections, asleep, instant)
+    }
+  }
+
+  claim if succeeds {
+    every at: Instant {
+      if has_fix(corrections, :split(at)) { result.covers(at) }
+    }
   }
 
   claim if fails refusal {
@@ -88,21 +102,21 @@ pub fn splits(corrections: [Correction], asleep: SpanSet, brief_gap: Int) -> Spa
     }
   }
 
-  var seconds = List<Span>()
+  var gaps = List<Span>()
   for done, correction in corrections {
-    invariant every time: Instant {
-      spans.any_covers(seconds, time) == has_fix(corrections[..done], :split(time))
+    invariant every instant: Int {
+      spans.any_covers(gaps, instant) == is_in_split_gap(corrections[..done], asleep, instant)
     }
 
     :split(at) = correction.fix else continue
     if asleep.gap_at(at) is some(gap) and gap.seconds() > brief_gap {
-      seconds.push(Span { start: at, end: at + 1 })
+      gaps.push(gap)
     } else {
       fail Refusal { source: correction.source, fault: :no_long_gap }
     }
   }
 
-  SpanSet.of(seconds)
+  SpanSet.of(gaps)
 }
 
 // A correction gives this sleep this date.

@@ -27,7 +27,7 @@ pub type Diary {
   pub readonly timeline: Timeline,
   pub readonly clock: WearerClock,
   pub readonly max_gap: Int?,
-  pub readonly splits: SpanSet,
+  pub readonly splits: SpanSet,  // The gaps that corrections split.
 }
   claim are_in_order(@days)
   claim every day in @days { day.has_fit_main() }

@@ -82,8 +82,8 @@ pub spec fn times_counted(sleeps: [Sleep], instant: Int) -> Int {
 // Returns the longest gap that's joined whatever lies around it. `max_gap` is the user's, if any.
 pub fn brief_gap(max_gap: Int?) -> Int { max_gap else hour }
 
-// Returns the sleeps in order. If the user gives a `max_gap`, it's the only limit. A gap with
-// one of the `splits` in it isn't joined as a broken night.
+// Returns the sleeps in order. If the user gives a `max_gap`, it's the only limit. `splits` has the
+// gaps that mustn't be joined as a broken night.
 pub fn of(asleep: SpanSet, max_gap: Int?, splits: SpanSet) -> List<Sleep> {
   claim are_in_order(result)
   claim every instant: Int {

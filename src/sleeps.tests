@@ -8,8 +8,9 @@ fn grouped(lengths: [Int], max_gap: Int? = none, splits: [Instant] = []) -> List
     at += length
   }
 
-  seconds = SpanSet.of(splits.map(split => span(split, split + 1)))
-  of(SpanSet.of(fragments), max_gap, seconds).map(sleep => sleep.fragments.size)
+  asleep = SpanSet.of(fragments)
+  gaps = splits.map(split => asleep.gap_at(split) else panic("a split is in a gap"))
+  of(asleep, max_gap, SpanSet.of(gaps)).map(sleep => sleep.fragments.size)
 }
 
 test "a gap at the limit is joined, and one a second longer isn't" {
