@@ -12,15 +12,13 @@ import ./wearer_clock { WearerClock, has_conflict, has_zone_in_time }
 // An extra sleep is a full one on a date that has another main sleep.
 pub type Kind = main | extra | nap
 
-// A date that has some sleep. `main` is a position in `sleeps`, so there can't be two.
-// `is_main_corrected` says that a correction chose it, and not the scores.
-pub data Day {
-  date: Date,
-  sleeps: List<Dated>,
-  habit: Habit?,
-  main: Size?,
-  is_main_corrected: Bool,
-}
+// Which of a day's sleeps is its main one. `is_corrected` says that a correction chose it, and not
+// the scores.
+pub data MainSleep { position: Size, is_corrected: Bool }
+
+// A date that has some sleep.
+pub data Day { date: Date, sleeps: List<Dated>, habit: Habit?, main: MainSleep? }
+  where if main is some(chosen) { chosen.position < sleeps.size }
 
 pub type Diary {
   pub readonly days: List<Day>,
@@ -204,17 +202,13 @@ spec fn is_made_main(days: [Day], at: Int) -> Bool {
 }
 
 spec fn Day.corrected_main(self) -> Dated? {
-  if @is_main_corrected and @main is some(main) and main < @sleeps.size {
-    @sleeps[main]
-  } else {
-    none
-  }
+  if @main is some(main) and main.is_corrected { @sleeps[main.position] } else { none }
 }
 
 // A correction chooses the main sleep just if one names a sleep of this day.
 spec fn Day.follows(self, mains: SpanSet) -> Bool {
-  if @is_main_corrected {
-    @corrected_main() is some(dated) and dated.sleep.holds_any(mains)
+  if @corrected_main() is some(chosen) {
+    chosen.sleep.holds_any(mains)
   } else {
     every dated in @sleeps { not dated.sleep.holds_any(mains) }
   }
@@ -329,26 +323,27 @@ fn Day.of(date: Date, all: [Dated], habit: Habit?, mains: SpanSet) -> Day {
   claim result.has_fit_main() and result.follows(mains)
 
   named = all.find_where(dated => mains.overlaps(dated.sleep.extent()))
-  main = named else habits.choose_main(all.map(dated => Score.of(dated, habit)), habit)
-  Day { date, sleeps: copy all, habit, main, is_main_corrected: named is not none }
+  chosen = named else habits.choose_main(all.map(dated => Score.of(dated, habit)), habit)
+  main = chosen.map(position => MainSleep { position, is_corrected: named is not none })
+  Day { date, sleeps: copy all, habit, main }
 }
 
 // Returns the position of the sleep that later habits learn from. It isn't simply the main one,
 // since the habit helps to choose that, and could go on choosing a nap that it had learned from.
 fn Day.habit_sample(self) -> Size? {
-  proved require @has_fit_main()
   claim (result is none) == (@main is none)
-  claim if @is_main_corrected { result == @main }
+  claim if @main is some(main) and main.is_corrected { result == main.position }
   claim if result is some(chosen) { chosen < @sleeps.size }
 
   // Unless a correction chose it, no sleep is longer, and no earlier one as long.
-  claim if result is some(chosen) and not @is_main_corrected {
+  claim if result is some(chosen) and @corrected_main() is none {
     every i, dated in @sleeps {
       length_of(dated) + (if i < chosen { 1 } else { 0 }) <= length_of(@sleeps[chosen])
     }
   }
 
-  if @main is none or @is_main_corrected { return @main }
+  main = try @main
+  if main.is_corrected { return main.position }
   @sleeps.find_max_by(dated => dated.sleep.seconds_asleep())
 }
 
@@ -362,9 +357,9 @@ pub fn Diary.gap_before(self, sleep: Sleep) -> Gap? {
 }
 
 pub fn Day.kind(self, position: Size) -> Kind {
-  claim (result == :main) == (@main == position)
+  claim (result == :main) == (@main?.position == position)
 
-  if @main == position { return :main }
+  if @main?.position == position { return :main }
   if dating.is_full(@sleeps[position].sleep) { :extra } else { :nap }
 }
 
@@ -392,7 +387,7 @@ spec fn has_main_on(days: [Day], date: Int) -> Bool {
 // A day with a sleep of four hours has a main sleep, and no main sleep is under 90 minutes.
 pub spec fn Day.has_fit_main(self) -> Bool {
   if @main is some(main) {
-    main < @sleeps.size and length_of(@sleeps[main]) >= 90 * minute
+    length_of(@sleeps[main.position]) >= 90 * minute
   } else {
     every dated in @sleeps { length_of(dated) < 4 * hour }
   }

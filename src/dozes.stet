@@ -21,7 +21,7 @@ fn shows_correction(diary: Diary, dated: Dated) -> Bool {
 spec fn counts_as_doze(diary: Diary, day: Day, position: Int, min_nap: Int) -> Bool {
   opaque
   dated = day.sleeps.get(position) else return false
-  is_nap = day.main != position and length_of(dated) < 4 * hour
+  is_nap = day.main?.position != position and length_of(dated) < 4 * hour
   follows_split = diary.timeline.asleep.gap_at(dated.sleep.start() - 1) is some(gap)
     and diary.splits.overlaps(gap)
   is_nap and length_of(dated) < min_nap and dated.date_given() is none and not follows_split
@@ -35,7 +35,9 @@ pub spec fn listed_before(end: Int, diary: Diary, day: Day, min_nap: Int) -> [In
 // However large the limit, my main sleep and my full sleeps are listed. With none, all are.
 pub proof fn only_naps_are_folded(diary: Diary, day: Day, position: Size, min_nap: Int) {
   require position < day.sleeps.size
-  require day.main == position or length_of(day.sleeps[position]) >= 4 * hour or min_nap == 0
+  require day.main?.position == position
+    or length_of(day.sleeps[position]) >= 4 * hour
+    or min_nap == 0
   claim listed_before(day.sleeps.size, diary, day, min_nap).has(position)
 
   prove day.sleeps[position].sleep.seconds_asleep() > 0

@@ -30,7 +30,7 @@ pub spec fn shows_sleep(line: Text, day: Day, position: Int) -> Bool {
   opaque
   dated = day.sleeps.get(position) else return false
   seconds = length_of(dated)
-  kind = if day.main == position {
+  kind = if day.main?.position == position {
     "Main sleep: "
   } else if seconds >= 4 * hour {
     "Extra sleep: "

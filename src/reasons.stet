@@ -109,16 +109,17 @@ fn kind_reason(day: Day, position: Size) -> Text {
   needed = habits.bar(day.habit)
 
   main = day.main else return "{scored}, and a main sleep needs {needed}."
-  if day.is_main_corrected {
-    choice = if main == position { "makes it the main sleep" } else { "chose another main sleep" }
+  is_main = main.position == position
+  if main.is_corrected {
+    choice = if is_main { "makes it the main sleep" } else { "chose another main sleep" }
     return "{scored}, and a correction {choice}."
   }
 
-  if main == position {
+  if is_main {
     return "{scored}, the day's best, and a main sleep needs {needed}."
   }
 
-  best = Score.of(day.sleeps[main], day.habit)
+  best = Score.of(day.sleeps[main.position], day.habit)
   if best.points() == score.points() { return "{scored}, a tie that the earlier sleep wins." }
   "{scored}, and the day's main sleep scores {best.points()}."
 }
