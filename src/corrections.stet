@@ -184,7 +184,8 @@ pub fn dates(corrections: [Correction], all: [Sleep], clock: WearerClock) -> Lis
 
     :date(at, date) = correction.fix else continue
     source = correction.source
-    position = sleeps.find_holding(all, at) else fail Refusal { source, fault: :no_sleep }
+    position = spans.find_covering(all, at, sleep => sleep.extent())
+      else fail Refusal { source, fault: :no_sleep }
     ended = clock.date_at(all[position].end())
     if time.days_between(ended, date).abs() > 1 { fail Refusal { source, fault: :far_date } }
     if given[position] is some(other) and other != date {
@@ -213,27 +214,27 @@ pub spec fn can_be_main(corrections: [Correction], dated: [Dated], at: Int) -> B
   }
 }
 
-// Returns the seconds that name a main sleep. `dated` has the same sleeps as `all`.
-pub fn mains(corrections: [Correction], all: [Sleep], dated: [Dated]) -> SpanSet {
-  proved require sleeps.are_in_order(all) and dated.map(each => each.sleep) == all
+pub spec fn are_fit_mains(chosen: [Dated]) -> Bool {
+  every one in chosen {
+    is_long_enough(one.sleep) and every other in chosen {
+      if other.date == one.date { other == one }
+    }
+  }
+}
+
+// Returns the sleeps that corrections choose as main sleeps.
+pub fn mains(corrections: [Correction], dated: [Dated]) -> List<Dated> {
+  proved require sleeps.are_in_order(dated.map(each => each.sleep))
   claim succeeds == every at: Instant {
     if has_fix(corrections, :main(at)) { can_be_main(corrections, dated, at) }
   }
 
   claim if succeeds {
-    every at: Instant { result.covers(at) == has_fix(corrections, :main(at)) }
+    result == dated.filter(each => is_chosen(corrections, each.sleep))
   }
 
-  // No doze is named, and no date has two sleeps that are.
-  claim if succeeds {
-    every one in dated {
-      if one.sleep.holds_any(result) {
-        is_long_enough(one.sleep) and every other in dated {
-          if other.date == one.date and other.sleep.holds_any(result) { other == one }
-        }
-      }
-    }
-  }
+  // None is under 90 minutes, and no two have the same date.
+  claim if succeeds { are_fit_mains(result) }
 
   claim if fails refusal {
     any correction in corrections {
@@ -243,45 +244,49 @@ pub fn mains(corrections: [Correction], all: [Sleep], dated: [Dated]) -> SpanSet
     }
   }
 
-  var seconds = List<Span>(), chosen = Map<Date, Size>()
-  for done, correction in corrections {
-    invariant every time: Instant {
-      spans.any_covers(seconds, time) == has_fix(corrections[..done], :main(time))
+  // A sleep is known by its start, which no other has.
+  prove every one in dated {
+    every other in dated {
+      if one.sleep.start() == other.sleep.start() { one == other }
     }
+  }
 
+  var chosen = Map<Date, Instant>()
+  for done, correction in corrections {
     invariant every earlier in corrections[..done] {
       if earlier.fix is :main(time) {
-        any sleep in all { sleep.holds(time) }
+        any each in dated { each.sleep.holds(time) }
       }
     }
 
-    // `chosen` has just the sleeps that have been named, each under its date.
-    invariant every i in 0..all.size {
-      if is_chosen(corrections[..done], all[i]) { chosen.get(dated[i].date) == i }
+    // `chosen` has the starts of just the sleeps that have been named, each under its date.
+    invariant every each in dated {
+      is_chosen(corrections[..done], each.sleep) == (chosen.get(each.date) == each.sleep.start())
     }
 
-    invariant every date, i in chosen {
-      i < all.size
-        and dated[i].date == date
-        and is_chosen(corrections[..done], all[i])
-        and is_long_enough(all[i])
+    invariant every each in dated {
+      if is_chosen(corrections[..done], each.sleep) { is_long_enough(each.sleep) }
+    }
+
+    invariant every date, start in chosen {
+      any each in dated { each.date == date and each.sleep.start() == start }
     }
 
     :main(at) = correction.fix else continue
     source = correction.source
-    position = sleeps.find_holding(all, at) else fail Refusal { source, fault: :no_sleep }
-    date = dated[position].date
-    if chosen.get(date) is some(other) {
-      if other != position { fail Refusal { source, fault: :two_mains } }
-    } else if all[position].seconds_asleep() < shortest_main {
+    position = spans.find_covering(dated, at, each => each.sleep.extent())
+      else fail Refusal { source, fault: :no_sleep }
+    named = dated[position]
+    if chosen.get(named.date) is some(start) {
+      if start != named.sleep.start() { fail Refusal { source, fault: :two_mains } }
+    } else if named.sleep.seconds_asleep() < shortest_main {
       fail Refusal { source, fault: :short_main }
     }
 
-    chosen[date] = position
-    seconds.push(Span { start: at, end: at + 1 })
+    chosen[named.date] = named.sleep.start()
   }
 
-  SpanSet.of(seconds)
+  dated.filter(each => chosen.get(each.date) == each.sleep.start())
 }
 
 // No step depends on the order of the corrections, their repeats or the files that they're in.
@@ -324,12 +329,11 @@ pub proof fn dates_ignore_order(
   prove every correction in b { has_fix(a, correction.fix) }
 }
 
-pub proof fn mains_ignore_order(a: [Correction], b: [Correction], all: [Sleep], dated: [Dated]) {
-  require have_same_fixes(a, b)
-  require sleeps.are_in_order(all) and dated.map(each => each.sleep) == all
-  claim if mains(a, all, dated) returns found { mains(b, all, dated) == found }
+pub proof fn mains_ignore_order(a: [Correction], b: [Correction], dated: [Dated]) {
+  require have_same_fixes(a, b) and sleeps.are_in_order(dated.map(each => each.sleep))
+  claim if mains(a, dated) returns found { mains(b, dated) == found }
 
-  if mains(a, all, dated) returns first and mains(b, all, dated) returns second {
-    spans.same_cover(first.spans, second.spans)
-  }
+  prove every correction in a { has_fix(b, correction.fix) }
+  prove every correction in b { has_fix(a, correction.fix) }
+  prove every each in dated { is_chosen(a, each.sleep) == is_chosen(b, each.sleep) }
 }

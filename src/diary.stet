@@ -140,7 +140,7 @@ fn dated_days(fixes: [Correction], all: [Sleep], clock: WearerClock) -> List<Day
   }
 
   dated = dating.assign_dates(all, corrections.dates(fixes, all, clock), clock)
-  days_of(dated, corrections.mains(fixes, all, dated))
+  days_of(dated, corrections.mains(fixes, dated))
 }
 
 // Each sleep is filed under the date that the rule or a correction gave it, which is never far from
@@ -205,13 +205,9 @@ spec fn Day.corrected_main(self) -> Dated? {
   if @main is some(main) and main.is_corrected { @sleeps[main.position] } else { none }
 }
 
-// A correction chooses the main sleep just if one names a sleep of this day.
-spec fn Day.follows(self, mains: SpanSet) -> Bool {
-  if @corrected_main() is some(chosen) {
-    chosen.sleep.holds_any(mains)
-  } else {
-    every dated in @sleeps { not dated.sleep.holds_any(mains) }
-  }
+// A sleep is the day's corrected main sleep just if it's one of those that were chosen.
+spec fn Day.follows(self, mains: [Dated]) -> Bool {
+  every dated in @sleeps { (@corrected_main() == dated) == mains.has(dated) }
 }
 
 spec fn Diary.joined(self) -> [Sleep] { sleeps.of(@timeline.asleep, @max_gap, @splits) }
@@ -255,17 +251,14 @@ proof fn days_ignore_order(a: [Correction], b: [Correction], all: [Sleep], clock
 
   corrections.dates_ignore_order(a, b, all, clock)
   if corrections.dates(a, all, clock) returns given {
-    corrections.mains_ignore_order(a, b, all, dating.assign_dates(all, given, clock))
+    corrections.mains_ignore_order(a, b, dating.assign_dates(all, given, clock))
   }
 }
 
 // After a flight over the date line a later sleep can have an earlier date, so this has to sort.
-// `mains` has the seconds at which a correction names a main sleep.
-fn days_of(all: [Dated], mains: SpanSet) -> List<Day> {
-  proved require every dated in all {
-    if dated.sleep.holds_any(mains) { length_of(dated) >= 90 * minute }
-  }
-
+// `mains` has the sleeps that corrections chose as main sleeps.
+fn days_of(all: [Dated], mains: [Dated]) -> List<Day> {
+  proved require corrections.are_fit_mains(mains)
   claim every instant: Int {
     times_counted(result, instant) == all.sum(dated => dated.sleep.times_counted(instant))
   }
@@ -288,6 +281,7 @@ fn days_of(all: [Dated], mains: SpanSet) -> List<Day> {
 
   by_date = all.group_by(dated => dated.date)
   groups = by_date.entry_list().sorted_by(group => group.key)
+  main_by_date = Map.of(mains, dated => (dated.date, dated))
   var days = List<Day>(), samples = List<Dated>()
   for at, group in groups {
     invariant days.size == at
@@ -295,7 +289,7 @@ fn days_of(all: [Dated], mains: SpanSet) -> List<Day> {
       days[i].date == groups[i].key and days[i].sleeps == groups[i].value
     }
 
-    day = Day.of(group.key, group.value, Habit.on(group.key, samples), mains)
+    day = Day.of(group.key, group.value, Habit.on(group.key, samples), main_by_date.get(group.key))
     if day.habit_sample() is some(position) { samples.push(day.sleeps[position]) }
     days.push(day)
   }
@@ -314,15 +308,15 @@ fn days_of(all: [Dated], mains: SpanSet) -> List<Day> {
   days
 }
 
-fn Day.of(date: Date, all: [Dated], habit: Habit?, mains: SpanSet) -> Day {
-  proved require every dated in all {
-    if dated.sleep.holds_any(mains) { length_of(dated) >= 90 * minute }
-  }
-
+// `given` is the main sleep that a correction chose for this date, if one did.
+fn Day.of(date: Date, all: [Dated], habit: Habit?, given: read Dated?) -> Day {
+  proved require if given is some(dated) { length_of(dated) >= 90 * minute }
   claim result.date == date and result.sleeps == all
-  claim result.has_fit_main() and result.follows(mains)
+  claim result.has_fit_main()
+  claim result.corrected_main()
+    == if given is some(dated) and all.has(dated) { dated } else { none }
 
-  named = all.find_where(dated => mains.overlaps(dated.sleep.extent()))
+  named = all.find_where(dated => given == dated)
   chosen = named else habits.choose_main(all.map(dated => Score.of(dated, habit)), habit)
   main = chosen.map(position => MainSleep { position, is_corrected: named is not none })
   Day { date, sleeps: copy all, habit, main }

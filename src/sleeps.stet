@@ -33,25 +33,10 @@ pub fn Sleep.extent(self) -> Span { Span { start: @start(), end: @end() } }
 // A sleep holds its joined gaps too, but not its end.
 pub spec fn Sleep.holds(self, instant: Int) -> Bool { @start() <= instant < @end() }
 
-pub spec fn Sleep.holds_any(self, times: SpanSet) -> Bool {
-  any instant: Int { @holds(instant) and times.covers(instant) }
-}
-
 pub spec fn are_in_order(sleeps: [Sleep]) -> Bool {
   every j in 0..sleeps.size {
     every i in 0..j { sleeps[i].end() < sleeps[j].start() }
   }
-}
-
-// Returns the position of the sleep that holds this instant, if one does.
-pub fn find_holding(sleeps: [Sleep], instant: Int) -> Size? {
-  proved require are_in_order(sleeps)
-  claim if result is some(found) { found < sleeps.size }
-  claim every i in 0..sleeps.size { sleeps[i].holds(instant) == (result == i) }
-
-  position = sleeps.partition_point(sleep => sleep.end() <= instant)
-  next = try sleeps.get(position)
-  if next.start() <= instant { position } else { none }
 }
 
 pub fn Sleep.seconds_asleep(self) -> Int {

@@ -32,6 +32,20 @@ pub spec fn are_apart(spans: [Span]) -> Bool {
   }
 }
 
+// Returns the position of the item whose span covers this instant, if one does.
+pub fn find_covering<T>(items: [T], instant: Int, span_of: fn(T) -> Span) -> Size? {
+  proved require every j in 0..items.size {
+    every i in 0..j { span_of(items[i]).end < span_of(items[j]).start }
+  }
+
+  claim if result is some(found) { found < items.size }
+  claim every i in 0..items.size { span_of(items[i]).covers(instant) == (result == i) }
+
+  position = items.partition_point(item => span_of(item).end <= instant)
+  next = try items.get(position)
+  if span_of(next).start <= instant { position } else { none }
+}
+
 // Spans that are apart can't add up to more than the time from the first to the last.
 pub proof fn lengths_fit(spans: [Span]) {
   require spans.size > 0 and are_apart(spans)
