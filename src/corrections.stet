@@ -202,9 +202,7 @@ spec fn is_chosen(corrections: [Correction], sleep: Sleep) -> Bool {
   any correction in corrections { correction.fix is :main(at) and sleep.holds(at) }
 }
 
-spec fn is_long_enough(sleep: Sleep) -> Bool {
-  sleep.fragments.sum(part => part.end - part.start) >= 90 * 60
-}
+spec fn is_long_enough(sleep: Sleep) -> Bool { sleep.time_asleep() >= 90 * 60 }
 
 pub spec fn can_be_main(corrections: [Correction], dated: [Dated], at: Int) -> Bool {
   any one in dated {

@@ -43,9 +43,7 @@ spec fn wakes_before_four(sleep: Sleep, clock: WearerClock) -> Bool {
   waking(sleep, clock).floor_mod(24 * 3600) < 4 * 3600
 }
 
-pub spec fn lasts_four_hours(sleep: Sleep) -> Bool {
-  sleep.fragments.sum(part => part.end - part.start) >= 4 * 3600
-}
+pub spec fn lasts_four_hours(sleep: Sleep) -> Bool { sleep.time_asleep() >= 4 * 3600 }
 
 pub spec fn has_full_sleep(assigned: [Dated], date: Int) -> Bool {
   any dated in assigned {

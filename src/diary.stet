@@ -310,7 +310,7 @@ fn days_of(all: [Dated], mains: [Dated]) -> List<Day> {
 
 // `given` is the main sleep that a correction chose for this date, if one did.
 fn Day.of(date: Date, all: [Dated], habit: Habit?, given: read Dated?) -> Day {
-  proved require if given is some(dated) { length_of(dated) >= 90 * minute }
+  proved require if given is some(dated) { dated.sleep.time_asleep() >= 90 * minute }
   claim result.date == date and result.sleeps == all
   claim result.has_fit_main()
   claim result.corrected_main()
@@ -332,7 +332,8 @@ fn Day.habit_sample(self) -> Size? {
   // Unless a correction chose it, no sleep is longer, and no earlier one as long.
   claim if result is some(chosen) and @corrected_main() is none {
     every i, dated in @sleeps {
-      length_of(dated) + (if i < chosen { 1 } else { 0 }) <= length_of(@sleeps[chosen])
+      dated.sleep.time_asleep() + (if i < chosen { 1 } else { 0 })
+        <= @sleeps[chosen].sleep.time_asleep()
     }
   }
 
@@ -357,8 +358,10 @@ pub fn Day.kind(self, position: Size) -> Kind {
   if dating.is_full(@sleeps[position].sleep) { :extra } else { :nap }
 }
 
+pub spec fn Day.time_asleep(self) -> Int { @sleeps.sum(dated => dated.sleep.time_asleep()) }
+
 pub fn Day.seconds_asleep(self) -> Int {
-  claim result == @sleeps.sum(dated => length_of(dated))
+  claim result == @time_asleep()
 
   @sleeps.sum(dated => dated.sleep.seconds_asleep())
 }
@@ -381,12 +384,8 @@ spec fn has_main_on(days: [Day], date: Int) -> Bool {
 // A day with a sleep of four hours has a main sleep, and no main sleep is under 90 minutes.
 pub spec fn Day.has_fit_main(self) -> Bool {
   if @main is some(main) {
-    length_of(@sleeps[main.position]) >= 90 * minute
+    @sleeps[main.position].sleep.time_asleep() >= 90 * minute
   } else {
-    every dated in @sleeps { length_of(dated) < 4 * hour }
+    every dated in @sleeps { dated.sleep.time_asleep() < 4 * hour }
   }
-}
-
-pub spec fn length_of(dated: Dated) -> Int {
-  dated.sleep.fragments.sum(part => part.end - part.start)
 }

@@ -1,6 +1,6 @@
 // Decides which naps are dozes, which --min-nap folds into one line for each day.
 import ./dating { Dated }
-import ./diary { Day, Diary, length_of }
+import ./diary { Day, Diary }
 import ./spans { hour }
 
 pub fn is_doze(diary: Diary, day: Day, position: Size, min_nap: Int) -> Bool {
@@ -21,10 +21,13 @@ fn shows_correction(diary: Diary, dated: Dated) -> Bool {
 spec fn counts_as_doze(diary: Diary, day: Day, position: Int, min_nap: Int) -> Bool {
   opaque
   dated = day.sleeps.get(position) else return false
-  is_nap = day.main?.position != position and length_of(dated) < 4 * hour
+  is_nap = day.main?.position != position and dated.sleep.time_asleep() < 4 * hour
   follows_split = diary.timeline.asleep.gap_at(dated.sleep.start() - 1) is some(gap)
     and diary.splits.overlaps(gap)
-  is_nap and length_of(dated) < min_nap and dated.date_given() is none and not follows_split
+  is_nap
+    and dated.sleep.time_asleep() < min_nap
+    and dated.date_given() is none
+    and not follows_split
 }
 
 // Returns the positions of the sleeps before `end` that have their own lines.
@@ -36,7 +39,7 @@ pub spec fn listed_before(end: Int, diary: Diary, day: Day, min_nap: Int) -> [In
 pub proof fn only_naps_are_folded(diary: Diary, day: Day, position: Size, min_nap: Int) {
   require position < day.sleeps.size
   require day.main?.position == position
-    or length_of(day.sleeps[position]) >= 4 * hour
+    or day.sleeps[position].sleep.time_asleep() >= 4 * hour
     or min_nap == 0
   claim listed_before(day.sleeps.size, diary, day, min_nap).has(position)
 

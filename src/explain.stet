@@ -1,10 +1,10 @@
 // Writes one diary day: its habit, its sleeps and its dozes, and why it may lack a night.
 import time { Date }
-import ./diary { Day, Diary, Kind, length_of }
+import ./diary { Day, Diary, Kind }
 import ./dozes { is_doze, listed_before }
 import ./habits { Habit }
 import ./line_specs {
-  is_flagged_if_long, joins_at, lines_on, seconds_at, shows_dozes, shows_sleep, topic_of,
+  is_flagged_if_long, joins_at, lines_on, shows_dozes, shows_sleep, time_asleep_at, topic_of,
   warns_of_span,
 }
 import ./reasons
@@ -37,7 +37,7 @@ pub fn day_lines(diary: Diary, day: Day, min_nap: Int) -> List<Text> {
 
   // If any sleep isn't listed, the last line has all the rest of the day's time and sleeps. So
   // nothing is lost, and nothing is counted twice.
-  spec rest = day.sleeps.sum(dated => length_of(dated)) - listed.sum(at => seconds_at(day, at))
+  spec rest = day.time_asleep() - listed.sum(at => time_asleep_at(day, at))
   claim lines_on(:dozes, result).size == if listed.size == day.sleeps.size { 0 } else { 1 }
   claim if listed.size != day.sleeps.size {
     result.last() is some(line) and shows_dozes(line, rest, day.sleeps.size - listed.size, min_nap)
@@ -61,8 +61,8 @@ pub fn day_lines(diary: Diary, day: Day, min_nap: Int) -> List<Text> {
     invariant lines_on(:date, lines).size == done.size
     invariant lines_on(:dozes, lines).size == 0
     invariant doze_count + done.size == position
-    invariant doze_seconds + done.sum(at => seconds_at(day, at))
-      == day.sleeps[..position].sum(dated => length_of(dated))
+    invariant doze_seconds + done.sum(at => time_asleep_at(day, at))
+      == day.sleeps[..position].sum(dated => dated.sleep.time_asleep())
 
     if is_doze(diary, day, position, min_nap) {
       doze_count += 1

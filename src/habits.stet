@@ -72,7 +72,7 @@ spec fn is_median(middle: Int, values: [Int]) -> Bool {
 }
 
 // Returns how much of the span is in the usual hours, on a clock with this offset.
-fn Habit.seconds_in(self, span: Span, offset: OffsetSeconds) -> Int {
+fn Habit.usual_seconds_in(self, span: Span, offset: OffsetSeconds) -> Int {
   claim 0 <= result <= span.end - span.start
 
   @usual_seconds_until(span.end + offset) - @usual_seconds_until(span.start + offset)
@@ -98,7 +98,7 @@ pub fn Score.of(dated: Dated, habit: Habit?) -> Score {
   for at, part in parts {
     invariant 0 <= usual <= parts[..at].sum(each => each.end - each.start) <= asleep
 
-    usual += known.seconds_in(part, dated.offset)
+    usual += known.usual_seconds_in(part, dated.offset)
   }
 
   Score { asleep, usual }

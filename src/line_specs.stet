@@ -1,6 +1,6 @@
 // The terms in which claims speak of a day's printed lines. They spell out the wording for
 // themselves, apart from the code that writes it in explain.stet and reasons.stet.
-import ./diary { Day, length_of }
+import ./diary { Day }
 import ./spans { hour }
 import ./wording
 
@@ -29,7 +29,7 @@ pub spec fn lines_on(topic: Topic, lines: [Text]) -> [Text] {
 pub spec fn shows_sleep(line: Text, day: Day, position: Int) -> Bool {
   opaque
   dated = day.sleeps.get(position) else return false
-  seconds = length_of(dated)
+  seconds = dated.sleep.time_asleep()
   kind = if day.main?.position == position {
     "Main sleep: "
   } else if seconds >= 4 * hour {
@@ -74,9 +74,9 @@ spec fn span_at(day: Day, position: Int) -> Int {
   dated.sleep.end() - dated.sleep.start()
 }
 
-pub spec fn seconds_at(day: Day, position: Int) -> Int {
+pub spec fn time_asleep_at(day: Day, position: Int) -> Int {
   dated = day.sleeps.get(position) else return 0
-  length_of(dated)
+  dated.sleep.time_asleep()
 }
 
 pub spec fn joins_at(day: Day, position: Int) -> Int {

@@ -1,6 +1,6 @@
 // Lays out the whole diary as text.
 import time { Date, epoch_day }
-import ./diary { Day, Diary, length_of }
+import ./diary { Day, Diary }
 import ./explain
 import ./remarks { Remark, Remarks }
 import ./spans { Span, SpanSet }
@@ -101,8 +101,6 @@ spec fn block_text(heading: [u8], lines: [Text]) -> [u8] { heading + "\n".bytes 
 
 spec fn body_text(lines: [Text]) -> [u8] { lines.flat_map(line => "  {line}\n".bytes) + "\n".bytes }
 
-spec fn seconds_in(day: Day) -> Int { day.sleeps.sum(dated => length_of(dated)) }
-
 spec fn has_sleepless_heading(printed: Text, first: Date, last: Date) -> Bool {
   until = if first == last { [] } else { " to ".bytes + wording.date(last).bytes }
   printed.bytes.starts_with(wording.date(first).bytes + until + ": 0m asleep\n".bytes)
@@ -116,7 +114,7 @@ fn entry_block(diary: Diary, entry: Entry, remarks: Remarks, min_nap: Int) -> Te
   claim if entry.position is some(position) {
     day = diary.days[position]
     result.bytes == block_text(
-      "{wording.date(day.date)}: ".bytes + length_text(seconds_in(day)) + " asleep".bytes,
+      "{wording.date(day.date)}: ".bytes + length_text(day.time_asleep()) + " asleep".bytes,
       explain.day_lines(diary, day, min_nap)
         + remarks.on(day.date, day.date).map(remark => remark.text)
         + if day.main is none { see_lines(diary, day.date, day.date, remarks) } else { [] },
@@ -194,11 +192,11 @@ fn block(heading: Str, lines: [Text]) -> Text {
 
 fn total(diary: Diary) -> Text {
   claim result.bytes.starts_with(
-    "Total: ".bytes + length_text(diary.days.sum(seconds_in)) + " asleep, ".bytes
+    "Total: ".bytes + length_text(diary.days.sum(day => day.time_asleep())) + " asleep, ".bytes
   )
 
   seconds = diary.days.sum(day => day.seconds_asleep())
-  prove seconds == diary.days.sum(seconds_in)
+  prove seconds == diary.days.sum(day => day.time_asleep())
   "Total: {length(seconds)} asleep, in {describe_kinds(diary)}.\n"
 }
 

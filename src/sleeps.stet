@@ -39,8 +39,13 @@ pub spec fn are_in_order(sleeps: [Sleep]) -> Bool {
   }
 }
 
+// What every claim means by a sleep's time asleep, in seconds.
+pub spec fn Sleep.time_asleep(self) -> Int {
+  @fragments.sum(fragment => fragment.end - fragment.start)
+}
+
 pub fn Sleep.seconds_asleep(self) -> Int {
-  claim result == @fragments.sum(fragment => fragment.end - fragment.start)
+  claim result == @time_asleep()
   claim 0 < result <= @end() - @start()
   claim never panics
 
@@ -145,7 +150,7 @@ fn join_broken_nights(parts: [Sleep], splits: SpanSet) -> List<Sleep> {
   proved require are_apart_by(parts, 3600) and every part in parts { has_gaps_within(part, 3600) }
 
   // Joining never changes my total time asleep, or which time that is.
-  claim result.sum(seconds_in) == parts.sum(seconds_in)
+  claim result.sum(each => each.time_asleep()) == parts.sum(each => each.time_asleep())
   claim every instant: Int {
     times_counted(result, instant) == times_counted(parts, instant)
   }
@@ -172,7 +177,7 @@ fn join_broken_nights(parts: [Sleep], splits: SpanSet) -> List<Sleep> {
 
   var sleeps = List<Sleep>()
   for at, part in parts {
-    invariant sleeps.sum(seconds_in) == parts[..at].sum(seconds_in)
+    invariant sleeps.sum(each => each.time_asleep()) == parts[..at].sum(each => each.time_asleep())
     invariant every instant: Int {
       times_counted(sleeps, instant) == times_counted(parts[..at], instant)
     }
@@ -192,10 +197,8 @@ fn join_broken_nights(parts: [Sleep], splits: SpanSet) -> List<Sleep> {
 }
 
 // These state the rule in README.md's numbers, apart from the code's constants and helpers.
-spec fn seconds_in(sleep: Sleep) -> Int { sleep.fragments.sum(each => each.end - each.start) }
-
 spec fn can_join(earlier: Sleep, later: Sleep, splits: SpanSet) -> Bool {
-  min(seconds_in(earlier), seconds_in(later)) >= 2 * 3600
+  min(earlier.time_asleep(), later.time_asleep()) >= 2 * 3600
     and later.start() <= earlier.end() + 2 * 3600
     and later.end() <= earlier.start() + 12 * 3600
     and not any instant in earlier.end()..later.start() { splits.covers(instant) }
@@ -204,7 +207,7 @@ spec fn can_join(earlier: Sleep, later: Sleep, splits: SpanSet) -> Bool {
 spec fn is_broken_night(sleep: Sleep, parts: [Sleep]) -> Bool {
   sleep.end() - sleep.start() <= 12 * 3600 and every fragment in sleep.fragments {
     any part in parts {
-      part.fragments.has(fragment) and seconds_in(part) >= 2 * 3600
+      part.fragments.has(fragment) and part.time_asleep() >= 2 * 3600
     }
   }
 }
