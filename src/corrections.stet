@@ -130,7 +130,7 @@ spec fn is_within_a_day(date: Date, sleep: Sleep, clock: WearerClock) -> Bool {
   -1 <= epoch_day(date) - waking_date(sleep, clock) <= 1
 }
 
-pub spec fn can_date(
+spec fn can_date(
   corrections: [Correction],
   all: [Sleep],
   clock: WearerClock,
@@ -204,7 +204,7 @@ spec fn is_chosen(corrections: [Correction], sleep: Sleep) -> Bool {
 
 spec fn is_long_enough(sleep: Sleep) -> Bool { sleep.time_asleep() >= 90 * 60 }
 
-pub spec fn can_be_main(corrections: [Correction], dated: [Dated], at: Int) -> Bool {
+spec fn can_be_main(corrections: [Correction], dated: [Dated], at: Int) -> Bool {
   any one in dated {
     one.sleep.holds(at) and is_long_enough(one.sleep) and every other in dated {
       if other.date == one.date and is_chosen(corrections, other.sleep) { other == one }

@@ -10,7 +10,7 @@ import ./wearer_clock { WearerClock }
 pub const full_sleep = 4 * hour
 
 // From this time of day on, a waking is late enough to count toward the next date.
-pub const evening = 20 * hour
+const evening = 20 * hour
 
 // Someone who wakes from a full sleep before this time of day wakes near midnight.
 const small_hours_end = 4 * hour
@@ -35,7 +35,7 @@ pub spec fn waking_date(sleep: Sleep, clock: WearerClock) -> Int {
   waking(sleep, clock).floor_div(24 * 3600)
 }
 
-pub spec fn wakes_late(sleep: Sleep, clock: WearerClock) -> Bool {
+spec fn wakes_late(sleep: Sleep, clock: WearerClock) -> Bool {
   waking(sleep, clock).floor_mod(24 * 3600) >= 20 * 3600
 }
 
@@ -45,13 +45,13 @@ spec fn wakes_before_four(sleep: Sleep, clock: WearerClock) -> Bool {
 
 pub spec fn lasts_four_hours(sleep: Sleep) -> Bool { sleep.time_asleep() >= 4 * 3600 }
 
-pub spec fn has_full_sleep(assigned: [Dated], date: Int) -> Bool {
+spec fn has_full_sleep(assigned: [Dated], date: Int) -> Bool {
   any dated in assigned {
     lasts_four_hours(dated.sleep) and epoch_day(dated.date) == date
   }
 }
 
-pub spec fn has_waking(all: [Sleep], clock: WearerClock, date: Int) -> Bool {
+spec fn has_waking(all: [Sleep], clock: WearerClock, date: Int) -> Bool {
   any sleep in all {
     lasts_four_hours(sleep) and waking_date(sleep, clock) == date
   }
@@ -127,12 +127,7 @@ spec fn wakes_late_since(all: [Sleep], clock: WearerClock, first: Int, last: Int
 
 // On this date I woke from a full sleep before 04:00, or a correction moved one here from the day
 // before. Or that happened on an earlier date, and I've woken late ever since.
-pub spec fn wakes_near_midnight(
-  all: [Sleep],
-  given: [Date?],
-  clock: WearerClock,
-  date: Int,
-) -> Bool {
+spec fn wakes_near_midnight(all: [Sleep], given: [Date?], clock: WearerClock, date: Int) -> Bool {
   any i in 0..min(all.size, given.size) {
     own = waking_date(all[i], clock)
     is_moved = given[i] is some(set) and epoch_day(set) == own + 1

@@ -382,7 +382,7 @@ spec fn has_main_on(days: [Day], date: Int) -> Bool {
 }
 
 // A day with a sleep of four hours has a main sleep, and no main sleep is under 90 minutes.
-pub spec fn Day.has_fit_main(self) -> Bool {
+spec fn Day.has_fit_main(self) -> Bool {
   if @main is some(main) {
     @sleeps[main.position].sleep.time_asleep() >= 90 * minute
   } else {

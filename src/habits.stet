@@ -134,7 +134,7 @@ pub fn choose_main(scores: [Score], habit: Habit?) -> Size? {
     }
   }
 
-  // Whatever the habit, four hours of sleep give a day a main sleep, and a doze never does.
+  // Whatever the habit, four hours of sleep give a day a main sleep, and under 90 minutes never do.
   claim if scores.any(score => score.asleep >= 4 * hour) { result is not none }
   claim if result is some(chosen) { scores[chosen].asleep >= 90 * minute }
 

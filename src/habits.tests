@@ -41,16 +41,16 @@ test "bedtimes on both sides of midnight have a median near midnight" {
   expect Habit.on(date("2027-03-04"), [slept(1, 9, 7), slept(2, 6, 7), slept(3, 8, 7)]) == nights
 }
 
-test "hours that most main sleeps keep are the habit, wherever they are on the clock" (seed: u64) {
+test "hours that most samples keep are the habit, wherever they are on the clock" (seed: u64) {
   var rng = random.new(seed)
   for earliest in 0..day by 30 * minute {
     count = 3 + rng.below(5)
     regular = List.filled_by(count / 2 + 1, _ => earliest + rng.below(3 * hour))
     var wakings = regular + List.filled_by(count - regular.size, _ => rng.below(day))
     rng.shuffle(edit wakings)
-    mains = List.filled_by(count, i => woke(2 * i + 1, wakings[i], edit rng))
+    samples = List.filled_by(count, i => woke(2 * i + 1, wakings[i], edit rng))
 
-    habit = Habit.on(date("2027-03-15"), mains) else panic("there are enough main sleeps")
+    habit = Habit.on(date("2027-03-15"), samples) else panic("there are enough samples")
     expect habit.in_bed == 8 * hour
     waking = earliest + (habit.bedtime + habit.in_bed - earliest).floor_mod(day)
     expect regular.any(one => one <= waking) and regular.any(one => waking <= one)
@@ -62,17 +62,17 @@ test "the usual hours stop at 24, however long the usual length" {
     == Habit { bedtime: hour, in_bed: day, seconds_asleep: 30 * hour, sample_count: 3 }
 }
 
-test "a habit needs three main sleeps in the last 14 days" {
-  mains = [slept(1, 8, 7), slept(2, 8, 7), slept(3, 8, 7)]
-  expect Habit.on(date("2027-03-04"), mains[1..]) is none
-  expect Habit.on(date("2027-03-15"), mains) == nights
-  expect Habit.on(date("2027-03-16"), mains) is none
+test "a habit needs three samples from the last 14 days" {
+  samples = [slept(1, 8, 7), slept(2, 8, 7), slept(3, 8, 7)]
+  expect Habit.on(date("2027-03-04"), samples[1..]) is none
+  expect Habit.on(date("2027-03-15"), samples) == nights
+  expect Habit.on(date("2027-03-16"), samples) is none
 }
 
 test "a new shift becomes the habit after four days" {
-  mains = List.filled_by(14, i => slept(i + 1, 8, if i < 10 { 7 } else { 16 }))
-  expect Habit.on(date("2027-03-14"), mains[..13])?.bedtime == 23 * hour
-  expect Habit.on(date("2027-03-15"), mains)?.bedtime == 8 * hour
+  samples = List.filled_by(14, i => slept(i + 1, 8, if i < 10 { 7 } else { 16 }))
+  expect Habit.on(date("2027-03-14"), samples[..13])?.bedtime == 23 * hour
+  expect Habit.on(date("2027-03-15"), samples)?.bedtime == 8 * hour
 }
 
 test "only the part in the usual hours counts double" {
@@ -87,7 +87,7 @@ test "the habit prefers a short night to a longer afternoon" {
   expect main_of(all, none) == 1
 }
 
-test "a day's sleep on a new shift beats a doze in the old hours" {
+test "a day's sleep on a new shift beats a short one in the old hours" {
   expect main_of([slept(5, 2, 4), slept(5, 6, 15)], nights) == 1
 }
 

@@ -86,10 +86,10 @@ fn model_runs(life: Life, all: [Piece]) -> List<List<Piece>> {
   var i = 1
   while life.max_gap is none and i < runs.size {
     both = runs[i - 1] + runs[i]
-    (woke, dozed) = (runs[i - 1][runs[i - 1].size - 1].end, runs[i][0].start)
+    (woke, slept_again) = (runs[i - 1][runs[i - 1].size - 1].end, runs[i][0].start)
     if min(seconds_of(runs[i - 1]), seconds_of(runs[i])) >= 2 * hour
-        and dozed - woke <= 2 * hour
-        and fix_in(life, "split", woke, dozed) is none
+        and slept_again - woke <= 2 * hour
+        and fix_in(life, "split", woke, slept_again) is none
         and both[both.size - 1].end - both[0].start <= 12 * hour {
       runs[i - 1] = both
       _ = runs.remove(i)

@@ -131,7 +131,7 @@ fn join(asleep: SpanSet, max_gap: Int) -> List<Sleep> {
     invariant if at > 0 { sleeps[sleeps.size - 1].end() == asleep.spans[at - 1].end }
 
     if sleeps.last() is some(last) and fragment.start - last.end() <= max_gap {
-      sleeps[sleeps.size - 1].extend(fragment)
+      sleeps[sleeps.size - 1].add_fragment(fragment)
     } else {
       sleeps.push(Sleep.of(fragment))
     }
@@ -186,8 +186,8 @@ fn join_broken_nights(parts: [Sleep], splits: SpanSet) -> List<Sleep> {
     invariant (at == 0) == sleeps.is_empty()
     invariant if at > 0 { sleeps[sleeps.size - 1].end() == parts[at - 1].end() }
 
-    if sleeps.last() is some(last) and make_broken_night(last, part, splits) {
-      sleeps[sleeps.size - 1].append(part)
+    if sleeps.last() is some(last) and are_one_broken_night(last, part, splits) {
+      sleeps[sleeps.size - 1].add_sleep(part)
     } else {
       sleeps.push(part)
     }
@@ -212,7 +212,7 @@ spec fn is_broken_night(sleep: Sleep, parts: [Sleep]) -> Bool {
   }
 }
 
-fn make_broken_night(earlier: Sleep, later: Sleep, splits: SpanSet) -> Bool {
+fn are_one_broken_night(earlier: Sleep, later: Sleep, splits: SpanSet) -> Bool {
   require earlier.end() < later.start()
   claim result == can_join(earlier, later, splits)
 
@@ -223,14 +223,14 @@ fn make_broken_night(earlier: Sleep, later: Sleep, splits: SpanSet) -> Bool {
     and not splits.overlaps(Span { start: earlier.end(), end: later.start() })
 }
 
-fn Sleep.append(edit self, later: Sleep) {
+fn Sleep.add_sleep(edit self, later: Sleep) {
   require @end() < later.start()
   claim @fragments == old @fragments + later.fragments
 
   @fragments.extend(later.fragments)
 }
 
-fn Sleep.extend(edit self, fragment: Span) {
+fn Sleep.add_fragment(edit self, fragment: Span) {
   require @end() < fragment.start
   claim @fragments == old @fragments + [fragment]
 

@@ -60,7 +60,7 @@ pub type SpanSet { pub readonly spans: List<Span> }
 
 pub spec fn SpanSet.covers(self, instant: Int) -> Bool { any_covers(@spans, instant) }
 
-pub spec fn SpanSet.has_gap(self, gap: Span) -> Bool {
+spec fn SpanSet.has_gap(self, gap: Span) -> Bool {
   any i in 1..@spans.size {
     @spans[i - 1].end == gap.start and @spans[i].start == gap.end
   }
