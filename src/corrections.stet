@@ -292,8 +292,6 @@ pub proof fn marks_ignore_order(a: [Correction], b: [Correction]) {
   require have_same_fixes(a, b)
   claim if Marks.of(a) returns marks { Marks.of(b) == marks }
 
-  prove every correction in b { has_fix(a, correction.fix) }
-
   if Marks.of(a) returns first and Marks.of(b) returns second {
     spans.same_cover(first.asleep.spans, second.asleep.spans)
     spans.same_cover(first.awake.spans, second.awake.spans)
@@ -331,6 +329,7 @@ pub proof fn mains_ignore_order(a: [Correction], b: [Correction], dated: [Dated]
   require have_same_fixes(a, b) and sleeps.are_in_order(dated.map(each => each.sleep))
   claim if mains(a, dated) returns found { mains(b, dated) == found }
 
+  // Each list has the other's corrections, so they choose the same sleeps.
   prove every correction in a { has_fix(b, correction.fix) }
   prove every correction in b { has_fix(a, correction.fix) }
   prove every each in dated { is_chosen(a, each.sleep) == is_chosen(b, each.sleep) }
