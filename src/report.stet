@@ -18,7 +18,15 @@ pub fn text(diary: Diary, min_nap: Int) -> Text {
 
   remarks = Remarks.of(diary)
   var out = ""
-  for entry in entries(diary) { out.add(entry_block(diary, entry, remarks, min_nap)) }
+  all = entries(diary)
+  for at, entry in all {
+    // The proof is much slower without this.
+    invariant out.bytes
+      == all[..at].flat_map(each => entry_block(diary, each, remarks, min_nap).bytes)
+
+    out.add(entry_block(diary, entry, remarks, min_nap))
+  }
+
   out + total(diary)
 }
 
