@@ -1,28 +1,55 @@
 # Nights From a Ring
 
-Turns a smart ring's fragmentary records into a sleep diary of nights and naps. The diary explains
-each join and each date, so that support can see why a night seems to have vanished or doubled, and
-can correct it.
+This command turns a smart ring's fragmentary records into a sleep diary of nights and naps. It's
+for a support team that's told a night has vanished or was counted twice. The diary explains each
+join and each date, so that they can see why, and can correct it.
+
+## Running it
+
+The file `examples/night.txt` has a night that was partly uploaded twice, and a nap:
+
+    zone   2027-03-01T12:00+01:00 Europe/Berlin
+    asleep 2027-03-01T23:00+01:00 2027-03-02T03:00+01:00
+    awake  2027-03-02T03:00+01:00 2027-03-02T03:10+01:00
+    asleep 2027-03-02T03:10+01:00 2027-03-02T07:00+01:00
+    asleep 2027-03-02T03:10+01:00 2027-03-02T07:00+01:00   # uploaded again
+    asleep 2027-03-02T14:00+01:00 2027-03-02T14:30+01:00
+
+From the project's top folder, build the program and give it that file:
 
     stet build
-    tmp/main examples/week.txt
-    tmp/main --max-gap 90m < examples/week.txt
-    tmp/main --min-nap 2h examples/week.txt
+    tmp/main examples/night.txt
 
-Give it any number of files for one wearer, in any order. With none, or with `-`, it reads standard
-input. It exits with 1 for bad records or corrections, 2 for a bad option or an unreadable file, and
-3 if the diary couldn't be written (or quietly with 141, if a pipe's reader went away). Here is one
-day of the example's diary:
+The second command prints this diary:
 
-    Tue 2027-11-02: 7h 50m asleep
+    Tue 2027-03-02: 8h 20m asleep
       Habit: none, with fewer than 3 main sleeps in the last 14 days.
-      Main sleep: 7h 50m asleep, Mon 22:50 to Tue 06:50 (UTC+00:00)
-        Joined: Mon 23:55 to Tue 00:05, 10m awake, within the 1h limit.
-        Repeats: 6h 45m was uploaded more than once, and counts once.
+      Main sleep: 7h 50m asleep, Mon 23:00 to Tue 07:00 (UTC+01:00)
+        Joined: Tue 03:00 to Tue 03:10, 10m awake, within the 1h limit.
+        Repeats: 3h 50m was uploaded more than once, and counts once.
         Date: it ended on this date by the wearer's clock, and stays whole across midnight.
         Kind: it scores 470, the day's best, and a main sleep needs 180.
+      Nap: 30m asleep, Tue 14:00 to Tue 14:30 (UTC+01:00)
+        Date: it ended on this date by the wearer's clock.
+        Kind: it scores 30, and the day's main sleep scores 470.
+
+    Total: 8h 20m asleep, in 1 main sleep, 0 extra sleeps and 1 nap.
+
+For a longer one, with a night shift and a flight, give it `examples/week.txt`.
+
+You can name any number of files for one wearer, in any order. With none, or with `-`, it reads
+standard input. It has two options, each of which takes a length of time such as `90m` or `2h`:
+
+- `--max-gap TIME` sets the longest gap that's joined within a sleep (see "How it decides").
+- `--min-nap TIME` folds each day's shorter naps into one line (see "Dozes").
+
+It exits with 1 for bad records or corrections, 2 for a bad option or an unreadable file, and 3 if
+the diary couldn't be written (or quietly with 141, if a pipe's reader went away).
 
 ## The records
+
+Each line of the input is a record, a zone or a correction, and a `#` begins a comment. A record
+says that the wearer was `asleep` or `awake`, or had the ring `off`:
 
     zone   2027-03-01T12:00+01:00 Europe/Berlin
     asleep 2027-03-01T23:10+01:00 2027-03-02T02:00+01:00
@@ -63,21 +90,6 @@ old night that's uploaded again from another country keeps its date.
    the usual hours. The day's best is its main sleep if it scores half the usual length, kept
    between 180 and 240 (180 with no habit). Any other full sleep is an *extra sleep*, and the rest
    are *naps*.
-
-A habit takes days to follow a new shift. After a week of other hours, it changes on the fifth day.
-Until then, a nap in the old hours can be the main sleep in place of a longer sleep in the new ones.
-
-The rule for a broken night is a guess. It looks only at lengths, and not at the time of day or the
-wearer's habits, so it can be wrong either way:
-
-- It joins a long nap to a night, as with 18:00 to 20:00 and 22:00 to 06:00, or to another nap. The
-  result is dated, scored and used for habits like any sleep.
-- It leaves a night in two if a part is under 2 hours, the waking is over 2 hours or the whole is
-  over 12. If the waking is near midnight, the parts may then be on two dates.
-- An early nap can use up the 12 hours. Of 17:00 to 19:00, 21:00 to 01:00 and 02:30 to 07:00, the
-  first two are joined, and the last is left out.
-- Any `--max-gap` turns it off, so `--max-gap 90m` splits a night at a 2-hour waking that the
-  default would join.
 
 ## When a night may be hidden
 
@@ -139,9 +151,6 @@ No diary is printed, and a correction at fault is named by its file and line, if
 - one sleep is given two different dates, or one date two different main sleeps;
 - a main sleep would have under 90 minutes asleep.
 
-Corrections are checked on every run. So a later upload can get an old one refused, as when it fills
-the gap that was split.
-
 ## Dozes
 
 A ring takes sitting still for sleep, so short naps can bury a night. With `--min-nap TIME`, a nap
@@ -151,12 +160,44 @@ listed sleep:
 
     Dozes: 25m asleep, in 3 naps under 20m.
 
-TIME is written like that of `--max-gap`, and the two can be used together. The option only shortens
-the listing: dozes still count in the day's heading, and as naps in "Total". A main or extra sleep
-is never a doze. Nor is a nap that has a `fix date`, or that comes just after a split gap, since its
-own lines are what shows that correction.
+The option can be used with `--max-gap`. It only shortens the listing: dozes still count in the
+day's heading, and as naps in "Total". A main or extra sleep is never a doze. Nor is a nap that has
+a `fix date`, or that comes just after a split gap, since its own lines are what shows that
+correction.
+
+## Limits
+
+- Corrections are checked on every run. So a later upload can get an old one refused, as when it
+  fills the gap that was split. It can also change which sleep or date an old `fix date` or
+  `fix main` applies to.
+- A wrong `off` record can't be corrected.
+- Only `zone` lines set the clock, so a missing or wrong one misdates nights. A `zone` line with a
+  named zone for every record makes the program slow.
+- A few minutes of false sleep can move a run of evening sleeps a day later. They can also take a
+  broken night over 12 hours, and "Not joined" then names only the 1h limit.
+- A file that's cut inside its last offset can be accepted, as when `+05:30` becomes `+05`.
+- Joining files by `cat` can lose a line, if the file before it ends in a comment with no line end.
+  Name the files instead.
+- A habit takes days to follow a new shift. After a week of other hours, it changes on the fifth
+  day. Until then, a nap in the old hours can be the main sleep in place of a longer sleep in the
+  new ones.
+
+The rule for a broken night is a guess. It looks only at lengths, and not at the time of day or the
+wearer's habits, so it can be wrong either way:
+
+- It joins a long nap to a night, as with 18:00 to 20:00 and 22:00 to 06:00, or to another nap. The
+  result is dated, scored and used for habits like any sleep.
+- It leaves a night in two if a part is under 2 hours, the waking is over 2 hours or the whole is
+  over 12. If the waking is near midnight, the parts may then be on two dates.
+- An early nap can use up the 12 hours. Of 17:00 to 19:00, 21:00 to 01:00 and 02:30 to 07:00, the
+  first two are joined, and the last is left out.
+- Any `--max-gap` turns it off, so `--max-gap 90m` splits a night at a 2-hour waking that the
+  default would join.
 
 ## What's proved, and what's tested
+
+The compiler checks the proofs for every input, and the tests try only some. To check both, run
+`stet prove --thorough` and then `stet test --thorough --scripts`.
 
 The proofs cover three stages: reading the lines, assembling the days and printing them. That the
 command opens the right files, and hands all that it read to the next stage, is only tested.
@@ -219,7 +260,7 @@ command opens the right files, and hands all that it read to the next stage, is 
   that's found on its dates and listed in another entry. Working out which time is on those dates is
   only tested, as are those lines' order and wording.
 
-**The rest is only tested:**
+**The rest.** These are only tested:
 
 - The messages for bad input, with the file and line that they name, and the exit codes.
 - That each correction is shown in the printed diary, with or without `--min-nap`.

@@ -23,6 +23,7 @@ const joined = """
 
   """
 
+const example_night: [u8] = embed "../examples/night.txt"
 const example_week: [u8] = embed "../examples/week.txt"
 
 // Runs the scene on a machine that has the files "evening", "morning" and "bad".
@@ -50,7 +51,29 @@ test "files and standard input make one diary" with scenarios {
   })
 }
 
-test "the example week has the day that README.md shows" with scenarios {
+test "the example night has the diary that README.md shows" with scenarios {
+  scenarios.run(main, autostart: false, files: [("night.txt"[..], example_night)], () => {
+    diary = """
+      Tue 2027-03-02: 8h 20m asleep
+        Habit: none, with fewer than 3 main sleeps in the last 14 days.
+        Main sleep: 7h 50m asleep, Mon 23:00 to Tue 07:00 (UTC+01:00)
+          Joined: Tue 03:00 to Tue 03:10, 10m awake, within the 1h limit.
+          Repeats: 3h 50m was uploaded more than once, and counts once.
+          Date: it ended on this date by the wearer's clock, and stays whole across midnight.
+          Kind: it scores 470, the day's best, and a main sleep needs 180.
+        Nap: 30m asleep, Tue 14:00 to Tue 14:30 (UTC+01:00)
+          Date: it ended on this date by the wearer's clock.
+          Kind: it scores 30, and the day's main sleep scores 470.
+
+      Total: 8h 20m asleep, in 1 main sleep, 0 extra sleeps and 1 nap.
+
+      """
+
+    expect run_command("night.txt") == CommandResult { stdout: diary }
+  })
+}
+
+test "the example week explains a night that was uploaded again from abroad" with scenarios {
   scenarios.run(main, autostart: false, files: [("week.txt"[..], example_week)], () => {
     diary = run_command("week.txt").stdout
     expect diary.contains("""
