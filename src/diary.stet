@@ -281,12 +281,13 @@ fn days_of(all: [Dated], mains: [Dated]) -> List<Day> {
 
   by_date = all.group_by(dated => dated.date)
   groups = by_date.entry_list().sorted_by(group => group.key)
-  main_by_date = Map.of(mains, dated => (dated.date, dated))
+  spec sorted = groups
+  main_by_date: Map<Date, read Dated> = Map.of(mains, dated => (dated.date, dated))
   var days = List<Day>(), samples = List<Dated>()
-  for at, group in groups {
+  for at, group in take groups {
     invariant days.size == at
     invariant every i in 0..at {
-      days[i].date == groups[i].key and days[i].sleeps == groups[i].value
+      days[i].date == sorted[i].key and days[i].sleeps == sorted[i].value
     }
 
     day = Day.of(group.key, group.value, Habit.on(group.key, samples), main_by_date.get(group.key))
@@ -299,7 +300,7 @@ fn days_of(all: [Dated], mains: [Dated]) -> List<Day> {
   } by {
     sum_by_groups(all, dated => dated.date, by_date, dated => dated.sleep.times_counted(instant))
     permutation_sum(
-      groups,
+      sorted,
       by_date.entry_list(),
       group => group.value.sum(dated => dated.sleep.times_counted(instant)),
     )
@@ -309,17 +310,17 @@ fn days_of(all: [Dated], mains: [Dated]) -> List<Day> {
 }
 
 // `given` is the main sleep that a correction chose for this date, if one did.
-fn Day.of(date: Date, all: [Dated], habit: Habit?, given: read Dated?) -> Day {
+fn Day.of(date: Date, take all: List<Dated>, habit: Habit?, given: read Dated?) -> Day {
   proved require if given is some(dated) { dated.sleep.time_asleep() >= 90 * minute }
-  claim result.date == date and result.sleeps == all
+  claim result.date == date and result.sleeps == old all
   claim result.has_fit_main()
   claim result.corrected_main()
-    == if given is some(dated) and all.has(dated) { dated } else { none }
+    == if given is some(dated) and (old all).has(dated) { dated } else { none }
 
   named = all.find_where(dated => given == dated)
   chosen = named else habits.choose_main(all.map(dated => Score.of(dated, habit)), habit)
   main = chosen.map(position => MainSleep { position, is_corrected: named is not none })
-  Day { date, sleeps: copy all, habit, main }
+  Day { date, sleeps: all, habit, main }
 }
 
 // Returns the position of the sleep that later habits learn from. It isn't simply the main one,

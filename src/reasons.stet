@@ -36,11 +36,14 @@ fn not_joined_line(diary: Diary, sleep: Sleep) -> Text? {
   claim if result is some(line) { topic_of(line) == :other }
 
   gap = try diary.gap_before(sleep)
-  limit = sleeps.brief_gap(diary.max_gap)
-  if not gap.is_split and gap.span.seconds() > limit + near_miss { return none }
+  if gap.is_split {
+    return "  Not joined: {describe_gap(diary, gap.span, with_offsets: false)}, by a correction."
+  }
 
-  cause = if gap.is_split { "by a correction" } else { "over the {length(limit)} limit" }
-  "  Not joined: {describe_gap(diary, gap.span, with_offsets: false)}, {cause}."
+  limit = sleeps.brief_gap(diary.max_gap)
+  if gap.span.seconds() > limit + near_miss { return none }
+  described = describe_gap(diary, gap.span, with_offsets: false)
+  "  Not joined: {described}, over the {length(limit)} limit."
 }
 
 fn join_lines(diary: Diary, sleep: Sleep) -> List<Text> {
