@@ -70,9 +70,9 @@ pub type Remarks { pub readonly all: List<Remark>, losses: List<IndexEntry> }
   claim can_be_searched(@losses, @all)
   claim misses_no_loss(@losses, @all)
 
-// The entries are in order of start. A mark can contain overruled time, so their ends aren't in
-// order. `reach` is the latest end of this loss and those before it, which is, and so can be
-// searched.
+// `position` is a loss's place among all the remarks. The index is in order of start, but a mark
+// can contain overruled time, so the losses' ends aren't in order. `reach` is the latest end of
+// this loss and those before it, which is in order and so can be searched.
 data IndexEntry { position: Size, reach: Instant }
 
 spec fn are_by_date(all: [Remark]) -> Bool {
