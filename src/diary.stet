@@ -282,6 +282,20 @@ fn days_of(all: [Dated], mains: [Dated]) -> List<Day> {
   by_date = all.group_by(dated => dated.date)
   groups = by_date.entry_list().sorted_by(group => group.key)
   spec sorted = groups
+
+  // Each date has one group, and each sleep is in its date's.
+  prove every j in 0..sorted.size {
+    every i in 0..j { sorted[i].key < sorted[j].key }
+  }
+
+  prove every dated in all {
+    any group in sorted { group.key == dated.date and group.value.has(dated) }
+  }
+
+  prove every group in sorted {
+    every dated in group.value { all.has(dated) and dated.date == group.key }
+  }
+
   main_by_date: Map<Date, read Dated> = Map.of(mains, dated => (dated.date, dated))
   var days = List<Day>(), samples = List<Dated>()
   for at, group in take groups {
@@ -289,6 +303,8 @@ fn days_of(all: [Dated], mains: [Dated]) -> List<Day> {
     invariant every i in 0..at {
       days[i].date == sorted[i].key and days[i].sleeps == sorted[i].value
     }
+
+    invariant every day in days { day.has_fit_main() and day.follows(mains) }
 
     day = Day.of(group.key, group.value, Habit.on(group.key, samples), main_by_date.get(group.key))
     if day.habit_sample() is some(position) { samples.push(day.sleeps[position]) }
