@@ -281,7 +281,7 @@ fn days_of(all: [Dated], mains: [Dated]) -> List<Day> {
 
   by_date = all.group_by(dated => dated.date)
   groups = by_date.entry_list().sorted_by(group => group.key)
-  spec sorted = groups
+  spec sorted = groups  // The loop uses up `groups`.
 
   // Each date has one group, and each sleep is in its date's.
   prove every j in 0..sorted.size {
